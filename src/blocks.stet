@@ -1,0 +1,29 @@
+// What the servers keep on the shared disks. Each disk has one block for each server and door.
+
+pub type Plan = Text
+
+// One attempt to choose a plan. It names its server, so two servers never use the same ballot.
+pub data Ballot { round: Size, server: Size }
+
+// Ballots are ordered by round, and the server breaks a tie.
+pub fn Ballot.is_below(self, other: Ballot) -> Bool {
+  @round < other.round or (@round == other.round and @server < other.server)
+}
+
+// A plan, and the ballot in which it was proposed.
+pub data Vote { ballot: Ballot, plan: Plan }
+
+// The highest ballot and the latest vote that a server knew of when it wrote the block.
+pub data Block { ballot: Ballot, vote: Vote? }
+
+// Real ballots start at round 1, so they're all above a blank block's.
+pub fn Block.blank() -> Block { Block { ballot: Ballot { round: 0, server: 0 }, vote: none } }
+
+// Keeps the higher of the two ballots, and the later of the two votes.
+pub fn Block.learn(edit self, other: Block) {
+  if @ballot.is_below(other.ballot) { @ballot = other.ballot }
+
+  theirs = other.vote else return
+  if @vote is some(ours) and not ours.ballot.is_below(theirs.ballot) { return }
+  @vote = theirs
+}
