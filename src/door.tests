@@ -1,0 +1,164 @@
+// An adversary takes a door's steps in any order, while an auditor watches the disks.
+import random
+import ./blocks { Ballot, Block }
+import ./server { Sighting }
+
+type ServerCount = Int where 1 <= it <= 4
+type DiskCount = Int where 1 <= it <= 5
+
+// An operation that a disk carried out, with the block that it wrote or read.
+data Operation { is_write: Bool, owner: Size, block: Block }
+
+// The auditor's checks come from the spec's words, and call none of the servers' rules.
+type Audit { door: Door, drafts: List<Plan>, history: Map<(Size, Size), List<Operation>> }
+
+fn Audit.new(server_count: Size, disk_count: Size) -> Audit {
+  drafts = List.filled_by(server_count, id => "draft {id}")
+  Audit { door: Door.new(drafts, disk_count), drafts, history: Map() }
+}
+
+fn rank(ballot: Ballot?) -> (Int, Int) { (ballot?.round else -1, ballot?.server else -1) }
+
+fn Audit.perform(edit self, server: Size, disk: Size) {
+  :request(request) = copy @door.links[server][disk] else return
+  before = @door.disks[disk].blocks
+  @door.perform(server, disk)
+
+  for owner, block in @door.disks[disk].blocks {
+    expect owner == server or block == before[owner]
+    expect rank(block.ballot) >= rank(before[owner].ballot)
+    expect rank(block.vote?.ballot) >= rank(before[owner].vote?.ballot)
+  }
+
+  owner = if request is :read(other) { other } else { server }
+  block = @door.disks[disk].blocks[owner]
+  @history.get_or_insert((server, disk), [])
+    .push(Operation { is_write: request is :write(_), owner, block })
+}
+
+fn Audit.deliver(edit self, server: Size, disk: Size) {
+  earlier = @door.decisions.size
+  @door.deliver(server, disk)
+  decision = @door.decisions.get(earlier) else return
+
+  expect decision.vote.plan == @door.decisions[0].vote.plan
+  expect @drafts.has(decision.vote.plan)
+  expect decision.vote.ballot.server == server
+  expect decision.evidence.count(seen => seen is not none) > @door.disks.size / 2
+  for counted, seen in decision.evidence {
+    sighting = seen else continue
+    expect sighting.own == Block { ballot: decision.vote.ballot, vote: decision.vote }
+    expect sighting.others.all(block => rank(block.ballot) < rank(decision.vote.ballot))
+    @expect_written_then_read(server, counted, sighting)
+  }
+}
+
+// The disk's last write for this server was the sighting's, and every other block was read since.
+fn Audit.expect_written_then_read(self, server: Size, disk: Size, sighting: Sighting) {
+  operations = @history.get((server, disk)) else panic("a disk counted without being used")
+  write = operations.find_last_where(operation => operation.is_write)
+    else panic("a disk counted without a write")
+  expect operations[write].block == sighting.own
+
+  var others = sighting.others
+  for owner in reverse 0..@drafts.size {
+    if owner == server { continue }
+    block = others.pop() else panic("a disk counted without a block of {owner}'s")
+    expect operations[write..].has(Operation { is_write: false, owner, block })
+  }
+
+  expect others.is_empty()
+}
+
+fn Audit.finish_operation(edit self, server: Size, disk: Size) {
+  @door.send(server, disk)
+  @perform(server, disk)
+  @deliver(server, disk)
+}
+
+// Takes steps at random. One server at a time gets most of them, on some of the disks, so that it
+// gets far into a ballot before a rival or a wipe cuts in.
+fn Audit.disturb(edit self, edit rng: random.Rng, turns: Size) {
+  for _ in 0..turns {
+    server = rng.below(@drafts.size)
+    disks = List.filled_by(@door.disks.size, disk => disk)
+    reachable = rng.sample(disks, rng.between(disks.size / 2 + 1, disks.size))
+    if rng.chance(0.3) { @door.wipe(server) }
+
+    for _ in 0..rng.below(6 * @drafts.size * disks.size) {
+      disk = reachable[rng.below(reachable.size)]
+      match rng.below(16) {
+        0 => @door.send(server, disk)
+        1 => @door.lose(rng.below(@drafts.size), disk)
+        2 => @perform(rng.below(@drafts.size), rng.below(disks.size))
+        3 => @deliver(rng.below(@drafts.size), rng.below(disks.size))
+        4..=6 => @door.start_ballot(server)
+        else => @finish_operation(server, disk)
+      }
+    }
+  }
+}
+
+// Runs one server on these disks, for long enough to be outbid by each block and then finish.
+fn Audit.run_alone(edit self, server: Size, disks: [Int]) {
+  for _ in 0..(@drafts.size + 2) * (@drafts.size + 2) * (disks.size + 2) {
+    @door.start_ballot(server)
+    for disk in disks { @finish_operation(server, disk) }
+  }
+}
+
+test "whatever happened before, each server alone gets the same plan from any majority" (
+  seed: Int,
+  server_count: ServerCount,
+  disk_count: DiskCount,
+) {
+  var rng = random.new(seed), audit = Audit.new(server_count, disk_count)
+  audit.disturb(edit rng, rng.below(30))
+
+  for server in 0..server_count {
+    majority = rng.sample(List.filled_by(disk_count, disk => disk), disk_count / 2 + 1)
+    audit.run_alone(server, majority)
+    expect audit.door.servers[server].phase == :decided
+  }
+}
+
+test "half of the disks are never enough" (
+  seed: Int,
+  server_count: ServerCount,
+  disk_count: DiskCount,
+) {
+  var rng = random.new(seed), audit = Audit.new(server_count, disk_count)
+  audit.disturb(edit rng, rng.below(30))
+
+  earlier = audit.door.decisions
+  audit.door.wipe(0)
+  audit.run_alone(0, rng.sample(List.filled_by(disk_count, disk => disk), disk_count / 2))
+  expect audit.door.decisions == earlier
+}
+
+test "a plan outlives its server, and all but one of the disks that it was chosen on" {
+  var audit = Audit.new(2, 3)
+  audit.run_alone(0, [0, 1])
+  audit.door.wipe(0)
+  audit.run_alone(1, [1, 2])
+  expect audit.door.decisions.map(decision => decision.vote.plan) == ["draft 0", "draft 0"]
+}
+
+test "a write from before a wipe lands late, and doesn't change the chosen plan" {
+  var audit = Audit.new(2, 1)
+  while audit.door.servers[0].phase is not :proposing {
+    audit.door.start_ballot(0)
+    audit.finish_operation(0, 0)
+  }
+
+  expect audit.door.send(0, 0)
+  audit.door.wipe(0)
+  expect not audit.door.send(0, 0)
+  audit.run_alone(1, [0])
+
+  audit.finish_operation(0, 0)
+  expect audit.door.disks[0].blocks.map(block => block.vote?.plan else "") == ["draft 0", "draft 1"]
+
+  audit.run_alone(0, [0])
+  expect audit.door.decisions.map(decision => decision.vote.plan) == ["draft 1", "draft 1"]
+}
