@@ -1,0 +1,135 @@
+// Reads the description of a night: its disks, each server's drafts, and what goes wrong.
+import ./blocks { Plan }
+
+pub type DiskCount = u16 where it >= 1
+
+// A time since the night began, or a length of time.
+pub type Millis = u32
+
+pub type Target = server(Size) | disk(Size)
+
+// A server or a disk is down from `at`, for good unless `lasts` says how long. A server always
+// comes back with its memory wiped, so a wipe is a fault that lasts no time.
+pub data Fault { target: Target, at: Millis, lasts: Millis? }
+
+// It has one draft for each server.
+pub data DoorDrafts { name: Text, drafts: List<Plan> }
+
+pub data Night {
+  disk_count: DiskCount,
+  servers: List<Text>,
+  doors: List<DoorDrafts>,
+  faults: List<Fault>,
+}
+
+pub data Invalid { message: Text }
+
+// A line that isn't blank or a comment.
+data Line { number: Int, words: List<Str> }
+
+pub fn parse(text: Str) -> Night {
+  var disk_count: DiskCount? = none, servers = Set<Text>(), fault_lines = List<Line>()
+  var drafts_by_door = Map<Text, Map<Text, Plan>>()
+  for line in read_lines(text) {
+    match line.words {
+      ["disks", count] => {
+        if disk_count is not none { fail line.invalid("the disks were already given") }
+        disk_count = line.disk_count(count)
+      }
+      ["plan", door, server, _, ..] => {
+        servers.add(server)
+        edit drafts = drafts_by_door.get_or_insert(door, Map())
+        if drafts.has(server) { fail line.invalid("{server} already has a plan for {door}") }
+        drafts[server] = line.words[3..].join(" ")
+      }
+      ["wipe" | "stop" | "fail", ..] => fault_lines.push(line)
+      ["disks", ..] => fail line.invalid("expected `disks COUNT`")
+      ["plan", ..] => fail line.invalid("expected `plan DOOR SERVER TEXT`")
+      else => fail line.invalid("expected `disks`, `plan`, `wipe`, `stop` or `fail`")
+    }
+  }
+
+  if servers.is_empty() { fail Invalid { message: "there's no `plan` line" } }
+  var night = Night {
+    disk_count: disk_count else fail Invalid { message: "there's no `disks` line" },
+    servers: servers.keys(),
+    doors: drafts_by_door.map((door, drafts) => door_drafts(door, drafts, servers)),
+    faults: [],
+  }
+
+  // These are read last, so that they can name a server or a disk that's declared below them.
+  night.faults = fault_lines.map(line => line.fault(night))
+  night
+}
+
+fn read_lines(text: Str) -> List<Line> {
+  var lines = List<Line>()
+  for index, content in text.lines() {
+    if content.is_blank() or content.trim().starts_with("#") { continue }
+    line = Line { number: index + 1, words: content.words().list() }
+    if line.words.any(word => word.chars.any(char => char.is_unsafe_to_print())) {
+      fail line.invalid("it has a control character")
+    }
+
+    lines.push(line)
+  }
+
+  lines
+}
+
+// Any server may be the only one left, so each needs a draft for every door.
+fn door_drafts(name: Str, by_server: Map<Text, Plan>, servers: Set<Text>) -> DoorDrafts {
+  var drafts = List<Plan>()
+  for server in servers {
+    drafts.push(by_server.get(server)
+      else fail Invalid { message: "{server} has no plan for {name}" })
+  }
+
+  DoorDrafts { name, drafts }
+}
+
+fn Line.invalid(self, problem: Str) -> Invalid { Invalid { message: "line {@number}: {problem}" } }
+
+fn Line.fault(self, night: Night) -> Fault {
+  match @words {
+    ["wipe", server, "at", at] => Fault {
+      target: @server(server, night),
+      at: @millis(at),
+      lasts: 0,
+    }
+    ["wipe", ..] => fail @invalid("expected `wipe SERVER at MS`")
+    ["stop", server, ..] => @downtime(@server(server, night))
+    ["fail", disk, ..] => @downtime(@disk(disk, night))
+    else => fail @invalid("expected `stop SERVER at MS` or `fail DISK at MS`")
+  }
+}
+
+fn Line.downtime(self, target: Target) -> Fault {
+  match @words {
+    [_, _, "at", at] => Fault { target, at: @millis(at), lasts: none }
+    [_, _, "at", at, "for", lasts] => Fault { target, at: @millis(at), lasts: @millis(lasts) }
+    else => fail @invalid("expected the line to end with `at MS` or `at MS for MS`")
+  }
+}
+
+fn Line.server(self, name: Str, night: Night) -> Target {
+  id = night.servers.find_where(server => server == name)
+    else fail @invalid("no `plan` line names the server {name}")
+  :server(id)
+}
+
+// Users number the disks from 1.
+fn Line.disk(self, word: Str, night: Night) -> Target {
+  if word.to_int() is some(number) and 1 <= number <= night.disk_count { return :disk(number - 1) }
+  fail @invalid("expected a disk from 1 to {night.disk_count}, not {word}")
+}
+
+fn Line.disk_count(self, word: Str) -> DiskCount {
+  if word.to_int() is some(number) and DiskCount.of(number) is some(count) { return count }
+  fail @invalid("expected from 1 to {u16.max_value()} disks, not {word}")
+}
+
+fn Line.millis(self, word: Str) -> Millis {
+  if word.to_int() is some(number) and u32.of(number) is some(millis) { return millis }
+  fail @invalid("expected from 0 to {u32.max_value()} milliseconds, not {word}")
+}

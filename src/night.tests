@@ -1,0 +1,65 @@
+test "a night with every kind of line, in any order" {
+  text = """
+    # A comment
+    wipe birch at 40
+
+    plan north alder fish,  then\tpeas
+    plan south birch milk
+    plan south alder cheese
+      plan north birch pallet #4
+    stop alder at 0
+    stop birch at 5 for 10
+    fail 3 at 7
+    fail 1 at 4294967295 for 4294967295
+    disks 3
+    """
+  expect parse(text) == Night {
+    disk_count: 3,
+    servers: ["alder", "birch"],
+    doors: [
+      DoorDrafts { name: "north", drafts: ["fish, then peas", "pallet #4"] },
+      DoorDrafts { name: "south", drafts: ["cheese", "milk"] },
+    ],
+    faults: [
+      Fault { target: :server(1), at: 40, lasts: 0 },
+      Fault { target: :server(0), at: 0, lasts: none },
+      Fault { target: :server(1), at: 5, lasts: 10 },
+      Fault { target: :disk(2), at: 7, lasts: none },
+      Fault { target: :disk(0), at: u32.max_value(), lasts: u32.max_value() },
+    ],
+  }
+}
+
+fn problem(text: Str) -> Text {
+  _ = parse(text) catch invalid { return invalid.message }
+  "accepted"
+}
+
+test problem {
+  ""                                => "there's no `plan` line"
+  "plan d a fish"                   => "there's no `disks` line"
+  "disks 0"                         => "line 1: expected from 1 to 65535 disks, not 0"
+  "disks 65536"                     => "line 1: expected from 1 to 65535 disks, not 65536"
+  "disks 1\nplan d a x\nplan e b y" => "b has no plan for d"
+}
+
+fn problem_with(line: Str) -> Text {
+  problem("disks 3\nplan north alder fish\n\n{line}").trim_prefix("line 4: ")
+}
+
+test problem_with {
+  "disks 3"                    => "the disks were already given"
+  "disks"                      => "expected `disks COUNT`"
+  "plan north alder peas"      => "alder already has a plan for north"
+  "plan south alder"           => "expected `plan DOOR SERVER TEXT`"
+  "plan south alder \u{1b}[2J" => "it has a control character"
+  "melt 1"                     => "expected `disks`, `plan`, `wipe`, `stop` or `fail`"
+  "wipe alder at 1 for 2"      => "expected `wipe SERVER at MS`"
+  "wipe birch at 1"            => "no `plan` line names the server birch"
+  "stop"                       => "expected `stop SERVER at MS` or `fail DISK at MS`"
+  "stop alder"                 => "expected the line to end with `at MS` or `at MS for MS`"
+  "fail 0 at 1"                => "expected a disk from 1 to 3, not 0"
+  "fail 4 at 1"                => "expected a disk from 1 to 3, not 4"
+  "fail 1 at -1"               => "expected from 0 to 4294967295 milliseconds, not -1"
+  "fail 1 at 1 for 4294967296" => "expected from 0 to 4294967295 milliseconds, not 4294967296"
+}
