@@ -1,0 +1,192 @@
+// Plays one door through a night, in simulated time. It only chooses which of the door's steps
+// happens next, and all of the protocol is in those steps.
+import random
+import ./blocks { Plan }
+import ./door { Door }
+import ./night { Fault, Night, Target }
+import ./server { Decision }
+
+// The most milliseconds that a request or a reply spends in the network.
+pub type MaxDelay = u16 where it >= 1
+
+pub data Settings { seed: Int = 1, max_delay: MaxDelay = 10 }
+
+pub data Announcement { at: Int, decision: Decision }
+
+// What was announced, in order, and what was still working once nothing more could happen.
+pub data Outcome { announcements: List<Announcement>, running_servers: Size, working_disks: Size }
+
+type Event =
+  | go_down(Target)
+  | come_up(Target)
+  | boot(server: Size)
+  | wake(server: Size)
+  | request_arrives(server: Size, disk: Size)
+  | reply_arrives(server: Size, disk: Size)
+
+// Events that are due at the same time happen in the order that they were scheduled.
+data Scheduled { at: Int, order: Int, event: Event }
+
+// The machine that a server runs on. Faults may overlap, so it counts those that are under way.
+data Host { faults: Int = 0, has_tried_ballot: Bool = false, alarm: Int? = none }
+
+// While a disk is down, the operations of the servers in `stalled` hang.
+data Drive { faults: Int = 0, stalled: List<Size> = [] }
+
+type Simulation {
+  door: Door,
+  hosts: List<Host>,
+  drives: List<Drive>,
+  max_delay: MaxDelay,
+  rng: random.Rng,
+  now: Int = 0,
+  events: Heap<Scheduled> = Heap(),
+  scheduled_count: Int = 0,
+  announcements: List<Announcement> = [],
+}
+
+// Doors don't affect each other. They meet the same faults, but each has its own random delays.
+pub fn run_door(night: Night, door_index: Size, settings: Settings) -> Outcome {
+  var simulation = Simulation.new(
+    night.doors[door_index].drafts,
+    night.disk_count,
+    settings.max_delay,
+    random.stream(settings.seed, door_index),
+  )
+  for fault in night.faults { simulation.schedule_fault(fault) }
+  for server in 0..night.servers.size { simulation.schedule(0, :boot(server)) }
+  simulation.run()
+}
+
+fn Simulation.new(
+  drafts: [Plan],
+  disk_count: Size,
+  max_delay: MaxDelay,
+  take rng: random.Rng,
+) -> Simulation {
+  Simulation {
+    door: Door.new(drafts, disk_count),
+    hosts: List.filled(drafts.size, Host {}),
+    drives: List.filled(disk_count, Drive {}),
+    max_delay,
+    rng,
+  }
+}
+
+fn is_sooner(a: Scheduled, b: Scheduled) -> Bool { (a.at, a.order) < (b.at, b.order) }
+
+fn Simulation.schedule(edit self, at: Int, event: Event) {
+  @events.push(Scheduled { at, order: @scheduled_count, event }, is_sooner)
+  @scheduled_count += 1
+}
+
+fn Simulation.schedule_fault(edit self, fault: Fault) {
+  @schedule(fault.at, :go_down(fault.target))
+  if fault.lasts is some(lasts) { @schedule(Int(fault.at) + lasts, :come_up(fault.target)) }
+}
+
+fn Simulation.travel(edit self, event: Event) {
+  delay = @rng.between(1, @max_delay)
+  @schedule(@now + delay, event)
+}
+
+// A server that has decided falls silent, and one that can't reach enough disks waits for them, so
+// the events run out.
+fn Simulation.run(edit self) -> Outcome {
+  while @events.pop(is_sooner) is some(next) {
+    @now = next.at
+    match next.event {
+      :go_down(target) => @go_down(target)
+      :come_up(target) => @come_up(target)
+      :boot(server) => @act(server)
+      :wake(server) => @wake(server)
+      :request_arrives(server, disk) => @request_arrives(server, disk)
+      :reply_arrives(server, disk) => @reply_arrives(server, disk)
+    }
+  }
+
+  Outcome {
+    announcements: @announcements,
+    running_servers: @hosts.count(host => host.faults == 0),
+    working_disks: @drives.count(drive => drive.faults == 0),
+  }
+}
+
+fn Simulation.go_down(edit self, target: Target) {
+  match target {
+    :server(server) => {
+      @hosts[server] = Host { faults: @hosts[server].faults + 1 }
+      @door.wipe(server)
+    }
+    :disk(disk) => @drives[disk].faults += 1
+  }
+}
+
+fn Simulation.come_up(edit self, target: Target) {
+  match target {
+    :server(server) => {
+      @hosts[server].faults -= 1
+      @act(server)
+    }
+    :disk(disk) => {
+      @drives[disk].faults -= 1
+      if @drives[disk].faults > 0 { return }
+      for server in replace(edit @drives[disk].stalled, []) { @resume(server, disk) }
+    }
+  }
+}
+
+// An operation that hung either carries on, however stale it is by now, or is lost.
+fn Simulation.resume(edit self, server: Size, disk: Size) {
+  if @rng.chance(0.5) { @door.lose(server, disk) }
+  is_request = @door.links[server][disk] is :request(_)
+  @travel(if is_request { :request_arrives(server, disk) } else { :reply_arrives(server, disk) })
+}
+
+fn Simulation.request_arrives(edit self, server: Size, disk: Size) {
+  if @drives[disk].faults > 0 { return @drives[disk].stalled.push(server) }
+  @door.perform(server, disk)
+  @travel(:reply_arrives(server, disk))
+}
+
+fn Simulation.reply_arrives(edit self, server: Size, disk: Size) {
+  if @drives[disk].faults > 0 { return @drives[disk].stalled.push(server) }
+  @door.deliver(server, disk)
+  if @door.decisions.get(@announcements.size) is some(decision) {
+    @announcements.push(Announcement { at: @now, decision })
+  }
+
+  @act(server)
+}
+
+// Lets a running server do all that it can.
+fn Simulation.act(edit self, server: Size) {
+  if @hosts[server].faults > 0 { return }
+  if @hosts[server].alarm is none and @door.servers[server].can_start_ballot() {
+    @set_alarm(server)
+  }
+
+  for disk in 0..@drives.size {
+    if @door.send(server, disk) { @travel(:request_arrives(server, disk)) }
+  }
+}
+
+// A server pauses for a random time before each ballot. The first pause is short, and only keeps
+// the last server from winning every tie. Later ones leave time for each rival to have a turn, or
+// they could outbid each other forever.
+fn Simulation.set_alarm(edit self, server: Size) {
+  turns = if @hosts[server].has_tried_ballot { @hosts.size } else { 1 }
+  pause = @rng.below(turns * longest_ballot(@hosts.size, @max_delay))
+  @hosts[server].alarm = @now + pause
+  @schedule(@now + pause, :wake(server))
+}
+
+// Each of a ballot's two phases makes a round trip for every server's block.
+fn longest_ballot(server_count: Size, max_delay: MaxDelay) -> Int { 4 * server_count * max_delay }
+
+fn Simulation.wake(edit self, server: Size) {
+  if @hosts[server].alarm != @now { return }  // A wipe has cleared this alarm.
+  @hosts[server] = Host { has_tried_ballot: true }
+  @door.start_ballot(server)
+  @act(server)
+}

@@ -1,0 +1,114 @@
+import ./night { DoorDrafts }
+
+type ServerCount = Int where 1 <= it <= 5
+type FewDisks = u16 where 1 <= it <= 5
+
+fn night_of(server_count: Size, disk_count: FewDisks, faults: [Fault]) -> Night {
+  Night {
+    disk_count,
+    servers: List.filled_by(server_count, id => "server {id}"),
+    doors: [DoorDrafts { name: "north", drafts: List.filled_by(server_count, id => "draft {id}") }],
+    faults,
+  }
+}
+
+fn Outcome.deciders(self) -> List<Size> {
+  @announcements.map(announcement => announcement.decision.vote.ballot.server)
+}
+
+fn Outcome.plans(self) -> Set<Plan> {
+  Set.of(@announcements.map(announcement => announcement.decision.vote.plan))
+}
+
+test "with no faults, every rival announces the same plan once" (
+  settings: Settings,
+  server_count: ServerCount,
+  disk_count: FewDisks,
+) {
+  outcome = run_door(night_of(server_count, disk_count, []), 0, settings)
+  expect outcome.deciders().sorted() == List.filled_by(server_count, id => id)
+  expect outcome.plans().size == 1
+}
+
+test "a lone server decides in the time that its operations take" {
+  faults: List<Fault> = [
+    Fault { target: :server(0), at: 0, lasts: none },
+    Fault { target: :server(2), at: 0, lasts: none },
+    Fault { target: :disk(1), at: 0, lasts: none },
+  ]
+  outcome = run_door(night_of(3, 3, faults), 0, Settings { max_delay: 1 })
+  [announcement] = outcome.announcements else panic("expected one announcement")
+
+  // It recalls its block, and then makes one write and two reads in each phase, at 2 ms each.
+  // Its pause before the ballot is shorter than those two phases.
+  expect 14 <= announcement.at < 14 + 12
+  expect announcement.decision.vote.plan == "draft 1"
+  expect announcement.decision.evidence.map(seen => seen is not none) == [true, false, true]
+}
+
+test "a disk stays down until the last of its overlapping faults ends" (seed: Int) {
+  faults: List<Fault> = [
+    Fault { target: :disk(0), at: 0, lasts: 5000 },
+    Fault { target: :disk(0), at: 10, lasts: 10 },
+  ]
+  outcome = run_door(night_of(2, 2, faults), 0, Settings { seed })
+  expect outcome.announcements.size == 2 and outcome.announcements[0].at > 5000
+}
+
+test "a server that's wiped after it decides finds the same plan again" (seed: Int) {
+  wipe = Fault { target: :server(1), at: 100_000, lasts: 0 }
+  outcome = run_door(night_of(2, 3, [wipe]), 0, Settings { seed })
+  expect outcome.deciders()[2..] == [1]
+  expect outcome.plans().size == 1
+}
+
+test "the latest and longest fault doesn't overflow the clock" {
+  fault = Fault { target: :server(0), at: u32.max_value(), lasts: u32.max_value() }
+  outcome = run_door(night_of(1, 1, [fault]), 0, Settings { max_delay: u16.max_value() })
+  expect outcome.announcements[1].at > 2 * Int(u32.max_value())
+}
+
+// The times are short, so that the faults land while ballots are under way.
+data ShortFault { is_disk: Bool, index: u8, at: u8, lasts: u8? }
+
+test "under any faults there's one plan at most, and each survivor gets it from a majority" (
+  seed: Int,
+  server_count: ServerCount,
+  disk_count: FewDisks,
+  short_faults: List<ShortFault>,
+) {
+  var faults = List<Fault>(), lost = Set<Target>()
+  for short in short_faults {
+    index = Int(short.index)
+    target: Target = if short.is_disk {
+      :disk(index % disk_count)
+    } else {
+      :server(index % server_count)
+    }
+
+    faults.push(Fault { target, at: short.at, lasts: short.lasts.map(lasts => u32(lasts)) })
+    if short.lasts is none { lost.add(target) }
+  }
+
+  outcome = run_door(night_of(server_count, disk_count, faults), 0, Settings { seed, max_delay: 4 })
+  expect outcome.plans().size <= 1
+  expect outcome.running_servers == server_count - lost.count(target => target is :server(_))
+  expect outcome.working_disks == disk_count - lost.count(target => target is :disk(_))
+  if outcome.working_disks > disk_count / 2 {
+    for server in 0..server_count {
+      expect lost.has(:server(server)) or outcome.deciders().has(server)
+    }
+  }
+}
+
+test "a seed repeats its run, and seeds differ in who wins" {
+  night = night_of(3, 3, [])
+  var winners = Set<Plan>()
+  for seed in 0..40 {
+    outcome = run_door(night, 0, Settings { seed })
+    expect outcome == run_door(night, 0, Settings { seed })
+    winners.add_all(outcome.plans())
+  }
+
+  expect winners.size == 3
+}
