@@ -1,0 +1,54 @@
+import ./blocks { Vote }
+import ./simulator { Announcement }
+
+const north = DoorDrafts { name: "north", drafts: ["fish", "peas", "milk"] }
+
+const sample = Night {
+  disk_count: 3,
+  servers: ["alder", "birch", "cedar"],
+  doors: [north],
+  faults: [],
+}
+
+fn voted(round: Size, server: Size) -> Block {
+  ballot = Ballot { round, server }
+  Block { ballot, vote: Vote { ballot, plan: "fish" } }
+}
+
+fn announcement(at: Int, own: Block, others_by_disk: [List<Block>?]) -> Announcement {
+  evidence = others_by_disk.map(seen => seen.map(others => Sighting { own, others }))
+  Announcement { at, decision: Decision { vote: own.vote else panic("no vote"), evidence } }
+}
+
+test "each block is shown with its disk and its owner" {
+  blank = Block.blank()
+  outbid = Block { ballot: Ballot { round: 1, server: 2 }, vote: none }
+  announcements: List<Announcement> = [
+    announcement(90, voted(2, 1), [some([voted(1, 0), blank]), none, some([blank, outbid])]),
+    announcement(250, voted(3, 2), []),
+  ]
+  expect describe(sample, north, Outcome { announcements, running_servers: 0, working_disks: 0 })
+    == """
+      Door north: fish
+        Chosen by birch at 90 ms, in ballot 2.birch.
+        On each disk that counted, birch wrote its block and then read the others:
+          disk  step   block of  ballot   vote
+          1     wrote  birch     2.birch  "fish" in 2.birch
+                read   alder     1.alder  "fish" in 1.alder
+                read   cedar     -        -
+          3     wrote  birch     2.birch  "fish" in 2.birch
+                read   alder     -        -
+                read   cedar     1.cedar  -
+        Confirmed by cedar at 250 ms, in ballot 3.cedar.
+
+      """
+}
+
+fn without_plan(running_servers: Size, working_disks: Size) -> Text {
+  describe(sample, north, Outcome { announcements: [], running_servers, working_disks })
+}
+
+test without_plan {
+  0, 3 => "Door north has no plan: every server has stopped.\n"
+  2, 1 => "Door north has no plan: it needs 2 of the 3 disks to respond, and has 1.\n"
+}
