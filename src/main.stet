@@ -13,6 +13,8 @@ data Options {
   file: cli.File?,           // the night's disks, plans and faults
   seed: Int = 1,             // the same seed repeats a run
   max_delay: MaxDelay = 10,  // the most milliseconds that a request or a reply takes
+  wipes: u16 = 0,            // wipe a random server's memory N times at each door
+  outages: u16 = 0,          // fail a random disk for a while N times at each door
 }
 
 Options is cli.Cli { file as "FILE" }
@@ -49,7 +51,13 @@ fn main() -> u8 {
     }
   }
 
-  settings = Settings { seed: options.seed, max_delay: options.max_delay }
+  settings = Settings {
+    seed: options.seed,
+    max_delay: options.max_delay,
+    wipes: options.wipes,
+    outages: options.outages,
+  }
+
   var is_complete = false
   io.with_stdout(print => is_complete = run_doors(tonight, settings, print)) catch e {
     return report_error(3, "the output is incomplete: {e.text()}")

@@ -43,6 +43,14 @@ test "a lone server chooses a plan for each door on two of three disks" with sce
   })
 }
 
+test "each option changes the run" with scenarios {
+  option = each("--seed 2", "--max-delay 50", "--wipes 9", "--outages 9")
+  with_tool(() => {
+    changed = run_command("night {option}")
+    expect changed.exit_code == 0 and changed.stdout != run_command("night").stdout
+  })
+}
+
 test "a door without a plan gives exit code 1" with scenarios {
   with_tool(() => {
     expect run_command("", input: "disks 2\nplan north alder fish\nfail 1 at 0") == CommandResult {

@@ -3,13 +3,14 @@
 import random
 import ./blocks { Plan }
 import ./door { Door }
-import ./night { Fault, Night, Target }
+import ./night { Night, Target }
 import ./server { Decision }
 
 // The most milliseconds that a request or a reply spends in the network.
 pub type MaxDelay = u16 where it >= 1
 
-pub data Settings { seed: Int = 1, max_delay: MaxDelay = 10 }
+// The wipes and outages come at random, on top of the night's own faults.
+pub data Settings { seed: Int = 1, max_delay: MaxDelay = 10, wipes: u16 = 0, outages: u16 = 0 }
 
 pub data Announcement { at: Int, decision: Decision }
 
@@ -45,7 +46,7 @@ type Simulation {
   announcements: List<Announcement> = [],
 }
 
-// Doors don't affect each other. They meet the same faults, but each has its own random delays.
+// Doors don't affect each other. Each meets the night's faults, and has random numbers of its own.
 pub fn run_door(night: Night, door_index: Size, settings: Settings) -> Outcome {
   var simulation = Simulation.new(
     night.doors[door_index].drafts,
@@ -53,7 +54,11 @@ pub fn run_door(night: Night, door_index: Size, settings: Settings) -> Outcome {
     settings.max_delay,
     random.stream(settings.seed, door_index),
   )
-  for fault in night.faults { simulation.schedule_fault(fault) }
+  for fault in night.faults {
+    simulation.schedule_downtime(fault.target, fault.at, fault.lasts)
+  }
+
+  simulation.schedule_random_faults(settings)
   for server in 0..night.servers.size { simulation.schedule(0, :boot(server)) }
   simulation.run()
 }
@@ -80,9 +85,28 @@ fn Simulation.schedule(edit self, at: Int, event: Event) {
   @scheduled_count += 1
 }
 
-fn Simulation.schedule_fault(edit self, fault: Fault) {
-  @schedule(fault.at, :go_down(fault.target))
-  if fault.lasts is some(lasts) { @schedule(Int(fault.at) + lasts, :come_up(fault.target)) }
+fn Simulation.schedule_downtime(edit self, target: Target, at: Int, lasts: Int?) {
+  @schedule(at, :go_down(target))
+  if lasts is some(length) { @schedule(at + length, :come_up(target)) }
+}
+
+// They're spread so that about two land in the time that a ballot can take, which lets ballots get
+// far enough to be worth interrupting. Each disk comes back, so these alone never stop a decision.
+fn Simulation.schedule_random_faults(edit self, settings: Settings) {
+  ballot = longest_ballot(@hosts.size, @max_delay)
+  span = ballot * (1 + (Int(settings.wipes) + settings.outages) / 2)
+  for _ in 0..settings.wipes {
+    at = @rng.below(span)
+    server = @rng.below(@hosts.size)
+    @schedule_downtime(:server(server), at, 0)
+  }
+
+  for _ in 0..settings.outages {
+    at = @rng.below(span)
+    disk = @rng.below(@drives.size)
+    lasts = @rng.between(1, ballot)
+    @schedule_downtime(:disk(disk), at, lasts)
+  }
 }
 
 fn Simulation.travel(edit self, event: Event) {

@@ -1,4 +1,4 @@
-import ./night { DoorDrafts }
+import ./night { DoorDrafts, Fault }
 
 type ServerCount = Int where 1 <= it <= 5
 type FewDisks = u16 where 1 <= it <= 5
@@ -21,11 +21,12 @@ fn Outcome.plans(self) -> Set<Plan> {
 }
 
 test "with no faults, every rival announces the same plan once" (
-  settings: Settings,
+  seed: Int,
+  max_delay: MaxDelay,
   server_count: ServerCount,
   disk_count: FewDisks,
 ) {
-  outcome = run_door(night_of(server_count, disk_count, []), 0, settings)
+  outcome = run_door(night_of(server_count, disk_count, []), 0, Settings { seed, max_delay })
   expect outcome.deciders().sorted() == List.filled_by(server_count, id => id)
   expect outcome.plans().size == 1
 }
@@ -111,4 +112,25 @@ test "a seed repeats its run, and seeds differ in who wins" {
   }
 
   expect winners.size == 3
+}
+
+type FewFaults = u16 where it <= 40
+
+test "through random wipes and outages, every server ends up with the same plan" (
+  seed: Int,
+  server_count: ServerCount,
+  disk_count: FewDisks,
+  wipes: FewFaults,
+  outages: FewFaults,
+) {
+  outcome = run_door(night_of(server_count, disk_count, []), 0, Settings { seed, wipes, outages })
+  expect outcome.plans().size == 1
+  expect Set.of(outcome.deciders()).size == server_count
+}
+
+test "random wipes make a server decide again, and an outage doesn't revive a failed disk" {
+  dead = Fault { target: :disk(0), at: 0, lasts: none }
+  outcome = run_door(night_of(1, 3, [dead]), 0, Settings { wipes: 100, outages: 100 })
+  expect outcome.announcements.size > 1
+  expect outcome.announcements.all(announcement => announcement.decision.evidence[0] is none)
 }
