@@ -15,6 +15,7 @@ data Options {
   max_delay: MaxDelay = 10,  // the most milliseconds that a request or a reply takes
   wipes: u16 = 0,            // wipe a random server's memory N times at each door
   outages: u16 = 0,          // fail a random disk for a while N times at each door
+  trace: Bool,               // also print every disk operation, fault and ballot
 }
 
 Options is cli.Cli { file as "FILE" }
@@ -26,6 +27,7 @@ fn run_doors(night: Night, settings: Settings, print: fn([u8]) fails io.Error) -
     outcome = simulator.run_door(night, index, settings)
     if outcome.announcements.is_empty() { is_complete = false }
     if index > 0 { print("\n") }
+    for entry in outcome.trace { print(report.trace_line(night, door, entry)) }
     print(report.describe(night, door, outcome))
   }
 
@@ -56,6 +58,7 @@ fn main() -> u8 {
     max_delay: options.max_delay,
     wipes: options.wipes,
     outages: options.outages,
+    keeps_trace: options.trace,
   }
 
   var is_complete = false

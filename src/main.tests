@@ -43,6 +43,27 @@ test "a lone server chooses a plan for each door on two of three disks" with sce
   })
 }
 
+test "a trace shows each step before the plan" with scenarios {
+  steps = """
+    north     0 ms  birch stops, and loses its memory
+    north     1 ms  alder reads alder's block on disk 1: blank
+    north     6 ms  alder starts ballot 1.alder
+    north     7 ms  alder writes on disk 1: ballot 1.alder, no vote
+    north     9 ms  alder reads birch's block on disk 1: blank
+    north    10 ms  alder proposes "fish" in 1.alder
+    north    11 ms  alder writes on disk 1: ballot 1.alder, vote "fish" in 1.alder
+    north    13 ms  alder reads birch's block on disk 1: blank
+    north    14 ms  alder chooses "fish" in 1.alder
+
+    """
+  input = "disks 1\nplan north alder fish\nplan north birch peas\nstop birch at 0"
+  with_tool(() => {
+    plan = run_command("--max-delay 1", input: input).stdout
+    expect run_command("--max-delay 1 --trace", input: input)
+      == CommandResult { stdout: steps + plan }
+  })
+}
+
 test "each option changes the run" with scenarios {
   option = each("--seed 2", "--max-delay 50", "--wipes 9", "--outages 9")
   with_tool(() => {

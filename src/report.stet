@@ -2,8 +2,8 @@
 import unicode
 import ./blocks { Ballot, Block }
 import ./night { DoorDrafts, Night }
-import ./server { Decision, Sighting }
-import ./simulator { Outcome }
+import ./server { Decision, Phase, Sighting }
+import ./simulator { Happening, Outcome, TraceEntry }
 
 // Shows the door's plan with the blocks behind its first announcement, or says why it has none.
 pub fn describe(night: Night, door: DoorDrafts, outcome: Outcome) -> Text {
@@ -57,6 +57,42 @@ fn sighting_rows(night: Night, decider: Size, disk: Size, sighting: Sighting) ->
 
 fn block_cells(night: Night, owner: Size, block: Block) -> List<Text> {
   [night.servers[owner], ballot_name(night, block.ballot), vote_text(night, block)]
+}
+
+// Shows one step on the way to a door's plan.
+pub fn trace_line(night: Night, door: DoorDrafts, entry: TraceEntry) -> Text {
+  time = "{entry.at}".pad_start(5)
+  "{door.name} {time} ms  {happening_text(night, entry.happening)}\n"
+}
+
+fn happening_text(night: Night, happening: Happening) -> Text {
+  names = night.servers
+  match happening {
+    :went_down(:server(id)) => "{names[id]} stops, and loses its memory"
+    :came_up(:server(id)) => "{names[id]} starts again"
+    :went_down(:disk(disk)) => "disk {disk + 1} stops responding"
+    :came_up(:disk(disk)) => "disk {disk + 1} responds again"
+    :wrote(id, disk, block) => "{names[id]} writes on disk {disk + 1}: {block_text(night, block)}"
+    :read(id, disk, owner, block) =>
+      "{names[id]} reads {names[owner]}'s block on disk {disk + 1}: {block_text(night, block)}"
+    :lost(id, disk) => "{names[id]}'s operation on disk {disk + 1} fails"
+    :entered(id, phase, block) => "{names[id]} {phase_text(night, phase, block)}"
+  }
+}
+
+fn phase_text(night: Night, phase: Phase, block: Block) -> Text {
+  match phase {
+    :idle => "is outbid by ballot {ballot_name(night, block.ballot)}"
+    :preparing => "starts ballot {ballot_name(night, block.ballot)}"
+    :proposing => "proposes {vote_text(night, block)}"
+    :decided => "chooses {vote_text(night, block)}"
+  }
+}
+
+fn block_text(night: Night, block: Block) -> Text {
+  if block == Block.blank() { return "blank" }
+  vote = if block.vote is none { "no vote" } else { "vote {vote_text(night, block)}" }
+  "ballot {ballot_name(night, block.ballot)}, {vote}"
 }
 
 fn vote_text(night: Night, block: Block) -> Text {

@@ -52,3 +52,15 @@ test without_plan {
   0, 3 => "Door north has no plan: every server has stopped.\n"
   2, 1 => "Door north has no plan: it needs 2 of the 3 disks to respond, and has 1.\n"
 }
+
+fn told(happening: Happening) -> Text { happening_text(sample, happening) }
+
+test told {
+  :went_down(:server(1))          => "birch stops, and loses its memory"
+  :came_up(:server(1))            => "birch starts again"
+  :went_down(:disk(0))            => "disk 1 stops responding"
+  :came_up(:disk(0))              => "disk 1 responds again"
+  :lost(2, 0)                     => "cedar's operation on disk 1 fails"
+  :read(2, 1, 0, Block.blank())   => "cedar reads alder's block on disk 2: blank"
+  :entered(0, :idle, voted(2, 1)) => "alder is outbid by ballot 2.birch"
+}

@@ -1,21 +1,42 @@
 // Plays one door through a night, in simulated time. It only chooses which of the door's steps
 // happens next, and all of the protocol is in those steps.
 import random
-import ./blocks { Plan }
+import ./blocks { Block, Plan }
 import ./door { Door }
 import ./night { Night, Target }
-import ./server { Decision }
+import ./server { Decision, Phase }
 
 // The most milliseconds that a request or a reply spends in the network.
 pub type MaxDelay = u16 where it >= 1
 
 // The wipes and outages come at random, on top of the night's own faults.
-pub data Settings { seed: Int = 1, max_delay: MaxDelay = 10, wipes: u16 = 0, outages: u16 = 0 }
+pub data Settings {
+  seed: Int = 1,
+  max_delay: MaxDelay = 10,
+  wipes: u16 = 0,
+  outages: u16 = 0,
+  keeps_trace: Bool = false,
+}
 
 pub data Announcement { at: Int, decision: Decision }
 
+pub type Happening =
+  | went_down(Target)
+  | came_up(Target)
+  | wrote(server: Size, disk: Size, block: Block)
+  | read(server: Size, disk: Size, owner: Size, block: Block)
+  | lost(server: Size, disk: Size)
+  | entered(server: Size, phase: Phase, block: Block)
+
+pub data TraceEntry { at: Int, happening: Happening }
+
 // What was announced, in order, and what was still working once nothing more could happen.
-pub data Outcome { announcements: List<Announcement>, running_servers: Size, working_disks: Size }
+pub data Outcome {
+  announcements: List<Announcement>,
+  running_servers: Size,
+  working_disks: Size,
+  trace: List<TraceEntry> = [],
+}
 
 type Event =
   | go_down(Target)
@@ -38,12 +59,13 @@ type Simulation {
   door: Door,
   hosts: List<Host>,
   drives: List<Drive>,
-  max_delay: MaxDelay,
+  settings: Settings,
   rng: random.Rng,
   now: Int = 0,
   events: Heap<Scheduled> = Heap(),
   scheduled_count: Int = 0,
   announcements: List<Announcement> = [],
+  trace: List<TraceEntry> = [],
 }
 
 // Doors don't affect each other. Each meets the night's faults, and has random numbers of its own.
@@ -51,14 +73,14 @@ pub fn run_door(night: Night, door_index: Size, settings: Settings) -> Outcome {
   var simulation = Simulation.new(
     night.doors[door_index].drafts,
     night.disk_count,
-    settings.max_delay,
+    settings,
     random.stream(settings.seed, door_index),
   )
   for fault in night.faults {
     simulation.schedule_downtime(fault.target, fault.at, fault.lasts)
   }
 
-  simulation.schedule_random_faults(settings)
+  simulation.schedule_random_faults()
   for server in 0..night.servers.size { simulation.schedule(0, :boot(server)) }
   simulation.run()
 }
@@ -66,14 +88,14 @@ pub fn run_door(night: Night, door_index: Size, settings: Settings) -> Outcome {
 fn Simulation.new(
   drafts: [Plan],
   disk_count: Size,
-  max_delay: MaxDelay,
+  settings: Settings,
   take rng: random.Rng,
 ) -> Simulation {
   Simulation {
     door: Door.new(drafts, disk_count),
     hosts: List.filled(drafts.size, Host {}),
     drives: List.filled(disk_count, Drive {}),
-    max_delay,
+    settings,
     rng,
   }
 }
@@ -92,16 +114,16 @@ fn Simulation.schedule_downtime(edit self, target: Target, at: Int, lasts: Int?)
 
 // They're spread so that about two land in the time that a ballot can take, which lets ballots get
 // far enough to be worth interrupting. Each disk comes back, so these alone never stop a decision.
-fn Simulation.schedule_random_faults(edit self, settings: Settings) {
-  ballot = longest_ballot(@hosts.size, @max_delay)
-  span = ballot * (1 + (Int(settings.wipes) + settings.outages) / 2)
-  for _ in 0..settings.wipes {
+fn Simulation.schedule_random_faults(edit self) {
+  ballot = longest_ballot(@hosts.size, @settings.max_delay)
+  span = ballot * (1 + (Int(@settings.wipes) + @settings.outages) / 2)
+  for _ in 0..@settings.wipes {
     at = @rng.below(span)
     server = @rng.below(@hosts.size)
     @schedule_downtime(:server(server), at, 0)
   }
 
-  for _ in 0..settings.outages {
+  for _ in 0..@settings.outages {
     at = @rng.below(span)
     disk = @rng.below(@drives.size)
     lasts = @rng.between(1, ballot)
@@ -110,7 +132,7 @@ fn Simulation.schedule_random_faults(edit self, settings: Settings) {
 }
 
 fn Simulation.travel(edit self, event: Event) {
-  delay = @rng.between(1, @max_delay)
+  delay = @rng.between(1, @settings.max_delay)
   @schedule(@now + delay, event)
 }
 
@@ -133,10 +155,27 @@ fn Simulation.run(edit self) -> Outcome {
     announcements: @announcements,
     running_servers: @hosts.count(host => host.faults == 0),
     working_disks: @drives.count(drive => drive.faults == 0),
+    trace: @trace,
+  }
+}
+
+fn Simulation.note(edit self, happening: Happening) {
+  if @settings.keeps_trace { @trace.push(TraceEntry { at: @now, happening }) }
+}
+
+fn Simulation.note_phase(edit self, server: Size) {
+  @note(:entered(server, @door.servers[server].phase, @door.servers[server].block))
+}
+
+fn Simulation.fault_count(self, target: Target) -> Int {
+  match target {
+    :server(server) => @hosts[server].faults
+    :disk(disk) => @drives[disk].faults
   }
 }
 
 fn Simulation.go_down(edit self, target: Target) {
+  if @fault_count(target) == 0 { @note(:went_down(target)) }
   match target {
     :server(server) => {
       @hosts[server] = Host { faults: @hosts[server].faults + 1 }
@@ -147,6 +186,7 @@ fn Simulation.go_down(edit self, target: Target) {
 }
 
 fn Simulation.come_up(edit self, target: Target) {
+  if @fault_count(target) == 1 { @note(:came_up(target)) }
   match target {
     :server(server) => {
       @hosts[server].faults -= 1
@@ -162,20 +202,32 @@ fn Simulation.come_up(edit self, target: Target) {
 
 // An operation that hung either carries on, however stale it is by now, or is lost.
 fn Simulation.resume(edit self, server: Size, disk: Size) {
-  if @rng.chance(0.5) { @door.lose(server, disk) }
+  if @rng.chance(0.5) {
+    @door.lose(server, disk)
+    @note(:lost(server, disk))
+  }
+
   is_request = @door.links[server][disk] is :request(_)
   @travel(if is_request { :request_arrives(server, disk) } else { :reply_arrives(server, disk) })
 }
 
 fn Simulation.request_arrives(edit self, server: Size, disk: Size) {
   if @drives[disk].faults > 0 { return @drives[disk].stalled.push(server) }
+  :request(request) = @door.links[server][disk] else panic("a request was on its way")
+  @note(match request {
+    :write(block) => :wrote(server, disk, block)
+    :read(owner) => :read(server, disk, owner, @door.disks[disk].blocks[owner])
+  })
+
   @door.perform(server, disk)
   @travel(:reply_arrives(server, disk))
 }
 
 fn Simulation.reply_arrives(edit self, server: Size, disk: Size) {
   if @drives[disk].faults > 0 { return @drives[disk].stalled.push(server) }
+  phase = @door.servers[server].phase
   @door.deliver(server, disk)
+  if @door.servers[server].phase != phase { @note_phase(server) }
   if @door.decisions.get(@announcements.size) is some(decision) {
     @announcements.push(Announcement { at: @now, decision })
   }
@@ -200,7 +252,7 @@ fn Simulation.act(edit self, server: Size) {
 // they could outbid each other forever.
 fn Simulation.set_alarm(edit self, server: Size) {
   turns = if @hosts[server].has_tried_ballot { @hosts.size } else { 1 }
-  pause = @rng.below(turns * longest_ballot(@hosts.size, @max_delay))
+  pause = @rng.below(turns * longest_ballot(@hosts.size, @settings.max_delay))
   @hosts[server].alarm = @now + pause
   @schedule(@now + pause, :wake(server))
 }
@@ -212,5 +264,6 @@ fn Simulation.wake(edit self, server: Size) {
   if @hosts[server].alarm != @now { return }  // A wipe has cleared this alarm.
   @hosts[server] = Host { has_tried_ballot: true }
   @door.start_ballot(server)
+  @note_phase(server)
   @act(server)
 }

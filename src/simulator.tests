@@ -134,3 +134,26 @@ test "random wipes make a server decide again, and an outage doesn't revive a fa
   expect outcome.announcements.size > 1
   expect outcome.announcements.all(announcement => announcement.decision.evidence[0] is none)
 }
+
+test "a trace doesn't change the run" (seed: Int) {
+  night = night_of(3, 3, [])
+  settings = Settings { seed, wipes: 5, outages: 5 }
+  traced = run_door(night, 0, Settings { ..settings, keeps_trace: true })
+  expect Outcome { ..traced, trace: [] } == run_door(night, 0, settings)
+}
+
+test "a disk does nothing while it's down, and nor does a stopped server" (seed: Int) {
+  faults: List<Fault> = [Fault { target: :server(0), at: 60, lasts: 200 }]
+  settings = Settings { seed, wipes: 5, outages: 10, keeps_trace: true }
+  var down = Set<Target>()
+  for entry in run_door(night_of(3, 3, faults), 0, settings).trace {
+    match entry.happening {
+      :went_down(target) => down.add(target)
+      :came_up(target) => down.retain(other => other != target)
+      :wrote(_, disk, _) | :read(_, disk, _, _) | :lost(_, disk) => expect not down.has(:disk(disk))
+      :entered(server, _, _) => expect not down.has(:server(server))
+    }
+  }
+
+  expect down.is_empty()
+}
