@@ -19,8 +19,22 @@ pub data Block { ballot: Ballot, vote: Vote? }
 // Real ballots start at round 1, so they're all above a blank block's.
 pub fn Block.blank() -> Block { Block { ballot: Ballot { round: 0, server: 0 }, vote: none } }
 
+// There's a vote, and it was cast in this ballot or a later one.
+pub spec fn reaches(vote: Vote?, ballot: Ballot) -> Bool {
+  vote is some(cast) and not cast.ballot.is_below(ballot)
+}
+
+// Neither its ballot nor its vote is older than the other block's.
+pub spec fn Block.covers(self, other: Block) -> Bool {
+  not @ballot.is_below(other.ballot) and if other.vote is some(vote) { reaches(@vote, vote.ballot) }
+}
+
 // Keeps the higher of the two ballots, and the later of the two votes.
 pub fn Block.learn(edit self, other: Block) {
+  claim @covers(old self) and @covers(other)
+  claim @ballot == old @ballot or @ballot == other.ballot
+  claim @vote == old @vote or @vote == other.vote
+
   if @ballot.is_below(other.ballot) { @ballot = other.ballot }
 
   theirs = other.vote else return

@@ -58,7 +58,12 @@ pub fn Door.lose(edit self, server: Size, disk: Size) {
 pub fn Door.deliver(edit self, server: Size, disk: Size) {
   :reply(reply) = copy @links[server][disk] else return
   @links[server][disk] = :idle
-  if @servers[server].receive(disk, reply) is some(decision) { @decisions.push(decision) }
+  @servers[server].receive(disk, reply)
+  @advance(server)
+}
+
+fn Door.advance(edit self, server: Size) {
+  if @servers[server].advance() is some(decision) { @decisions.push(decision) }
 }
 
 // The server forgets everything but its draft. What it has already sent is still on its way.

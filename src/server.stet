@@ -72,15 +72,18 @@ pub fn Server.send(edit self, disk: Size) -> Request? {
 }
 
 // Handles the end of an operation. A failed one is simply sent again.
-pub fn Server.receive(edit self, disk: Size, reply: Reply) -> Decision? {
-  if not @visits[disk].is_waiting or @phase is :decided { return none }
+pub fn Server.receive(edit self, disk: Size, reply: Reply) {
+  if not @visits[disk].is_waiting or @phase is :decided { return }
 
   @visits[disk].record(reply)
   if reply is :read(block) {
     if @block.ballot.is_below(block.ballot) { @phase = :idle }
     @block.learn(block)
   }
+}
 
+// Ends the phase if a majority of the disks count. The host calls this after each reply.
+pub fn Server.advance(edit self) -> Decision? {
   if not @is_in_ballot() or not @has_majority() { return none }
   if @phase is :preparing {
     @propose()

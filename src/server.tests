@@ -10,14 +10,19 @@ fn vote(round: Size, server: Size, plan: Str) -> Vote {
 
 const blank = Block.blank()
 
+fn Server.hear(edit self, disk: Size, reply: Reply) -> Decision? {
+  @receive(disk, reply)
+  @advance()
+}
+
 fn Server.expect_read(edit self, disk: Size, owner: Size, found: Block) -> ignorable Decision? {
   expect @send(disk) == :read(owner)
-  @receive(disk, :read(found))
+  @hear(disk, :read(found))
 }
 
 fn Server.expect_write(edit self, disk: Size, own: Block) {
   expect @send(disk) == :write(own)
-  expect @receive(disk, :written(own)) is none
+  expect @hear(disk, :written(own)) is none
 }
 
 fn Server.expect_visit(edit self, disk: Size, own: Block) -> ignorable Decision? {
@@ -105,7 +110,7 @@ test "a rival's higher ballot ends the attempt, even in its very last read" {
 test "a failed operation is sent again" {
   var server = started()
   expect server.send(0) == :write(block(1, 1))
-  expect server.receive(0, :failed) is none
+  expect server.hear(0, :failed) is none
   server.expect_write(0, block(1, 1))
 }
 
@@ -115,12 +120,12 @@ test "a late reply from the first phase doesn't count in the second" {
   expect server.send(2) == :write(block(1, 1))
   for disk in 0..2 { server.expect_visit(disk, block(1, 1)) }
 
-  expect server.receive(2, :written(block(1, 1))) is none
+  expect server.hear(2, :written(block(1, 1))) is none
   server.expect_write(2, block(1, 1, vote(1, 1, "fish")))
 }
 
 test "a late reply from before a wipe isn't taken for the server's own block" {
   var server = Server.new(1, 3, 3, "fish")
-  expect server.receive(0, :read(blank)) is none
+  expect server.hear(0, :read(blank)) is none
   expect server.send(0) == :read(1)
 }
