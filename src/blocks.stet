@@ -7,6 +7,8 @@ pub data Ballot { round: Size, server: Size }
 
 // Ballots are ordered by round, and the server breaks a tie.
 pub fn Ballot.is_below(self, other: Ballot) -> Bool {
+  claim result == ((@round, @server) < (other.round, other.server))
+
   @round < other.round or (@round == other.round and @server < other.server)
 }
 

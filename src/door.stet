@@ -3,26 +3,90 @@
 // Each method is one thing that can happen, and does nothing if it can't happen yet. The caller
 // chooses their order, so a delay, a failed disk or a stopped server is just a call that it puts
 // off or never makes. Servers have no links to each other.
-import ./blocks { Plan }
+part proofs/door
+
+import ./blocks { Ballot, Block, Plan, Vote, reaches }
 import ./disk { Disk, Reply, Request }
-import ./server { Decision, Server }
+import ./server { Decision, Server, Sighting, Visit }
 
 // The connection between one server and one disk, which carries one operation at a time.
 pub type Link = idle | request(Request) | reply(Reply)
 
 pub type Door {
+  pub readonly drafts: List<Plan>,
   pub readonly servers: List<Server>,
   pub readonly disks: List<Disk>,
   // Indexed by server, and then by disk.
   pub readonly links: List<List<Link>>,
   // Every choice that a server has announced, even if it was wiped afterward.
   pub readonly decisions: List<Decision>,
+  proposals: ProofOnly<Proposals> = proof_only(SpecMap<Ballot, Proposal>()),
+}
+  // A door never gets two different plans.
+  claim every one in @decisions {
+    every other in @decisions { one.vote.plan == other.vote.plan }
+  }
+  // A chosen plan is one of the drafts.
+  claim every decision in @decisions { @drafts.has(decision.vote.plan) }
+  // Every decision comes with the blocks that justify it.
+  claim every decision in @decisions { is_justified(decision, @drafts.size, @disks.size) }
+  // No decision is withdrawn, and no block on a disk goes back to an older ballot or vote.
+  claim every method {
+    @drafts == old @drafts
+      and (old @decisions).is_prefix_of(@decisions)
+      and have_advanced(old @disks, @disks)
+  }
+  // The rest is what the proof needs. proofs/door.stet explains it.
+  claim @servers.size == @drafts.size and @links.size == @drafts.size
+  claim every row in @links { row.size == @disks.size }
+  claim every id, server in @servers {
+    server.id == id
+      and server.server_count == @drafts.size
+      and server.visits.size == @disks.size
+      and server.draft == @drafts[id]
+      and is_sound_server(@proposals, server)
+  }
+  claim every disk in @disks {
+    disk.blocks.size == @drafts.size and is_sound_disk(@proposals, disk)
+  }
+  claim every id, server in @servers {
+    every at, disk in @disks {
+      is_sound_link(@proposals, server, server.visits[at], @links[id][at], disk)
+    }
+  }
+  claim are_backed(@proposals, @disks)
+  claim are_inherited(@proposals, @drafts)
+  claim every decision in @decisions {
+    is_proposed(@proposals, decision.vote) and is_accepted(@disks, decision.vote.ballot)
+  }
+
+// On more than half of the disks, the server's own block holds the vote, and it has a block for
+// every other server, none of which has a higher ballot.
+pub spec fn is_justified(decision: Decision, server_count: Int, disk_count: Int) -> Bool {
+  ballot = decision.vote.ballot
+  decision.evidence.size == disk_count
+    and 2 * decision.evidence.count(seen => seen is not none) > disk_count
+    and every seen in decision.evidence {
+      if seen is some(sighting) {
+        sighting.own == Block { ballot, vote: decision.vote }
+          and sighting.others.size == server_count - 1
+          and every block in sighting.others { not ballot.is_below(block.ballot) }
+      }
+    }
+}
+
+pub spec fn have_advanced(before: [Disk], after: [Disk]) -> Bool {
+  after.size == before.size and every at, disk in before {
+    after[at].blocks.size == disk.blocks.size
+      and every owner, block in disk.blocks { after[at].blocks[owner].covers(block) }
+  }
 }
 
 // There's one server for each draft.
 pub fn Door.new(drafts: [Plan], disk_count: Size) -> Door {
   server_count = drafts.size
   Door {
+    drafts,
     servers: List.filled_by(
       server_count,
       id => Server.new(id, server_count, disk_count, drafts[id]),
@@ -33,7 +97,20 @@ pub fn Door.new(drafts: [Plan], disk_count: Size) -> Door {
   }
 }
 
-pub fn Door.start_ballot(edit self, server: Size) { @servers[server].start_ballot() }
+pub fn Door.start_ballot(edit self, server: Size) {
+  require server < @servers.size
+
+  spec before = @servers[server]
+  prove every used: Ballot {
+    if before.can_start_ballot() and @proposals.has(used) and used.server == server {
+      not before.block.ballot.is_below(used)
+    }
+  } by {
+    recalls_its_ballots(@proposals, before, @disks, used)
+  }
+
+  @servers[server].start_ballot()
+}
 
 // The server sends its next request to the disk. Returns whether it sent one.
 pub fn Door.send(edit self, server: Size, disk: Size) -> ignorable Bool {
@@ -63,10 +140,22 @@ pub fn Door.deliver(edit self, server: Size, disk: Size) {
 }
 
 fn Door.advance(edit self, server: Size) {
-  if @servers[server].advance() is some(decision) { @decisions.push(decision) }
+  require server < @servers.size
+
+  spec before = @servers[server]
+  proof phase_ends(@proposals, before, @disks)
+  if @servers[server].advance() is some(decision) {
+    prove every earlier in @decisions { earlier.vote.plan == decision.vote.plan } by {
+      accepted_votes_agree(@proposals, @disks, @drafts, earlier.vote, decision.vote)
+    }
+
+    @decisions.push(decision)
+  }
+
+  @proposals = proof_only(noting_proposal(@proposals, before, @servers[server]))
 }
 
 // The server forgets everything but its draft. What it has already sent is still on its way.
 pub fn Door.wipe(edit self, server: Size) {
-  @servers[server] = Server.new(server, @servers.size, @disks.size, @servers[server].draft)
+  @servers[server] = Server.new(server, @servers.size, @disks.size, @drafts[server])
 }

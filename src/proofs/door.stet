@@ -1,0 +1,302 @@
+// Why a door never gets two plans. The argument treats each disk as an acceptor in ordinary Paxos.
+//
+// A disk *accepts* a ballot if its proposal is written there before any higher ballot is. A server
+// can't see that directly. But blocks never go back, so if it finds no higher ballot after its
+// write, there was none before it. So a decision's ballot is accepted by a majority of the disks.
+//
+// A disk *backs* a proposal if it holds that ballot or a higher one, so that it can't accept a
+// lower one any more, and the proposer knew of a vote at least as late as each lower ballot that it
+// did accept. The first phase leaves a proposal backed by a majority.
+//
+// Two majorities share a disk. So a proposal that's above a decision inherits a vote that isn't
+// below that decision, and by induction that vote has the same plan.
+part of door
+
+// `inherited` is the latest vote that the proposer knew of when its first phase ended.
+data Proposal { plan: Plan, inherited: Vote? }
+
+// Every proposal that has been made, even if no disk or server has it any more.
+type Proposals = SpecMap<Ballot, Proposal>
+
+spec fn noting_proposal(proposals: Proposals, before: Server, after: Server) -> Proposals {
+  if before.phase is :preparing and after.phase is :proposing and after.block.vote is some(vote) {
+    proposals.with_entry(vote.ballot, Proposal { plan: vote.plan, inherited: before.block.vote })
+  } else {
+    proposals
+  }
+}
+
+spec fn is_proposed(proposals: Proposals, vote: Vote) -> Bool {
+  proposals.get(vote.ballot) is some(proposal) and proposal.plan == vote.plan
+}
+
+// Every vote comes from a proposal.
+spec fn is_sound_block(proposals: Proposals, block: Block) -> Bool {
+  if block.vote is some(vote) {
+    is_proposed(proposals, vote) and not block.ballot.is_below(vote.ballot)
+  }
+}
+
+// An accepted ballot can still be found, in its server's block.
+spec fn is_sound_disk(proposals: Proposals, disk: Disk) -> Bool {
+  (every block in disk.blocks { is_sound_block(proposals, block) })
+    and every ballot in disk.accepted {
+      ballot.server < disk.blocks.size and reaches(disk.blocks[ballot.server].vote, ballot)
+    }
+}
+
+// A server only uses its own ballots, and never proposes twice in one, even across a wipe.
+spec fn is_sound_server(proposals: Proposals, server: Server) -> Bool {
+  ballot = server.block.ballot
+  is_sound_block(proposals, server.block) and match server.phase {
+    :preparing => ballot.server == server.id and every used: Ballot {
+      if proposals.has(used) and used.server == server.id { used.is_below(ballot) }
+    }
+    :proposing => ballot.server == server.id and reaches(server.block.vote, ballot)
+    :idle | :decided => true
+  }
+}
+
+spec fn is_active(server: Server) -> Bool { server.phase is :preparing | :proposing }
+
+// Where the owner's block comes among the ones that the reader reads.
+spec fn position(reader: Int, owner: Int) -> Int {
+  if owner < reader { owner } else { owner - 1 }
+}
+
+// The server knows of the lower ballots that the disk accepted from the owners it has read so far.
+// `extra` is the vote in a reply that's still on its way.
+spec fn is_up_to_date(server: Server, disk: Disk, read_count: Int, extra: Vote?) -> Bool {
+  every accepted in disk.accepted {
+    if accepted.server != server.id
+        and position(server.id, accepted.server) < read_count
+        and accepted.is_below(server.block.ballot) {
+      reaches(server.block.vote, accepted) or reaches(extra, accepted)
+    }
+  }
+}
+
+spec fn is_accepted_or_will_see_rival(server: Server, disk: Disk, read_count: Int) -> Bool {
+  disk.accepted.has(server.block.ballot) or any owner, block in disk.blocks {
+    owner != server.id
+      and position(server.id, owner) >= read_count
+      and server.block.ballot.is_below(block.ballot)
+  }
+}
+
+// What holds once the server's write has landed, and the disk has answered this many of its reads.
+spec fn has_visited(server: Server, disk: Disk, own: Block, read_count: Int, extra: Vote?) -> Bool {
+  not disk.blocks[server.id].ballot.is_below(server.block.ballot)
+    and is_up_to_date(server, disk, read_count, extra)
+    and if server.phase is :proposing {
+      own == server.block and is_accepted_or_will_see_rival(server, disk, read_count)
+    }
+}
+
+spec fn is_sound_visit(server: Server, visit: Visit, disk: Disk) -> Bool {
+  (if visit.is_recalled { server.block.covers(disk.blocks[server.id]) })
+    and if visit.sighting is some(sighting) {
+      visit.is_recalled
+        and if is_active(server) {
+          has_visited(server, disk, sighting.own, sighting.others.size, none)
+            and every block in sighting.others { not server.block.ballot.is_below(block.ballot) }
+        }
+    }
+}
+
+// An operation that's under way keeps the visit sound when it ends. A write can't take its block
+// back even if its server has been wiped since.
+spec fn is_sound_link(
+  proposals: Proposals,
+  server: Server,
+  visit: Visit,
+  link: Link,
+  disk: Disk,
+) -> Bool {
+  server.id < disk.blocks.size and is_sound_visit(server, visit, disk) and match link {
+    :idle | :reply(:failed) => true
+    :request(:write(block)) => is_sound_block(proposals, block)
+      and block.covers(disk.blocks[server.id])
+      and (if visit.is_recalled { server.block.covers(block) })
+      and if visit.is_waiting {
+        visit.is_recalled
+          and (if is_active(server) { block.ballot == server.block.ballot })
+          and if server.phase is :proposing { block == server.block }
+      }
+    :request(:read(owner)) => if visit.is_waiting {
+      match visit.sighting {
+        some(sighting) => owner != server.id and position(server.id, owner) == sighting.others.size
+        none => owner == server.id
+      }
+    }
+    :reply(:written(block)) => if visit.is_waiting {
+      visit.is_recalled and if is_active(server) { has_visited(server, disk, block, 0, none) }
+    }
+    :reply(:read(block)) => is_sound_block(proposals, block)
+      and if visit.is_waiting {
+        match visit.sighting {
+          some(sighting) => if is_active(server)
+              and not server.block.ballot.is_below(block.ballot) {
+            has_visited(server, disk, sighting.own, sighting.others.size + 1, block.vote)
+          }
+          none => block.covers(disk.blocks[server.id])
+        }
+      }
+  }
+}
+
+spec fn backs(disk: Disk, ballot: Ballot, inherited: Vote?) -> Bool {
+  ballot.server < disk.blocks.size
+    and not disk.blocks[ballot.server].ballot.is_below(ballot)
+    and every accepted in disk.accepted {
+      if accepted.is_below(ballot) { reaches(inherited, accepted) }
+    }
+}
+
+spec fn is_backed(disks: [Disk], ballot: Ballot, inherited: Vote?) -> Bool {
+  2 * disks.count(disk => backs(disk, ballot, inherited)) > disks.size
+}
+
+spec fn is_accepted(disks: [Disk], ballot: Ballot) -> Bool {
+  2 * disks.count(disk => disk.accepted.has(ballot)) > disks.size
+}
+
+spec fn are_backed(proposals: Proposals, disks: [Disk]) -> Bool {
+  every ballot: Ballot {
+    if proposals.get(ballot) is some(proposal) { is_backed(disks, ballot, proposal.inherited) }
+  }
+}
+
+// A proposal has a draft's plan, and if it inherited a vote, it has that vote's plan.
+spec fn are_inherited(proposals: Proposals, drafts: [Plan]) -> Bool {
+  every ballot: Ballot {
+    if proposals.get(ballot) is some(proposal) {
+      drafts.has(proposal.plan)
+        and if proposal.inherited is some(vote) {
+          is_proposed(proposals, vote)
+            and vote.plan == proposal.plan
+            and vote.ballot.is_below(ballot)
+        }
+    }
+  }
+}
+
+proof fn count_at_most<A: Exact, B: Exact>(xs: [A], ys: [B], f: fn(A) -> Bool, g: fn(B) -> Bool) {
+  require xs.size == ys.size
+  require every at in 0..xs.size {
+    if f(xs[at]) { g(ys[at]) }
+  }
+
+  claim xs.count(f) <= ys.count(g)
+
+  if xs.size > 0 { count_at_most(xs[..xs.size - 1], ys[..ys.size - 1], f, g) }
+}
+
+spec fn are_sound_visits(server: Server, disks: [Disk]) -> Bool {
+  server.visits.size == disks.size and server.id < server.server_count and every at, disk in disks {
+    disk.blocks.size == server.server_count and is_sound_visit(server, server.visits[at], disk)
+  }
+}
+
+spec fn has_counted_majority(server: Server) -> Bool {
+  2 * server.visits.count(visit => visit.counts(server.server_count)) > server.visits.size
+}
+
+// A disk that counts backs the ballot in the first phase, and has accepted it in the second.
+proof fn phase_ends(proposals: Proposals, server: Server, disks: [Disk]) {
+  require is_sound_server(proposals, server)
+  require are_sound_visits(server, disks), every disk in disks { is_sound_disk(proposals, disk) }
+  claim if has_counted_majority(server) and server.phase is :preparing {
+    is_backed(disks, server.block.ballot, server.block.vote)
+  }
+
+  claim if has_counted_majority(server) and server.phase is :proposing {
+    is_accepted(disks, server.block.ballot)
+  }
+
+  if server.phase is :preparing {
+    count_at_most(
+      server.visits,
+      disks,
+      visit => visit.counts(server.server_count),
+      disk => backs(disk, server.block.ballot, server.block.vote),
+    )
+  }
+
+  if server.phase is :proposing {
+    count_at_most(
+      server.visits,
+      disks,
+      visit => visit.counts(server.server_count),
+      disk => disk.accepted.has(server.block.ballot),
+    )
+  }
+}
+
+// One of the disks that the server recalled its block from backs each of its old proposals.
+proof fn recalls_its_ballots(proposals: Proposals, server: Server, disks: [Disk], used: Ballot) {
+  require are_sound_visits(server, disks), are_backed(proposals, disks)
+  require proposals.has(used), used.server == server.id
+  require 2 * server.visits.count(visit => visit.is_recalled) > server.visits.size
+  claim not server.block.ballot.is_below(used)
+
+  if proposals.get(used) is some(proposal) and server.block.ballot.is_below(used) {
+    count_at_most(
+      server.visits,
+      disks,
+      visit => visit.is_recalled,
+      disk => not backs(disk, used, proposal.inherited),
+    )
+    counts_overlap(
+      disks,
+      disk => backs(disk, used, proposal.inherited),
+      disk => not backs(disk, used, proposal.inherited),
+    )
+  }
+}
+
+// Once a majority has accepted a ballot, every later proposal has the same plan.
+proof fn later_votes_agree(
+  proposals: Proposals,
+  disks: [Disk],
+  drafts: [Plan],
+  chosen: Vote,
+  later: Vote,
+) {
+  require are_backed(proposals, disks), are_inherited(proposals, drafts)
+  require is_proposed(proposals, chosen), is_accepted(disks, chosen.ballot)
+  require is_proposed(proposals, later), not later.ballot.is_below(chosen.ballot)
+  claim later.plan == chosen.plan
+  decreases (later.ballot.round, later.ballot.server)
+
+  if later.ballot != chosen.ballot and proposals.get(later.ballot) is some(proposal) {
+    counts_overlap(
+      disks,
+      disk => disk.accepted.has(chosen.ballot),
+      disk => backs(disk, later.ballot, proposal.inherited),
+    )
+    prove reaches(proposal.inherited, chosen.ballot)
+    if proposal.inherited is some(vote) {
+      later_votes_agree(proposals, disks, drafts, chosen, vote)
+    }
+  }
+}
+
+proof fn accepted_votes_agree(
+  proposals: Proposals,
+  disks: [Disk],
+  drafts: [Plan],
+  a: Vote,
+  b: Vote,
+) {
+  require are_backed(proposals, disks), are_inherited(proposals, drafts)
+  require is_proposed(proposals, a), is_accepted(disks, a.ballot)
+  require is_proposed(proposals, b), is_accepted(disks, b.ballot)
+  claim a.plan == b.plan
+
+  if a.ballot.is_below(b.ballot) {
+    later_votes_agree(proposals, disks, drafts, a, b)
+  } else {
+    later_votes_agree(proposals, disks, drafts, b, a)
+  }
+}
