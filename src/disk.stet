@@ -7,11 +7,15 @@ pub type Request = read(owner: Size) | write(Block)
 // An operation that failed may or may not have been carried out.
 pub type Reply = read(Block) | written(Block) | failed
 
+pub data Reading { reader: Size, owner: Size, block: Block }
+
 pub type Disk {
   pub readonly blocks: List<Block>,
   // The ballots whose proposals were written here before any higher ballot was. These are what an
   // acceptor would have accepted in ordinary Paxos.
   pub readonly accepted: ProofOnly<List<Ballot>> = proof_only([]),
+  // What each server has read here since its latest write.
+  pub readonly readings: ProofOnly<List<Reading>> = proof_only([]),
 }
 
 // Whether this write is its sender's proposal, and no higher ballot is on the disk yet.
@@ -28,11 +32,16 @@ pub fn Disk.new(server_count: Size) -> Disk {
 
 pub fn Disk.perform(edit self, sender: Size, request: Request) -> Reply {
   match request {
-    :read(owner) => :read(@blocks[owner])
+    :read(owner) => {
+      block = @blocks[owner]
+      @readings = proof_only(@readings + [Reading { reader: sender, owner, block }])
+      :read(block)
+    }
     :write(block) => {
       @accepted = proof_only(
         if accepts(@blocks, sender, block) { @accepted + [block.ballot] } else { @accepted },
       )
+      @readings = proof_only(@readings.filter(reading => reading.reader != sender))
       @blocks[sender] = block
       :written(block)
     }

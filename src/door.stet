@@ -30,6 +30,10 @@ pub type Door {
   claim every decision in @decisions { @drafts.has(decision.vote.plan) }
   // Every decision comes with the blocks that justify it.
   claim every decision in @decisions { is_justified(decision, @drafts.size, @disks.size) }
+  // When a decision is made, each disk that counts has had the server's write and then its reads.
+  claim every method {
+    every at in (old @decisions.size)..@decisions.size { is_witnessed(@decisions[at], @disks) }
+  }
   // No decision is withdrawn, and no block on a disk goes back to an older ballot or vote.
   claim every method {
     @drafts == old @drafts
@@ -54,6 +58,11 @@ pub type Door {
       is_sound_link(@proposals, server, server.visits[at], @links[id][at], disk)
     }
   }
+  claim every id, server in @servers {
+    every at, disk in @disks {
+      is_true_to_disk(server, server.visits[at], @links[id][at], disk)
+    }
+  }
   claim are_backed(@proposals, @disks)
   claim are_inherited(@proposals, @drafts)
   claim every decision in @decisions {
@@ -73,6 +82,29 @@ pub spec fn is_justified(decision: Decision, server_count: Int, disk_count: Int)
           and every block in sighting.others { not ballot.is_below(block.ballot) }
       }
     }
+}
+
+pub spec fn is_witnessed(decision: Decision, disks: [Disk]) -> Bool {
+  decision.evidence.size == disks.size and every at, seen in decision.evidence {
+    if seen is some(sighting) {
+      wrote_then_read(decision.vote.ballot.server, sighting, disks[at])
+    }
+  }
+}
+
+// The server's own block on the disk is the sighting's, and since writing it, the server has read
+// each of the sighting's other blocks from its owner's place there.
+pub spec fn wrote_then_read(reader: Size, sighting: Sighting, disk: Disk) -> Bool {
+  disk.blocks.get(reader) == sighting.own
+    and every at, block in sighting.others { has_read(disk, reader, at, block) }
+}
+
+// `at` is a position among the servers other than the reader.
+pub spec fn has_read(disk: Disk, reader: Size, at: Int, block: Block) -> Bool {
+  owner = if at < reader { at } else { at + 1 }
+  any reading in disk.readings {
+    reading.reader == reader and reading.owner == owner and reading.block == block
+  }
 }
 
 pub spec fn have_advanced(before: [Disk], after: [Disk]) -> Bool {

@@ -145,6 +145,24 @@ spec fn is_sound_link(
   }
 }
 
+// During a ballot, what a server has noted of a disk, or is about to, is what happened there.
+spec fn is_true_to_disk(server: Server, visit: Visit, link: Link, disk: Disk) -> Bool {
+  if is_active(server) {
+    match visit.sighting {
+      some(sighting) => wrote_then_read(server.id, sighting, disk) and match link {
+        :request(:write(_)) | :reply(:written(_)) => false
+        :reply(:read(block)) => if visit.is_waiting {
+          has_read(disk, server.id, sighting.others.size, block)
+        }
+        :idle | :request(:read(_)) | :reply(:failed) => true
+      }
+      none => if visit.is_waiting and link is :reply(:written(own)) {
+        disk.blocks.get(server.id) == own
+      }
+    }
+  }
+}
+
 spec fn backs(disk: Disk, ballot: Ballot, inherited: Vote?) -> Bool {
   ballot.server < disk.blocks.size
     and not disk.blocks[ballot.server].ballot.is_below(ballot)
