@@ -138,6 +138,7 @@ pub fn Door.start_ballot(edit self, server: Size) {
       not before.block.ballot.is_below(used)
     }
   } by {
+    // So the new ballot is above all that the server has proposed in, even before a wipe.
     recalls_its_ballots(@proposals, before, @disks, used)
   }
 

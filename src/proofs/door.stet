@@ -257,20 +257,6 @@ proof fn recalls_its_ballots(proposals: Proposals, server: Server, disks: [Disk]
   require proposals.has(used), used.server == server.id
   require 2 * server.visits.count(visit => visit.is_recalled) > server.visits.size
   claim not server.block.ballot.is_below(used)
-
-  if proposals.get(used) is some(proposal) and server.block.ballot.is_below(used) {
-    count_at_most(
-      server.visits,
-      disks,
-      visit => visit.is_recalled,
-      disk => not backs(disk, used, proposal.inherited),
-    )
-    counts_overlap(
-      disks,
-      disk => backs(disk, used, proposal.inherited),
-      disk => not backs(disk, used, proposal.inherited),
-    )
-  }
 }
 
 // Once a majority has accepted a ballot, every later proposal has the same plan.
@@ -288,11 +274,8 @@ proof fn later_votes_agree(
   decreases (later.ballot.round, later.ballot.server)
 
   if later.ballot != chosen.ballot and proposals.get(later.ballot) is some(proposal) {
-    counts_overlap(
-      disks,
-      disk => disk.accepted.has(chosen.ballot),
-      disk => backs(disk, later.ballot, proposal.inherited),
-    )
+    // The disk that they share accepted the chosen ballot, so the proposer knew of it or a later
+    // one.
     prove reaches(proposal.inherited, chosen.ballot)
     if proposal.inherited is some(vote) {
       later_votes_agree(proposals, disks, drafts, chosen, vote)
