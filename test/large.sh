@@ -1,0 +1,37 @@
+#!/bin/sh
+# Runs large nights through the built program, $PROGRAM, and checks what it prints.
+set -eu
+
+# night SERVERS DISKS DOORS
+night() {
+  awk -v servers="$1" -v disks="$2" -v doors="$3" 'BEGIN {
+    print "disks", disks
+    for (door = 0; door < doors; door++)
+      for (server = 0; server < servers; server++)
+        print "plan", "door" door, "server" server, "draft-" door "-" server
+  }'
+}
+
+# expect_plans DOORS: each door in the trace has one plan, however often it's chosen, and it's a
+# draft for that door.
+expect_plans() {
+  awk '$5 == "chooses" { print $1, $6 }' out | sort -u > chosen
+  count=$(grep -c '^door\([0-9]*\) "draft-\1-[0-9]*"$' chosen)
+  doors=$(cut -d ' ' -f 1 chosen | sort -u | wc -l)
+  if [ "$count" -ne "$1" ] || [ "$doors" -ne "$1" ] || [ "$(wc -l < chosen)" -ne "$1" ]; then
+    echo "expected one plan for each of $1 doors, but got $count plans for $doors"
+    exit 1
+  fi
+}
+
+night 5 5 300 | "$PROGRAM" --trace --wipes 20 --outages 20 > out
+expect_plans 300
+
+night 100 5 1 | "$PROGRAM" --trace > out
+expect_plans 1
+
+night 3 1000 1 | "$PROGRAM" --trace > out
+expect_plans 1
+
+night 2 3 1 | "$PROGRAM" --trace --wipes 65535 --outages 65535 --max-delay 65535 > out
+expect_plans 1
