@@ -31,6 +31,10 @@ pub fn Disk.new(server_count: Size) -> Disk {
 }
 
 pub fn Disk.perform(edit self, sender: Size, request: Request) -> Reply {
+  // A server can't change another's block.
+  claim @blocks.size == old @blocks.size
+  claim every owner, block in old @blocks { owner == sender or @blocks[owner] == block }
+
   match request {
     :read(owner) => {
       block = @blocks[owner]

@@ -116,6 +116,8 @@ pub spec fn have_advanced(before: [Disk], after: [Disk]) -> Bool {
 
 // There's one server for each draft.
 pub fn Door.new(drafts: [Plan], disk_count: Size) -> Door {
+  claim result.drafts == drafts and result.disks.size == disk_count and result.decisions.is_empty()
+
   server_count = drafts.size
   Door {
     drafts,
