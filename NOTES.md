@@ -12,3 +12,15 @@
 4. A disk counts only after the server has written its own block there and then read all the others.
 5. A plan is chosen only when a majority of all the disks count, and the blocks that are printed with it are the ones that the server wrote and read there.
 6. A server writes only its own block, and never replaces it with an older ballot or vote, even after a wipe.
+
+## Other rules
+- Each door is simulated separately, with its own blocks and delays. The night's faults hit every door at the same times, and random faults differ by door.
+- A wiped server reads its own block back from a majority of the disks before it starts a ballot. Unlike in the Disk Paxos paper, it also reads it from any other disk before it first writes there. That's what keeps rule 6.
+- A block holds the latest vote that its server knew of, which may be another server's.
+- Every running server finds the plan by a ballot of its own, and does so again after a wipe. The first to finish is printed with its blocks, and the later ones as "Confirmed by".
+- Ballots of the same round are ordered by where their servers first appear in the `plan` lines, with the last one highest.
+- An operation on a disk that's down hangs. If the disk comes back, the operation either carries on or fails and is sent again, with equal chances.
+- A server or a disk with overlapping faults is down until the last of them ends.
+- A run ends when nothing more can happen. "Has no plan" means that no server announced one. A vote may still be on the disks, and a later ballot may have to choose it.
+- Door and server names are single words, and case matters. Runs of spaces in a plan become one space, and control characters are refused.
+- The number of disks, `--max-delay`, `--wipes` and `--outages` are 16-bit numbers, up to 65,535. A fault's time and length are 32-bit, up to about 49 days. Larger ones are refused.

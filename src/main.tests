@@ -43,6 +43,16 @@ test "a lone server chooses a plan for each door on two of three disks" with sce
   })
 }
 
+const example: [u8] = embed "../examples/lone-server.txt"
+
+test "in the README's example, birch chooses the plan that cedar left on the disks" with scenarios {
+  with_tool(() => {
+    scenarios.write_file("example", example)
+    expect run_command("example --seed 8").stdout
+      .starts_with("Door north: ice cream only\n  Chosen by birch at 270 ms, in ballot 2.birch.\n")
+  })
+}
+
 test "a trace shows each step before the plan" with scenarios {
   steps = """
     north     0 ms  birch stops, and loses its memory
