@@ -82,12 +82,36 @@ test "each option changes the run" with scenarios {
   })
 }
 
+test "--wipes only hits servers, and --outages only hits disks" with scenarios {
+  input = "disks 3\nplan north alder fish\nplan south alder milk"
+  with_tool(() => {
+    wiped = run_command("--trace --wipes 3", input: input).stdout
+    expect wiped.count("loses its memory") == 2 * 3 and not wiped.contains("stops responding")
+
+    failed = run_command("--trace --outages 1", input: input).stdout
+    expect failed.count("stops responding") == 2 and not failed.contains("loses its memory")
+  })
+}
+
 test "a door without a plan gives exit code 1" with scenarios {
   with_tool(() => {
     expect run_command("", input: "disks 2\nplan north alder fish\nfail 1 at 0") == CommandResult {
       exit_code: 1,
       stdout: "Door north has no plan: it needs 2 of the 2 disks to respond, and has 1.\n",
     }
+  })
+}
+
+test "any one door without a plan gives exit code 1, and the others still get theirs"
+    with scenarios {
+  // Whether alder finishes a door before it stops depends on its pause there.
+  input = "disks 1\nplan a alder fish\nplan b alder milk\nplan c alder eggs\nstop alder at 9"
+  (seed, unplanned) = each((6, "a"), (1, "b"), (18, "c"))
+  with_tool(() => {
+    result = run_command("--max-delay 1 --seed {seed}", input: input)
+    expect result.exit_code == 1
+    expect result.stdout.count("Chosen by alder") == 2
+    expect result.stdout.contains("Door {unplanned} has no plan: every server has stopped.\n")
   })
 }
 

@@ -28,6 +28,11 @@ END
 expect_exit 0 "$PROGRAM" night
 expect_text out 'Door north: peas'
 
+if [ -w /dev/full ]; then
+  expect_exit 3 sh -c '"$PROGRAM" night > /dev/full'
+  expect_text err 'the output is incomplete'
+fi
+
 echo 'fail 3 at 0' >> night
 expect_exit 1 "$PROGRAM" < night
 expect_text out 'Door north has no plan'
