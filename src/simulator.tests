@@ -56,6 +56,15 @@ test "a disk stays down until the last of its overlapping faults ends" (seed: In
   expect outcome.announcements.size == 2 and outcome.announcements[0].at > 5000
 }
 
+test "a server stays stopped until the last of its overlapping faults ends" (seed: Int) {
+  faults: List<Fault> = [
+    Fault { target: :server(0), at: 3, lasts: 5000 },
+    Fault { target: :server(0), at: 10, lasts: 10 },
+  ]
+  outcome = run_door(night_of(1, 1, faults), 0, Settings { seed })
+  expect outcome.announcements.size == 1 and outcome.announcements[0].at > 5003
+}
+
 test "a server that's wiped after it decides finds the same plan again" (seed: Int) {
   wipe = Fault { target: :server(1), at: 100_000, lasts: 0 }
   outcome = run_door(night_of(2, 3, [wipe]), 0, Settings { seed })
@@ -156,4 +165,64 @@ test "a disk does nothing while it's down, and nor does a stopped server" (seed:
   }
 
   expect down.is_empty()
+}
+
+// One server on one disk, where every request and reply takes 1 ms.
+fn lone_run(seed: Int, faults: [Fault]) -> Outcome {
+  run_door(night_of(1, 1, faults), 0, Settings { seed, max_delay: 1, keeps_trace: true })
+}
+
+fn Outcome.loss_count(self) -> Size { @trace.count(entry => entry.happening is :lost(_, _)) }
+
+test "a disk that fails doesn't send the reply that it was about to" (seed: Int) {
+  decided_at = lone_run(seed, []).announcements[0].at
+  for_good = Fault { target: :disk(0), at: u32(decided_at), lasts: none }
+  expect lone_run(seed, [for_good]).announcements.is_empty()
+
+  // The reply takes 1 ms more once the disk is back. If it's lost, so does each half of a retry.
+  outcome = lone_run(seed, [Fault { ..for_good, lasts: 100 }])
+  expect outcome.announcements[0].at == decided_at + 100 + 1 + 2 * outcome.loss_count()
+}
+
+test "about half of the operations that hang are lost, and are then sent again" {
+  // The server's first request arrives at 1 ms, and its reply at 2 ms.
+  outage = Fault { target: :disk(0), at: each(1, 2), lasts: 100 }
+  var loss_count = 0
+  for seed in 0..200 {
+    outcome = lone_run(seed, [outage])
+    expect outcome.deciders() == [0]
+    loss_count += outcome.loss_count()
+
+    // Only a read that was carried out before it was lost happens twice.
+    reads = outcome.trace.count(entry => entry.happening is :read(_, _, _, _))
+    expect reads == if outage.at == 2 { 1 + outcome.loss_count() } else { 1 }
+  }
+
+  expect 80 <= loss_count <= 120
+}
+
+test "a request takes any time from 1 ms to the longest delay" {
+  var delays = Set<Int>()
+  for seed in 0..50 {
+    settings = Settings { seed, max_delay: 4, keeps_trace: true }
+    delays.add(run_door(night_of(1, 1, []), 0, settings).trace[0].at)
+  }
+
+  expect delays == Set.of([1, 2, 3, 4])
+}
+
+test "a wiped server has to read its block back" (seed: Int) {
+  outcome = lone_run(seed, [Fault { target: :server(0), at: 100, lasts: 0 }])
+  recalls = outcome.trace.filter(entry => entry.happening is :read(0, 0, 0, _))
+  expect recalls.map(entry => entry.at) == [1, 101]
+}
+
+test "random faults reach every server and every disk" {
+  settings = Settings { wipes: 30, outages: 30, keeps_trace: true }
+  var targets = Set<Target>()
+  for entry in run_door(night_of(3, 4, []), 0, settings).trace {
+    if entry.happening is :went_down(target) { targets.add(target) }
+  }
+
+  expect targets.size == 3 + 4
 }
