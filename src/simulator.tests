@@ -226,3 +226,57 @@ test "random faults reach every server and every disk" {
 
   expect targets.size == 3 + 4
 }
+
+// Agreement is only at risk once two different plans have been proposed, and faults at random times
+// seldom bring that about. So the tests below aim theirs.
+
+data Proposal { at: Int, server: Size, plan: Plan }
+
+fn Outcome.proposals(self) -> List<Proposal> {
+  @trace.filter_map(entry => {
+    :entered(server, :proposing, block) = entry.happening else return none
+    Proposal { at: entry.at, server, plan: try block.vote?.plan }
+  })
+}
+
+// Cuts off each of the first few proposals while its writes are on their way: its server stops, and
+// most disks fail, each for a time of its own. A new fault doesn't change what came before it, so
+// each run shows where to aim the next.
+fn run_with_ambushes(seed: Int, server_count: Size, disk_count: FewDisks) -> Outcome {
+  settings = Settings { seed, max_delay: 3, keeps_trace: true }
+  var rng = random.new(seed), night = night_of(server_count, disk_count, [])
+  for ambushed in 0..server_count {
+    proposal = run_door(night, 0, settings).proposals()[ambushed]
+    at = u32(proposal.at + 1)
+    night.faults.push(Fault { target: :server(proposal.server), at, lasts: 2000 })
+    for disk in 0..Int(disk_count) {
+      if rng.chance(0.9) {
+        night.faults.push(Fault { target: :disk(disk), at, lasts: u32(rng.between(5, 1000)) })
+      }
+    }
+  }
+
+  run_door(night, 0, settings)
+}
+
+test "when rival plans are proposed, every server still announces the same one" {
+  shapes: List<(Size, FewDisks)> = [(2, 1), (2, 3), (3, 3), (4, 4), (3, 5)]
+  var contested = 0, overruled = 0
+  for seed in 0..500 {
+    (server_count, disk_count) = shapes[seed % shapes.size]
+    outcome = run_with_ambushes(seed, server_count, disk_count)
+    [chosen] = outcome.plans().keys() else panic("expected one plan, with seed {seed}")
+    expect Set.of(outcome.deciders()).size == server_count
+
+    if outcome.proposals().any(proposal => proposal.plan != chosen) { contested += 1 }
+    if outcome.trace.any(entry => reads_other_plan(entry.happening, chosen)) { overruled += 1 }
+  }
+
+  // The runs have to reach two plans, and in some, a server has to read a vote for the loser.
+  expect contested >= 100
+  expect overruled >= 30
+}
+
+fn reads_other_plan(happening: Happening, plan: Plan) -> Bool {
+  happening is :read(_, _, _, block) and block.vote is some(vote) and vote.plan != plan
+}
