@@ -1,7 +1,7 @@
 // An adversary takes a door's steps in any order, while an auditor watches the disks.
 import random
 import ./blocks { Ballot, Block }
-import ./server { Sighting }
+import ./server { Phase, Sighting }
 
 type ServerCount = Int where 1 <= it <= 4
 type DiskCount = Int where 1 <= it <= 5
@@ -10,7 +10,13 @@ type DiskCount = Int where 1 <= it <= 5
 data Operation { is_write: Bool, owner: Size, block: Block }
 
 // The auditor's checks come from the spec's words, and call none of the servers' rules.
-type Audit { door: Door, drafts: List<Plan>, history: Map<(Size, Size), List<Operation>> }
+type Audit {
+  door: Door,
+  drafts: List<Plan>,
+  history: Map<(Size, Size), List<Operation>>,
+  // Every plan that has been on a disk.
+  written: Set<Plan> = Set(),
+}
 
 fn Audit.new(server_count: Size, disk_count: Size) -> Audit {
   drafts = List.filled_by(server_count, id => "draft {id}")
@@ -32,6 +38,7 @@ fn Audit.perform(edit self, server: Size, disk: Size) {
 
   owner = if request is :read(other) { other } else { server }
   block = @door.disks[disk].blocks[owner]
+  if block.vote is some(vote) { @written.add(vote.plan) }
   @history.get_or_insert((server, disk), [])
     .push(Operation { is_write: request is :write(_), owner, block })
 }
@@ -100,10 +107,37 @@ fn Audit.disturb(edit self, edit rng: random.Rng, turns: Size) {
 }
 
 // Runs one server on these disks, for long enough to be outbid by each block and then finish.
-fn Audit.run_alone(edit self, server: Size, disks: [Int]) {
+fn Audit.run_alone(edit self, server: Size, disks: [Int], until: Phase? = none) {
   for _ in 0..(@drafts.size + 2) * (@drafts.size + 2) * (disks.size + 2) {
     @door.start_ballot(server)
-    for disk in disks { @finish_operation(server, disk) }
+    for disk in disks {
+      @finish_operation(server, disk)
+      if @door.servers[server].phase == until { return }
+    }
+  }
+}
+
+fn Audit.draw_majority(self, edit rng: random.Rng) -> List<Int> {
+  rng.sample(List.filled_by(@door.disks.size, disk => disk), @door.disks.size / 2 + 1)
+}
+
+// Lets one server after another get as far as a proposal, and then cuts it off. Its write lands on
+// some disks, is lost on others, and is left on its way to the rest.
+fn Audit.leave_proposals(edit self, edit rng: random.Rng) {
+  for turn in 0..rng.between(2, 2 * @drafts.size) {
+    server = turn % @drafts.size
+    @door.wipe(server)
+    @run_alone(server, @draw_majority(edit rng), until: :proposing)
+    expect @door.servers[server].phase == :proposing
+
+    for disk in 0..@door.disks.size {
+      @door.send(server, disk)
+      match rng.below(4) {
+        0 => @perform(server, disk)
+        1 => @door.lose(server, disk)
+        else => {}
+      }
+    }
   }
 }
 
@@ -116,10 +150,29 @@ test "whatever happened before, each server alone gets the same plan from any ma
   audit.disturb(edit rng, rng.below(30))
 
   for server in 0..server_count {
-    majority = rng.sample(List.filled_by(disk_count, disk => disk), disk_count / 2 + 1)
-    audit.run_alone(server, majority)
+    audit.run_alone(server, audit.draw_majority(edit rng))
     expect audit.door.servers[server].phase == :decided
   }
+}
+
+// Random steps alone seldom put two plans on the disks, which is when agreement is at risk.
+test "with rival plans on the disks, each server alone still gets the same one" {
+  shapes: List<(Size, Size)> = [(2, 1), (2, 3), (3, 3), (4, 4), (3, 5)]
+  var contested = 0
+  for seed in 0..500 {
+    (server_count, disk_count) = shapes[seed % shapes.size]
+    var rng = random.new(seed), audit = Audit.new(server_count, disk_count)
+    audit.leave_proposals(edit rng)
+    audit.disturb(edit rng, rng.below(4))
+    for server in 0..server_count {
+      audit.run_alone(server, audit.draw_majority(edit rng))
+      expect audit.door.servers[server].phase == :decided
+    }
+
+    if audit.written.size > 1 { contested += 1 }
+  }
+
+  expect contested >= 250
 }
 
 test "half of the disks are never enough" (
