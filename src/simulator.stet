@@ -2,7 +2,7 @@
 // happens next, and all of the protocol is in those steps.
 import random
 import ./blocks { Block, Plan }
-import ./door { Door }
+import ./door { Door, have_advanced, is_justified }
 import ./night { Night, Target }
 import ./server { Decision, Phase }
 
@@ -67,9 +67,34 @@ type Simulation {
   announcements: List<Announcement> = [],
   trace: List<TraceEntry> = [],
 }
+  // It announces exactly the door's decisions, in order.
+  claim are_announced(@announcements, @door.decisions)
+  // It never starts the door afresh, or takes back a decision or a block.
+  claim every method {
+    @door.drafts == old @door.drafts
+      and (old @door.decisions).is_prefix_of(@door.decisions)
+      and have_advanced(old @door.disks, @door.disks)
+  }
+
+spec fn are_announced(announcements: [Announcement], decisions: [Decision]) -> Bool {
+  announcements.size == decisions.size
+    and every at, announcement in announcements { announcement.decision == decisions[at] }
+}
+
+// Every announcement has the same plan, which is one of these drafts, and has blocks to justify it.
+pub spec fn Outcome.is_agreed(self, drafts: [Plan], disk_count: Int) -> Bool {
+  every one in @announcements {
+    drafts.has(one.decision.vote.plan)
+      and is_justified(one.decision, drafts.size, disk_count)
+      and every other in @announcements { one.decision.vote.plan == other.decision.vote.plan }
+  }
+}
 
 // Doors don't affect each other. Each meets the night's faults, and has random numbers of its own.
 pub fn run_door(night: Night, door_index: Size, settings: Settings) -> Outcome {
+  claim result.is_agreed(night.doors[door_index].drafts, night.disk_count)
+  claim any Simulation.run(_) returned outcome { outcome == result }
+
   var simulation = Simulation.new(
     night.doors[door_index].drafts,
     night.disk_count,
@@ -139,6 +164,8 @@ fn Simulation.travel(edit self, event: Event) {
 // A server that has decided falls silent, and one that can't reach enough disks waits for them, so
 // the events run out.
 fn Simulation.run(edit self) -> Outcome {
+  claim are_announced(result.announcements, @door.decisions)
+
   while @events.pop(is_sooner) is some(next) {
     @now = next.at
     match next.event {
@@ -212,6 +239,9 @@ fn Simulation.resume(edit self, server: Size, disk: Size) {
 }
 
 fn Simulation.request_arrives(edit self, server: Size, disk: Size) {
+  // A disk that's down carries out no request.
+  claim if old @drives[disk].faults > 0 { identical(@door, old @door) }
+
   if @drives[disk].faults > 0 { return @drives[disk].stalled.push(server) }
   :request(request) = @door.links[server][disk] else panic("a request was on its way")
   @note(match request {
@@ -224,14 +254,17 @@ fn Simulation.request_arrives(edit self, server: Size, disk: Size) {
 }
 
 fn Simulation.reply_arrives(edit self, server: Size, disk: Size) {
+  // A disk that's down sends no reply.
+  claim if old @drives[disk].faults > 0 { identical(@door, old @door) }
+
   if @drives[disk].faults > 0 { return @drives[disk].stalled.push(server) }
   phase = @door.servers[server].phase
   @door.deliver(server, disk)
-  if @door.servers[server].phase != phase { @note_phase(server) }
   if @door.decisions.get(@announcements.size) is some(decision) {
     @announcements.push(Announcement { at: @now, decision })
   }
 
+  if @door.servers[server].phase != phase { @note_phase(server) }
   @act(server)
 }
 
