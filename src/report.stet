@@ -2,28 +2,52 @@
 import unicode
 import ./blocks { Ballot, Block }
 import ./night { DoorDrafts, Night }
-import ./server { Decision, Phase, Sighting }
-import ./simulator { Happening, Outcome, TraceEntry }
+import ./server { Decision, Phase }
+import ./simulator { Announcement, Happening, Outcome, TraceEntry }
 
 // Shows the door's plan with the blocks behind its first announcement, or says why it has none.
 pub fn describe(night: Night, door: DoorDrafts, outcome: Outcome) -> Text {
+  proved require outcome.is_agreed(door.drafts, night.disk_count)
+
+  // The plan in the heading is that of every announcement, so each later one really confirms it.
+  claim every announcement in outcome.announcements {
+    result.starts_with("Door {door.name}: {announcement.decision.vote.plan}\n")
+  }
+
+  claim if outcome.announcements.is_empty() { result.starts_with("Door {door.name} has no plan: ") }
+
+  // The rest is the first announcement with its blocks, and then a line for each later one.
+  claim if outcome.announcements.first() is some(first) {
+    result
+      == "Door {door.name}: {first.decision.vote.plan}\n".bytes
+        + justification(night, first).bytes
+        + outcome.announcements[1..].flat_map(later => confirmation(night, later).bytes)
+  }
+
   first = outcome.announcements.first()
     else return "Door {door.name} has no plan: {obstacle(night, outcome)}.\n"
 
-  vote = first.decision.vote
-  server = night.servers[vote.ballot.server]
-  var text = "Door {door.name}: {vote.plan}\n"
-  text.add("  Chosen by {server} at {first.at} ms, in ballot {ballot_name(night, vote.ballot)}.\n")
+  var text = "Door {door.name}: {first.decision.vote.plan}\n"
+  text.add(justification(night, first))
+  for later in outcome.announcements[1..] { text.add(confirmation(night, later)) }
+  text
+}
+
+fn justification(night: Night, first: Announcement) -> Text {
+  claim any evidence_rows(decision) returned _ { decision == first.decision }
+
+  ballot = first.decision.vote.ballot
+  server = night.servers[ballot.server]
+  var text = "  Chosen by {server} at {first.at} ms, in ballot {ballot_name(night, ballot)}.\n"
   text.add("  On each disk that counted, {server} wrote its block and then read the others:\n")
   for line in evidence_table(night, first.decision).lines() { text.add("    {line}\n") }
-
-  for later in outcome.announcements[1..] {
-    ballot = later.decision.vote.ballot
-    text.add("  Confirmed by {night.servers[ballot.server]} at {later.at} ms, ")
-    text.add("in ballot {ballot_name(night, ballot)}.\n")
-  }
-
   text
+}
+
+fn confirmation(night: Night, later: Announcement) -> Text {
+  ballot = later.decision.vote.ballot
+  server = night.servers[ballot.server]
+  "  Confirmed by {server} at {later.at} ms, in ballot {ballot_name(night, ballot)}.\n"
 }
 
 fn obstacle(night: Night, outcome: Outcome) -> Text {
@@ -36,20 +60,55 @@ fn obstacle(night: Night, outcome: Outcome) -> Text {
 }
 
 fn evidence_table(night: Night, decision: Decision) -> Text {
-  var rows: List<List<Text>> = [["disk", "step", "block of", "ballot", "vote"]]
-  for disk, seen in decision.evidence {
-    if seen is some(sighting) {
-      rows.append(sighting_rows(night, decision.vote.ballot.server, disk, sighting))
-    }
+  var cells: List<List<Text>> = [["disk", "step", "block of", "ballot", "vote"]]
+  for row in evidence_rows(decision) {
+    step: List<Text> = if row.is_write { ["{row.disk + 1}", "wrote"] } else { ["", "read"] }
+    cells.push(step + block_cells(night, row.owner, row.block))
   }
 
-  unicode.format_table(rows, [])
+  unicode.format_table(cells, [])
 }
 
-fn sighting_rows(night: Night, decider: Size, disk: Size, sighting: Sighting) -> List<List<Text>> {
-  var rows: List<List<Text>> = [["{disk + 1}", "wrote"] + block_cells(night, decider, sighting.own)]
-  for position, block in sighting.others {
-    rows.push(["", "read"] + block_cells(night, server.other_server(decider, position), block))
+// One block that a server wrote or read on its way to a decision.
+data Row { disk: Size, is_write: Bool, owner: Size, block: Block }
+
+spec fn has_row(decision: Decision, row: Row) -> Bool {
+  decider = decision.vote.ballot.server
+  decision.evidence.get(row.disk) is some(some(sighting))
+    and row.is_write == (row.owner == decider)
+    and if row.is_write {
+      sighting.own == row.block
+    } else {
+      sighting.others.get(if row.owner < decider { row.owner } else { row.owner - 1 }) == row.block
+    }
+}
+
+// Whether the row is listed before the read at this position on this disk.
+spec fn comes_before(row: Row, disk: Int, decider: Int, position: Int) -> Bool {
+  next_owner = if position < decider { position } else { position + 1 }
+  row.disk < disk or (row.disk == disk and (row.is_write or row.owner < next_owner))
+}
+
+fn evidence_rows(decision: Decision) -> List<Row> {
+  // The rows are exactly the decision's blocks, each under its own disk and owner.
+  claim every row: Row { result.has(row) == has_row(decision, row) }
+
+  decider = decision.vote.ballot.server
+  var rows = List<Row>()
+  for disk, seen in decision.evidence {
+    invariant every row: Row {
+      rows.has(row) == (has_row(decision, row) and row.disk < disk)
+    }
+
+    sighting = seen else continue
+    rows.push(Row { disk, is_write: true, owner: decider, block: sighting.own })
+    for position, block in sighting.others {
+      invariant every row: Row {
+        rows.has(row) == (has_row(decision, row) and comes_before(row, disk, decider, position))
+      }
+
+      rows.push(Row { disk, is_write: false, owner: server.other_server(decider, position), block })
+    }
   }
 
   rows

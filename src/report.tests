@@ -1,5 +1,5 @@
 import ./blocks { Vote }
-import ./simulator { Announcement }
+import ./server { Sighting }
 
 const north = DoorDrafts { name: "north", drafts: ["fish", "peas", "milk"] }
 
