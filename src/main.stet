@@ -22,6 +22,24 @@ Options is cli.Cli { file as "FILE" }
 
 // Returns whether every door got a plan.
 fn run_doors(night: Night, settings: Settings, print: fn([u8]) fails io.Error) -> Bool {
+  claim if succeeds {
+    result == every simulator.run_door(_, _, _) returned outcome { outcome.announcements.size > 0 }
+  }
+
+  // Each door is simulated once, in order, and is described with its own outcome.
+  claim if succeeds { report.describe.calls.size == night.doors.size }
+  claim before simulator.run_door(played, index, given) {
+    played == night and given == settings and index == report.describe.calls.size
+  }
+
+  claim before report.describe(shown, door, outcome) {
+    shown == night
+      and last simulator.run_door(_, index, _) returned found
+      and index == report.describe.calls.size
+      and found == outcome
+      and night.doors.get(index) == door
+  }
+
   var is_complete = true
   for index, door in night.doors {
     outcome = simulator.run_door(night, index, settings)
@@ -45,6 +63,36 @@ fn report_error(exit_code: u8, message: Str) -> u8 {
 }
 
 fn main() -> u8 {
+  // The exit code says whether every door got a plan, unless the output was lost.
+  claim every run_doors(_, _, _) returned is_complete {
+    result == 3 or result == if is_complete { 0 } else { 1 }
+  }
+
+  // It simulates the night that it read, with the options that it was given.
+  claim before run_doors(tonight, settings, _) {
+    (any read_night(_) returned given { given == tonight })
+      and any cli.read<Options>(_, _, _, _, _) returned options {
+        settings.seed == options.seed
+          and settings.max_delay == options.max_delay
+          and settings.wipes == options.wipes
+          and settings.outages == options.outages
+          and settings.keeps_trace == options.trace
+      }
+  }
+
+  // It prints each door's description, and between them only blank lines and traces.
+  claim if result != 3 {
+    after report.describe(_, _, _) returned text {
+      any Stdout.write(data) returned _ { data == text.bytes }
+    }
+  }
+
+  claim before Stdout.write(data) {
+    data == ['\n']
+      or (last report.describe(_, _, _) returned text and data == text.bytes)
+      or (last report.trace_line(_, _, _) returned line and data == line.bytes)
+  }
+
   options = cli.read<Options>("doorplans") catch e { return cli.report(e) }
   tonight = read_night(options.file) catch e {
     return match e {
