@@ -3,7 +3,7 @@
 // Each method is one thing that can happen, and does nothing if it can't happen yet. The caller
 // chooses their order, so a delay, a failed disk or a stopped server is just a call that it puts
 // off or never makes. Servers have no links to each other.
-part proofs/door
+part proofs/door, proofs/progress
 
 import ./blocks { Ballot, Block, Plan, Vote, reaches }
 import ./disk { Disk, Reply, Request }
@@ -68,6 +68,8 @@ pub type Door {
   claim every decision in @decisions {
     is_proposed(@proposals, decision.vote) and is_accepted(@disks, decision.vote.ballot)
   }
+  // This is for the proof that a plan does get chosen, in proofs/progress.stet.
+  claim every server in @servers { is_caught_up(server, @decisions) }
 
 // On more than half of the disks, the server's own block holds the vote, and it has a block for
 // every other server, none of which has a higher ballot.
@@ -114,6 +116,15 @@ pub spec fn have_advanced(before: [Disk], after: [Disk]) -> Bool {
   }
 }
 
+pub spec fn has_announced(decisions: [Decision], server: Int) -> Bool {
+  any decision in decisions { decision.vote.ballot.server == server }
+}
+
+// The server has no operation under way on the disk, and none to send there.
+pub spec fn Door.is_quiet(self, server: Size, disk: Int) -> Bool {
+  @links[server][disk] is :idle and not @servers[server].has_request(disk)
+}
+
 // There's one server for each draft.
 pub fn Door.new(drafts: [Plan], disk_count: Size) -> Door {
   claim result.drafts == drafts and result.disks.size == disk_count and result.decisions.is_empty()
@@ -149,6 +160,8 @@ pub fn Door.start_ballot(edit self, server: Size) {
 
 // The server sends its next request to the disk. Returns whether it sent one.
 pub fn Door.send(edit self, server: Size, disk: Size) -> ignorable Bool {
+  claim result == (old @links[server][disk] is :idle and (old @servers[server]).has_request(disk))
+
   if @links[server][disk] is not :idle { return false }
   request = @servers[server].send(disk) else return false
   @links[server][disk] = :request(request)
@@ -171,11 +184,6 @@ pub fn Door.deliver(edit self, server: Size, disk: Size) {
   :reply(reply) = copy @links[server][disk] else return
   @links[server][disk] = :idle
   @servers[server].receive(disk, reply)
-  @advance(server)
-}
-
-fn Door.advance(edit self, server: Size) {
-  require server < @servers.size
 
   spec before = @servers[server]
   proof phase_ends(@proposals, before, @disks)

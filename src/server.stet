@@ -63,6 +63,16 @@ pub fn Server.start_ballot(edit self) {
   @begin(:preparing)
 }
 
+// Whether it still needs something from this disk.
+pub spec fn Server.has_request(self, disk: Int) -> Bool {
+  visit = @visits[disk]
+  match @phase {
+    :idle => not visit.is_recalled
+    :preparing | :proposing => not visit.is_recalled or not visit.counts(@server_count)
+    :decided => false
+  }
+}
+
 // Returns the operation to send to a disk next, if there is one. The host only asks when no
 // earlier operation is under way there, even one from before a wipe.
 pub fn Server.send(edit self, disk: Size) -> Request? {
