@@ -70,6 +70,9 @@ pub type Door {
   }
   // This is for the proof that a plan does get chosen, in proofs/progress.stet.
   claim every server in @servers { is_caught_up(server, @decisions) }
+  claim every id, server in @servers {
+    every at, visit in server.visits { is_useful(visit, @links[id][at], @drafts.size) }
+  }
 
 // On more than half of the disks, the server's own block holds the vote, and it has a block for
 // every other server, none of which has a higher ballot.

@@ -155,6 +155,27 @@ test "whatever happened before, each server alone gets the same plan from any ma
   }
 }
 
+type ManyServers = Int where 1 <= it <= 8
+type ManyDisks = Int where 1 <= it <= 12
+
+test "in any order of its steps, a lone server decides if and only if a majority responds" (
+  seed: Int,
+  server_count: ManyServers,
+  disk_count: ManyDisks,
+) {
+  var rng = random.new(seed), audit = Audit.new(server_count, disk_count)
+  audit.disturb(edit rng, rng.below(6))
+
+  server = rng.below(server_count)
+  responds = List.filled_by(disk_count, _ => rng.chance(0.7))
+  earlier = audit.door.decisions.size
+  audit.door.wipe(server)
+  run_alone(edit audit.door, server, responds, (_, steps) => rng.below(steps.size))
+
+  has_majority = responds.count(is_up => is_up) > disk_count / 2
+  expect audit.door.decisions.size == earlier + Int(has_majority)
+}
+
 // Random steps alone seldom put two plans on the disks, which is when agreement is at risk.
 test "with rival plans on the disks, each server alone still gets the same one" {
   shapes: List<(Size, Size)> = [(2, 1), (2, 3), (3, 3), (4, 4), (3, 5)]
