@@ -31,6 +31,9 @@ pub fn Disk.new(server_count: Size) -> Disk {
 }
 
 pub fn Disk.perform(edit self, sender: Size, request: Request) -> Reply {
+  require sender < @blocks.size
+  require if request is :read(owner) { owner < @blocks.size }
+
   // A server can't change another's block.
   claim @blocks.size == old @blocks.size
   claim every owner, block in old @blocks { owner == sender or @blocks[owner] == block }

@@ -7,7 +7,7 @@ part proofs/door, proofs/progress
 
 import ./blocks { Ballot, Block, Plan, Vote, reaches }
 import ./disk { Disk, Reply, Request }
-import ./server { Decision, Server, Sighting, Visit }
+import ./server { rounds_ran_out, Decision, Server, Sighting, Visit }
 
 // The connection between one server and one disk, which carries one operation at a time.
 pub type Link = idle | request(Request) | reply(Reply)
@@ -163,6 +163,7 @@ pub fn Door.start_ballot(edit self, server: Size) {
 
 // The server sends its next request to the disk. Returns whether it sent one.
 pub fn Door.send(edit self, server: Size, disk: Size) -> ignorable Bool {
+  require server < @servers.size, disk < @disks.size
   claim result == (old @links[server][disk] is :idle and (old @servers[server]).has_request(disk))
 
   if @links[server][disk] is not :idle { return false }
@@ -173,6 +174,8 @@ pub fn Door.send(edit self, server: Size, disk: Size) -> ignorable Bool {
 
 // The disk carries out the server's request.
 pub fn Door.perform(edit self, server: Size, disk: Size) {
+  require server < @servers.size, disk < @disks.size
+
   :request(request) = @links[server][disk] else return
   @links[server][disk] = :reply(@disks[disk].perform(server, request))
 }
@@ -184,9 +187,22 @@ pub fn Door.lose(edit self, server: Size, disk: Size) {
 
 // The disk's reply reaches the server.
 pub fn Door.deliver(edit self, server: Size, disk: Size) {
+  require server < @servers.size, disk < @disks.size
+
   :reply(reply) = copy @links[server][disk] else return
   @links[server][disk] = :idle
   @servers[server].receive(disk, reply)
+
+  // Taking the reply and ending the phase are much quicker to prove one at a time.
+  prove every at, target in @disks {
+    is_sound_link(
+      @proposals,
+      @servers[server],
+      @servers[server].visits[at],
+      @links[server][at],
+      target,
+    )
+  }
 
   spec before = @servers[server]
   proof phase_ends(@proposals, before, @disks)

@@ -59,9 +59,12 @@ pub fn Server.can_start_ballot(self) -> Bool {
 // Starts a ballot that's above every one that the server has seen, if it can.
 pub fn Server.start_ballot(edit self) {
   if not @can_start_ballot() { return }
-  @block.ballot = Ballot { round: @block.ballot.round + 1, server: @id }
+  round = Size.of(@block.ballot.round + 1) else rounds_ran_out()
+  @block.ballot = Ballot { round, server: @id }
   @begin(:preparing)
 }
+
+pub fn rounds_ran_out() -> never { panic("a door has had 2^56 rounds") }
 
 // Whether it still needs something from this disk.
 pub spec fn Server.has_request(self, disk: Int) -> Bool {
@@ -76,6 +79,8 @@ pub spec fn Server.has_request(self, disk: Int) -> Bool {
 // Returns the operation to send to a disk next, if there is one. The host only asks when no
 // earlier operation is under way there, even one from before a wipe.
 pub fn Server.send(edit self, disk: Size) -> Request? {
+  require disk < @visits.size
+
   request = try @next_request(@visits[disk])
   @visits[disk].is_waiting = true
   request
@@ -83,6 +88,8 @@ pub fn Server.send(edit self, disk: Size) -> Request? {
 
 // Handles the end of an operation. A failed one is simply sent again.
 pub fn Server.receive(edit self, disk: Size, reply: Reply) {
+  require disk < @visits.size
+
   if not @visits[disk].is_waiting or @phase is :decided { return }
 
   @visits[disk].record(reply)
@@ -94,6 +101,8 @@ pub fn Server.receive(edit self, disk: Size, reply: Reply) {
 
 // Ends the phase if a majority of the disks count. The host calls this after each reply.
 pub fn Server.advance(edit self) -> Decision? {
+  require @phase is not :proposing or @block.vote is not none
+
   if not @is_in_ballot() or not @has_majority() { return none }
   if @phase is :preparing {
     @propose()
@@ -155,6 +164,8 @@ fn Server.propose(edit self) {
 }
 
 fn Server.decide(edit self) -> Decision {
+  require @block.vote is not none
+
   vote = @block.vote else panic("a server that's proposing has a vote")
   evidence = @visits.map(visit => if visit.counts(@server_count) { visit.sighting } else { none })
   @phase = :decided

@@ -90,9 +90,10 @@ pub proof fn is_never_stuck(door: Door, server: Size, responds: [Bool]) {
   }
 }
 
-// A reply that a server is waiting for takes its visit forward, and never past the last block.
+// A reply that a server is waiting for takes its visit forward. No read goes past the last block.
 spec fn is_useful(visit: Visit, link: Link, server_count: Int) -> Bool {
   (if visit.sighting is some(sighting) { sighting.others.size < server_count })
+    and (if link is :request(:read(owner)) { owner < server_count })
     and if visit.is_waiting {
       match link {
         :request(:write(_)) | :reply(:written(_)) => visit.sighting is none
@@ -210,6 +211,7 @@ fn take_step(edit door: Door, server: Size, responds: [Bool], step: Step, top: P
   claim door.servers.size == old door.servers.size and door.disks.size == old door.disks.size
   claim is_capped(door, server, top)
   claim has_progressed(old door, door, server)
+  claim never panics except [rounds_ran_out]
 
   spec before = door
   match step {
