@@ -1,8 +1,10 @@
 // Plays one door through a night, in simulated time. It only chooses which of the door's steps
 // happens next, and all of the protocol is in those steps.
+part proofs/simulator
+
 import random
 import ./blocks { Block, Plan }
-import ./door { Door, have_advanced, is_justified }
+import ./door { Door, has_announced, have_advanced, is_justified, is_never_stuck }
 import ./night { Night, Target }
 import ./server { Decision, Phase }
 
@@ -42,7 +44,7 @@ type Event =
   | go_down(Target)
   | come_up(Target)
   | boot(server: Size)
-  | wake(server: Size)
+  | wake(server: Size, alarm: Int)
   | request_arrives(server: Size, disk: Size)
   | reply_arrives(server: Size, disk: Size)
 
@@ -50,10 +52,10 @@ type Event =
 data Scheduled { at: Int, order: Int, event: Event }
 
 // The machine that a server runs on. Faults may overlap, so it counts those that are under way.
-data Host { faults: Int = 0, has_tried_ballot: Bool = false, alarm: Int? = none }
+data Host { faults: Size = 0, has_tried_ballot: Bool = false, alarm: Int? = none }
 
 // While a disk is down, the operations of the servers in `stalled` hang.
-data Drive { faults: Int = 0, stalled: List<Size> = [] }
+data Drive { faults: Size = 0, stalled: List<Size> = [] }
 
 type Simulation {
   door: Door,
@@ -75,6 +77,7 @@ type Simulation {
       and (old @door.decisions).is_prefix_of(@door.decisions)
       and have_advanced(old @door.disks, @door.disks)
   }
+  claim @hosts.size == @door.servers.size and @drives.size == @door.disks.size
 
 spec fn are_announced(announcements: [Announcement], decisions: [Decision]) -> Bool {
   announcements.size == decisions.size
@@ -106,7 +109,14 @@ pub fn run_door(night: Night, door_index: Size, settings: Settings) -> Outcome {
   }
 
   simulation.schedule_random_faults()
-  for server in 0..night.servers.size { simulation.schedule(0, :boot(server)) }
+  for server in 0..simulation.hosts.size {
+    invariant every event: Event {
+      if simulation.neglects(event) { event is :boot(later) and later >= server }
+    }
+
+    simulation.schedule(0, :boot(server))
+  }
+
   simulation.run()
 }
 
@@ -128,6 +138,10 @@ fn Simulation.new(
 fn is_sooner(a: Scheduled, b: Scheduled) -> Bool { (a.at, a.order) < (b.at, b.order) }
 
 fn Simulation.schedule(edit self, at: Int, event: Event) {
+  claim every other: Event {
+    @pending(other) == (old self).pending(other) + Int(other == event)
+  }
+
   @events.push(Scheduled { at, order: @scheduled_count, event }, is_sooner)
   @scheduled_count += 1
 }
@@ -165,19 +179,28 @@ fn Simulation.travel(edit self, event: Event) {
 // the events run out.
 fn Simulation.run(edit self) -> Outcome {
   claim are_announced(result.announcements, @door.decisions)
+  proved require @neglects_nothing()
+  claim if 2 * result.working_disks > @drives.size {
+    every server, host in @hosts {
+      if host.faults == 0 { has_announced(@door.decisions, server) }
+    }
+  }
 
   while @events.pop(is_sooner) is some(next) {
+    invariant @neglects_nothing()
+
     @now = next.at
     match next.event {
       :go_down(target) => @go_down(target)
       :come_up(target) => @come_up(target)
       :boot(server) => @act(server)
-      :wake(server) => @wake(server)
+      :wake(server, alarm) => @wake(server, alarm)
       :request_arrives(server, disk) => @request_arrives(server, disk)
       :reply_arrives(server, disk) => @reply_arrives(server, disk)
     }
   }
 
+  proof ends_with_plans(self)
   Outcome {
     announcements: @announcements,
     running_servers: @hosts.count(host => host.faults == 0),
@@ -202,6 +225,8 @@ fn Simulation.fault_count(self, target: Target) -> Int {
 }
 
 fn Simulation.go_down(edit self, target: Target) {
+  claim attends_to(old self, self, [])
+
   if @fault_count(target) == 0 { @note(:went_down(target)) }
   match target {
     :server(server) => {
@@ -213,6 +238,8 @@ fn Simulation.go_down(edit self, target: Target) {
 }
 
 fn Simulation.come_up(edit self, target: Target) {
+  claim attends_to(old self, self, [])
+
   if @fault_count(target) == 1 { @note(:came_up(target)) }
   match target {
     :server(server) => {
@@ -222,13 +249,27 @@ fn Simulation.come_up(edit self, target: Target) {
     :disk(disk) => {
       @drives[disk].faults -= 1
       if @drives[disk].faults > 0 { return }
-      for server in replace(edit @drives[disk].stalled, []) { @resume(server, disk) }
+      stalled = replace(edit @drives[disk].stalled, [])
+      for at, server in stalled {
+        invariant every event: Event {
+          if @neglects(event) {
+            (old self).neglects(event)
+              or (event is :request_arrives(waiting, on) | :reply_arrives(waiting, on)
+                and on == disk
+                and stalled[at..].has(waiting))
+          }
+        }
+
+        @resume(server, disk)
+      }
     }
   }
 }
 
 // An operation that hung either carries on, however stale it is by now, or is lost.
 fn Simulation.resume(edit self, server: Size, disk: Size) {
+  claim attends_to(old self, self, [:request_arrives(server, disk), :reply_arrives(server, disk)])
+
   if @rng.chance(0.5) {
     @door.lose(server, disk)
     @note(:lost(server, disk))
@@ -241,6 +282,7 @@ fn Simulation.resume(edit self, server: Size, disk: Size) {
 fn Simulation.request_arrives(edit self, server: Size, disk: Size) {
   // A disk that's down carries out no request.
   claim if old @drives[disk].faults > 0 { identical(@door, old @door) }
+  claim attends_to(old self, self, [:request_arrives(server, disk)])
 
   if @drives[disk].faults > 0 { return @drives[disk].stalled.push(server) }
   :request(request) = @door.links[server][disk] else panic("a request was on its way")
@@ -256,6 +298,7 @@ fn Simulation.request_arrives(edit self, server: Size, disk: Size) {
 fn Simulation.reply_arrives(edit self, server: Size, disk: Size) {
   // A disk that's down sends no reply.
   claim if old @drives[disk].faults > 0 { identical(@door, old @door) }
+  claim attends_to(old self, self, [:reply_arrives(server, disk)])
 
   if @drives[disk].faults > 0 { return @drives[disk].stalled.push(server) }
   phase = @door.servers[server].phase
@@ -270,12 +313,20 @@ fn Simulation.reply_arrives(edit self, server: Size, disk: Size) {
 
 // Lets a running server do all that it can.
 fn Simulation.act(edit self, server: Size) {
+  claim attends_to(old self, self, [:boot(server)])
+
   if @hosts[server].faults > 0 { return }
   if @hosts[server].alarm is none and @door.servers[server].can_start_ballot() {
     @set_alarm(server)
   }
 
   for disk in 0..@drives.size {
+    invariant every event: Event {
+      if @neglects(event) { (old self).neglects(event) or event == :boot(server) }
+    }
+
+    invariant @has_alarm_if_ready(server) and every done in 0..disk { not @can_send(server, done) }
+
     if @door.send(server, disk) { @travel(:request_arrives(server, disk)) }
   }
 }
@@ -287,14 +338,16 @@ fn Simulation.set_alarm(edit self, server: Size) {
   turns = if @hosts[server].has_tried_ballot { @hosts.size } else { 1 }
   pause = @rng.below(turns * longest_ballot(@hosts.size, @settings.max_delay))
   @hosts[server].alarm = @now + pause
-  @schedule(@now + pause, :wake(server))
+  @schedule(@now + pause, :wake(server, @now + pause))
 }
 
 // Each of a ballot's two phases makes a round trip for every server's block.
 fn longest_ballot(server_count: Size, max_delay: MaxDelay) -> Int { 4 * server_count * max_delay }
 
-fn Simulation.wake(edit self, server: Size) {
-  if @hosts[server].alarm != @now { return }  // A wipe has cleared this alarm.
+fn Simulation.wake(edit self, server: Size, alarm: Int) {
+  claim attends_to(old self, self, [:wake(server, alarm)])
+
+  if @hosts[server].alarm != alarm { return }  // A wipe has cleared this alarm.
   @hosts[server] = Host { has_tried_ballot: true }
   @door.start_ballot(server)
   @note_phase(server)
