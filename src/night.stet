@@ -22,6 +22,11 @@ pub data Night {
   faults: List<Fault>,
 }
 
+// No fault takes this server or disk down for good.
+pub spec fn Night.spares(self, target: Target) -> Bool {
+  every fault in @faults { fault.target != target or fault.lasts is not none }
+}
+
 pub data Invalid { message: Text }
 
 // A line that isn't blank or a comment.

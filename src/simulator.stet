@@ -78,6 +78,8 @@ type Simulation {
       and have_advanced(old @door.disks, @door.disks)
   }
   claim @hosts.size == @door.servers.size and @drives.size == @door.disks.size
+  // A stopped server doesn't wake.
+  claim every host in @hosts { host.faults == 0 or host.alarm is none }
 
 spec fn are_announced(announcements: [Announcement], decisions: [Decision]) -> Bool {
   announcements.size == decisions.size
@@ -98,13 +100,51 @@ pub fn run_door(night: Night, door_index: Size, settings: Settings) -> Outcome {
   claim result.is_agreed(night.doors[door_index].drafts, night.disk_count)
   claim any Simulation.run(_) returned outcome { outcome == result }
 
+  // A server or a disk is only down at the end if the night has it stop or fail for good.
+  spec servers = range_list(0, night.doors[door_index].drafts.size)
+  spec disks = range_list(0, night.disk_count)
+  claim result.running_servers == servers.count(server => night.spares(:server(server)))
+  claim result.working_disks == disks.count(disk => night.spares(:disk(disk)))
+
+  // If a majority of the disks are left, each server that's left has announced the plan.
+  claim if 2 * result.working_disks > night.disk_count {
+    every server in servers {
+      if night.spares(:server(server)) {
+        any announcement in result.announcements {
+          announcement.decision.vote.ballot.server == server
+        }
+      }
+    }
+  }
+
+  var simulation = Simulation.of_night(night, door_index, settings)
+  outcome = simulation.run()
+  prove simulation.hosts.map(host => host.faults == 0)
+    == servers.map(server => night.spares(:server(server)))
+  prove simulation.drives.map(drive => drive.faults == 0)
+    == disks.map(disk => night.spares(:disk(disk)))
+  outcome
+}
+
+// Schedules the faults, and then each server's start.
+fn Simulation.of_night(night: Night, door_index: Size, settings: Settings) -> Simulation {
+  claim result.door.drafts == night.doors[door_index].drafts
+  claim result.door.disks.size == night.disk_count
+  claim result.neglects_nothing()
+  claim every target: Target { (result.lasting(target) == 0) == night.spares(target) }
+
   var simulation = Simulation.new(
     night.doors[door_index].drafts,
     night.disk_count,
     settings,
     random.stream(settings.seed, door_index),
   )
-  for fault in night.faults {
+  for done, fault in night.faults {
+    invariant every target: Target {
+      simulation.lasting(target)
+        == night.faults[..done].count(each => each.target == target and each.lasts is none)
+    }
+
     simulation.schedule_downtime(fault.target, fault.at, fault.lasts)
   }
 
@@ -117,7 +157,7 @@ pub fn run_door(night: Night, door_index: Size, settings: Settings) -> Outcome {
     simulation.schedule(0, :boot(server))
   }
 
-  simulation.run()
+  simulation
 }
 
 fn Simulation.new(
@@ -147,6 +187,10 @@ fn Simulation.schedule(edit self, at: Int, event: Event) {
 }
 
 fn Simulation.schedule_downtime(edit self, target: Target, at: Int, lasts: Int?) {
+  claim every other: Target {
+    @lasting(other) == (old self).lasting(other) + Int(other == target and lasts is none)
+  }
+
   @schedule(at, :go_down(target))
   if lasts is some(length) { @schedule(at + length, :come_up(target)) }
 }
@@ -154,6 +198,8 @@ fn Simulation.schedule_downtime(edit self, target: Target, at: Int, lasts: Int?)
 // They're spread so that about two land in the time that a ballot can take, which lets ballots get
 // far enough to be worth interrupting. Each disk comes back, so these alone never stop a decision.
 fn Simulation.schedule_random_faults(edit self) {
+  claim has_same_lasting_faults(old self, self)
+
   ballot = longest_ballot(@hosts.size, @settings.max_delay)
   span = ballot * (1 + (Int(@settings.wipes) + @settings.outages) / 2)
   for _ in 0..@settings.wipes {
@@ -179,6 +225,10 @@ fn Simulation.travel(edit self, event: Event) {
 // the events run out.
 fn Simulation.run(edit self) -> Outcome {
   claim are_announced(result.announcements, @door.decisions)
+  claim every server, host in @hosts { host.faults == (old self).lasting(:server(server)) }
+  claim every disk, drive in @drives { drive.faults == (old self).lasting(:disk(disk)) }
+  claim result.running_servers == @hosts.count(host => host.faults == 0)
+  claim result.working_disks == @drives.count(drive => drive.faults == 0)
   proved require @neglects_nothing()
   claim if 2 * result.working_disks > @drives.size {
     every server, host in @hosts {
@@ -187,7 +237,7 @@ fn Simulation.run(edit self) -> Outcome {
   }
 
   while @events.pop(is_sooner) is some(next) {
-    invariant @neglects_nothing()
+    invariant @neglects_nothing() and has_same_lasting_faults(old self, self)
 
     @now = next.at
     match next.event {
@@ -226,6 +276,9 @@ fn Simulation.fault_count(self, target: Target) -> Int {
 
 fn Simulation.go_down(edit self, target: Target) {
   claim attends_to(old self, self, [])
+  claim every other: Target {
+    @lasting(other) == (old self).lasting(other) + Int(other == target)
+  }
 
   if @fault_count(target) == 0 { @note(:went_down(target)) }
   match target {
@@ -239,6 +292,9 @@ fn Simulation.go_down(edit self, target: Target) {
 
 fn Simulation.come_up(edit self, target: Target) {
   claim attends_to(old self, self, [])
+  claim every other: Target {
+    @lasting(other) == (old self).lasting(other) - Int(other == target)
+  }
 
   if @fault_count(target) == 1 { @note(:came_up(target)) }
   match target {
@@ -269,6 +325,7 @@ fn Simulation.come_up(edit self, target: Target) {
 // An operation that hung either carries on, however stale it is by now, or is lost.
 fn Simulation.resume(edit self, server: Size, disk: Size) {
   claim attends_to(old self, self, [:request_arrives(server, disk), :reply_arrives(server, disk)])
+  claim has_same_lasting_faults(old self, self)
 
   if @rng.chance(0.5) {
     @door.lose(server, disk)
@@ -283,6 +340,7 @@ fn Simulation.request_arrives(edit self, server: Size, disk: Size) {
   // A disk that's down carries out no request.
   claim if old @drives[disk].faults > 0 { identical(@door, old @door) }
   claim attends_to(old self, self, [:request_arrives(server, disk)])
+  claim has_same_lasting_faults(old self, self)
 
   if @drives[disk].faults > 0 { return @drives[disk].stalled.push(server) }
   :request(request) = @door.links[server][disk] else panic("a request was on its way")
@@ -299,6 +357,7 @@ fn Simulation.reply_arrives(edit self, server: Size, disk: Size) {
   // A disk that's down sends no reply.
   claim if old @drives[disk].faults > 0 { identical(@door, old @door) }
   claim attends_to(old self, self, [:reply_arrives(server, disk)])
+  claim has_same_lasting_faults(old self, self)
 
   if @drives[disk].faults > 0 { return @drives[disk].stalled.push(server) }
   phase = @door.servers[server].phase
@@ -314,6 +373,7 @@ fn Simulation.reply_arrives(edit self, server: Size, disk: Size) {
 // Lets a running server do all that it can.
 fn Simulation.act(edit self, server: Size) {
   claim attends_to(old self, self, [:boot(server)])
+  claim has_same_lasting_faults(old self, self)
 
   if @hosts[server].faults > 0 { return }
   if @hosts[server].alarm is none and @door.servers[server].can_start_ballot() {
@@ -335,6 +395,8 @@ fn Simulation.act(edit self, server: Size) {
 // the last server from winning every tie. Later ones leave time for each rival to have a turn, or
 // they could outbid each other forever.
 fn Simulation.set_alarm(edit self, server: Size) {
+  proved require server < @hosts.size and @hosts[server].faults == 0
+
   turns = if @hosts[server].has_tried_ballot { @hosts.size } else { 1 }
   pause = @rng.below(turns * longest_ballot(@hosts.size, @settings.max_delay))
   @hosts[server].alarm = @now + pause
@@ -346,6 +408,7 @@ fn longest_ballot(server_count: Size, max_delay: MaxDelay) -> Int { 4 * server_c
 
 fn Simulation.wake(edit self, server: Size, alarm: Int) {
   claim attends_to(old self, self, [:wake(server, alarm)])
+  claim has_same_lasting_faults(old self, self)
 
   if @hosts[server].alarm != alarm { return }  // A wipe has cleared this alarm.
   @hosts[server] = Host { has_tried_ballot: true }

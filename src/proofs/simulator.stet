@@ -77,3 +77,18 @@ proof fn ends_with_plans(simulation: Simulation) {
     }
   }
 }
+
+// How many faults the server or disk will be left with, once those that are scheduled have come and
+// gone.
+spec fn Simulation.lasting(self, target: Target) -> Int {
+  now = match target {
+    :server(server) => @hosts.get(server)?.faults else 0
+    :disk(disk) => @drives.get(disk)?.faults else 0
+  }
+
+  now + @pending(:go_down(target)) - @pending(:come_up(target))
+}
+
+spec fn has_same_lasting_faults(before: Simulation, after: Simulation) -> Bool {
+  every target: Target { after.lasting(target) == before.lasting(target) }
+}
