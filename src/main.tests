@@ -138,3 +138,64 @@ test "a reader that goes away ends the tool with 141" with scenarios {
     expect process.wait_for_exit(1m) == 141
   })
 }
+
+// Checks one door's printed blocks against the trace above them, using only the printed words.
+fn expect_blocks_from_trace(output: Str, servers: [Text], disk_count: Size) {
+  (trace, some(report)) = output.cut_text("Door north: ") else panic("the door has no plan")
+  lines = report.lines()
+  decider = lines[1].words().get(2) else panic("nobody chose the plan")
+  (steps, _) = trace.cut_text(" chooses ")
+  expect steps.ends_with(decider)
+  for line in trace.lines() {
+    if line.contains(" chooses ") { expect line.contains(" chooses \"{lines[0]}\" in ") }
+  }
+
+  rows = lines[4..].filter(line => not line.contains("Confirmed by"))
+  expect rows.size % servers.size == 0 and rows.size / servers.size > disk_count / 2
+  var disks = Set<Text>()
+  for visit in rows.chunks(servers.size) {
+    own = visit[0].words().list()
+    disk = own[0]
+    disks.add(disk)
+    expect own[1] == "wrote" and own[2] == decider and own[5..] == ["in", own[3]]
+    expect own[4] == "\"{lines[0]}\""
+
+    since_write = steps.split_text("{decider} writes on disk {disk}: ").last() else ""
+    expect since_write.starts_with(as_traced(own[3..]))
+    for at, owner in servers.filter(server => server != decider) {
+      other = visit[at + 1].words().list()
+      expect other[0] == "read" and other[1] == owner
+      expect since_write.contains(
+        "{decider} reads {owner}'s block on disk {disk}: {as_traced(other[2..])}"
+      )
+    }
+  }
+
+  expect disks.size == rows.size / servers.size
+}
+
+// Rewrites a row's ballot and vote in the words of a trace.
+fn as_traced(cells: [Str]) -> Text {
+  match cells {
+    ["-", "-"] => "blank\n"
+    [ballot, "-"] => "ballot {ballot}, no vote\n"
+    else => "ballot {cells[0]}, vote {cells[1..].join(" ")}\n"
+  }
+}
+
+type FewOf = Int where 1 <= it <= 5
+
+test "the printed blocks are the ones that the trace shows being written and then read" (
+  seed: u16,
+  server_count: FewOf,
+  disk_count: FewOf,
+) with scenarios {
+  servers = List.filled_by(server_count, id => "server{id}")
+  plans = servers.map(server => "plan north {server} draft-of-{server}\n").join("")
+  with_tool(() => {
+    input = "disks {disk_count}\n{plans}"
+    result = run_command("--trace --wipes 8 --outages 8 --seed {seed}", input: input)
+    expect result.exit_code == 0
+    expect_blocks_from_trace(result.stdout, servers, disk_count)
+  })
+}

@@ -1,3 +1,5 @@
+import random
+
 test "a night with every kind of line, in any order" {
   text = """
     # A comment
@@ -27,6 +29,28 @@ test "a night with every kind of line, in any order" {
       Fault { target: :disk(2), at: 7, lasts: none },
       Fault { target: :disk(0), at: u32.max_value(), lasts: u32.max_value() },
     ],
+  }
+}
+
+type FewOf = Int where 1 <= it <= 4
+
+test "each draft stays with its door and its server, in any order of the lines" (
+  seed: Int,
+  door_count: FewOf,
+  server_count: FewOf,
+) {
+  var rng = random.new(seed), lines: List<Text> = ["disks 1"]
+  for door in 0..door_count {
+    for server in 0..server_count {
+      lines.push("plan d{door} s{server} by s{server} for d{door}")
+    }
+  }
+
+  rng.shuffle(edit lines)
+  night = parse(lines.join("\n"))
+  expect night.doors.size == door_count and night.servers.size == server_count
+  for door in night.doors {
+    expect door.drafts == night.servers.map(server => "by {server} for {door.name}")
   }
 }
 

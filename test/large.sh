@@ -35,3 +35,16 @@ expect_plans 1
 
 night 2 3 1 | "$PROGRAM" --trace --wipes 65535 --outages 65535 --max-delay 65535 > out
 expect_plans 1
+
+# One server of 100 is left, with 501 of 1,001 disks. Each of those has a row for every server.
+{
+  night 100 1001 1
+  awk 'BEGIN {
+    for (server = 0; server < 100; server++) if (server != 42) print "stop server" server, "at 0"
+    for (disk = 2; disk <= 1001; disk += 2) print "fail", disk, "at 0"
+  }'
+} | "$PROGRAM" > out
+if [ "$(head -n 1 out)" != 'Door door0: draft-0-42' ] || [ "$(wc -l < out)" -ne 50104 ]; then
+  echo "expected the lone server's plan with 50,100 blocks, but got: $(head -n 2 out)"
+  exit 1
+fi
