@@ -217,6 +217,18 @@ test "a wiped server has to read its block back" (seed: Int) {
   expect recalls.map(entry => entry.at) == [1, 101]
 }
 
+test "a random outage lasts any time from 1 ms to the longest ballot" {
+  var lengths = Set<Int>()
+  for seed in 0..50 {
+    settings = Settings { seed, max_delay: 1, outages: 1, keeps_trace: true }
+    changes = run_door(night_of(1, 1, []), 0, settings).trace
+      .filter(entry => entry.happening is :went_down(_) | :came_up(_))
+    lengths.add(changes[1].at - changes[0].at)
+  }
+
+  expect lengths == Set.of([1, 2, 3, 4])
+}
+
 test "random faults reach every server and every disk" {
   settings = Settings { wipes: 30, outages: 30, keeps_trace: true }
   var targets = Set<Target>()
