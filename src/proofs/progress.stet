@@ -30,7 +30,6 @@ pub fn run_alone(
 
   spec top = top_round(door, server)
   loop {
-    invariant server < door.servers.size and responds.size == door.disks.size
     invariant is_capped(door, server, top)
     decreases (
       top + 1 - door.servers[server].block.ballot.round,
