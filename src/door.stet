@@ -7,7 +7,7 @@ part proofs/door, proofs/progress
 
 import ./blocks { Ballot, Block, Plan, Vote, reaches }
 import ./disk { Disk, Reply, Request }
-import ./server { rounds_ran_out, Decision, Server, Sighting, Visit }
+import ./server { Decision, Server, Sighting, Visit, rounds_ran_out }
 
 // The connection between one server and one disk, which carries one operation at a time.
 pub type Link = idle | request(Request) | reply(Reply)

@@ -64,6 +64,7 @@ fn report_error(exit_code: u8, message: Str) -> u8 {
 
 fn main() -> u8 {
   // The exit code says whether every door got a plan, unless the output was lost.
+  claim if result <= 1 { run_doors returned _ }
   claim every run_doors(_, _, _) returned is_complete {
     result == 3 or result == if is_complete { 0 } else { 1 }
   }

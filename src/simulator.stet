@@ -222,14 +222,14 @@ fn Simulation.travel(edit self, event: Event) {
 }
 
 // A server that has decided falls silent, and one that can't reach enough disks waits for them, so
-// the events run out.
+// the events run out. That's only tested. proofs/simulator.stet says why they never run out early.
 fn Simulation.run(edit self) -> Outcome {
+  proved require @neglects_nothing()
   claim are_announced(result.announcements, @door.decisions)
   claim every server, host in @hosts { host.faults == (old self).lasting(:server(server)) }
   claim every disk, drive in @drives { drive.faults == (old self).lasting(:disk(disk)) }
   claim result.running_servers == @hosts.count(host => host.faults == 0)
   claim result.working_disks == @drives.count(drive => drive.faults == 0)
-  proved require @neglects_nothing()
   claim if 2 * result.working_disks > @drives.size {
     every server, host in @hosts {
       if host.faults == 0 { has_announced(@door.decisions, server) }
