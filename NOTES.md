@@ -20,6 +20,7 @@
 - Every running server finds the plan by a ballot of its own, and does so again after a wipe. The first to finish is printed with its blocks, and the later ones as "Confirmed by".
 - Ballots of the same round are ordered by where their servers first appear in the `plan` lines, with the last one highest.
 - An operation on a disk that's down hangs. If the disk comes back, the operation either carries on or fails and is sent again, with equal chances.
+- A random outage lasts from 1 ms to the time that the slowest ballot takes, which is 4 × the number of servers × `--max-delay`.
 - A server or a disk with overlapping faults is down until the last of them ends.
 - A run ends when nothing more can happen. "Has no plan" means that no server announced one. A vote may still be on the disks, and a later ballot may have to choose it.
 - Door and server names are single words, and case matters. Runs of spaces in a plan become one space, and control characters are refused.

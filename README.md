@@ -48,21 +48,48 @@ The night comes from the file, or from standard input. Times are in milliseconds
 
 ## What's proved, and what's tested
 
-These are proved of the code that the simulator runs, for any number of servers and disks, and any order of delays, lost operations and wipes. The claims are on `Door`, in src/door.stet. They're about the network described there and in NOTES.md, where a disk keeps its blocks and a server's operations on it never overtake each other.
+The proofs are of the code that runs, for any number of servers and disks. They're about the network described in src/door.stet and NOTES.md, where a disk keeps its blocks and a server's operations on it never overtake each other.
+
+### Proved
+
+In any order of delays, lost operations and wipes (`Door`, in src/door.stet):
 
 - A door never gets two different plans, and its plan is one of the servers' drafts.
 - A server chooses a plan only when, on more than half of all the disks, it has written its vote and then read every other block, and none had a higher ballot. The decision holds the blocks that it really wrote and read.
 - A server changes only its own block, and no block goes back to an older ballot or vote.
 
-These are only tested:
+One running server is enough (`run_alone`, in src/proofs/progress.stet):
 
-- A plan does get chosen. After a random history, a lone server decides on any majority of the disks. Rivals get there by pausing for random times.
-- Reading the night, the simulator's timing and faults, and printing the decisions.
+- Whatever happened before, a server that's left alone with a majority of the disks gets a plan after finitely many steps, in any order. That's from the time when no rival acts, it isn't wiped again, and none of its operations is lost any more. None of its steps crashes, unless a door reaches 2^56 rounds. The proof doesn't say how long it takes.
 
-Indexes and counters that aren't proved safe are checked at run time.
+Of every simulated run that ends (`run_door` and `Simulation`, in src/simulator.stet):
+
+- It announces exactly the door's decisions, in order, for that door's drafts and the night's number of disks.
+- If a majority of the disks never fail for good, each server that never stops for good has announced the plan. So a door only has no plan if every server stops, or half of the disks or more fail.
+- A request or a reply that arrives while its disk is down changes no block and tells no server anything.
+
+Of the command (src/report.stet and src/main.stet):
+
+- It simulates each door of the night that it read, with the options that it was given, and prints a description of that door's own outcome.
+- The plan in a door's heading is the plan of every announcement, so each "Confirmed by" line is for that plan. The table's rows are made from exactly the first announcement's blocks, each with its own disk and owner.
+- After simulating a night, it exits with 0 if every door got a plan and with 1 if one didn't, unless it exits with 3 for lost output.
+
+### Only tested
+
+- That a simulated run ends, and without a crash. Rivals could outbid each other forever, and only their random pauses prevent it.
+- Reading the night from its text.
+- The simulator's timing: that faults come when they should, that a stop wipes a server and silences it, how long delays take, and that half of the hung operations are lost.
+- Turning the rows into text, with their order and the names of servers and ballots, the wording of the other lines, and the trace. One test checks the printed blocks against the trace.
+- Exit codes 2 and 3.
+
+Faults at random times seldom lead to two different proposals, which is when agreement is at risk. So one test of the simulator and one of the door aim their faults at proposals, and count how often they get there. They fail if fewer than a fifth of the simulator's runs have two plans proposed, or fewer than half of the door's have two plans written to the disks.
+
+### Checked at run time
+
+Indexes and counters that aren't proved safe, such as that a server or a disk never comes back more often than it went down.
 
 ## The code
 
-src/server.stet has the rules that each server follows, and src/door.stet joins servers and disks by a network. src/simulator.stet decides what happens when. src/proofs/door.stet begins with the argument for agreement.
+src/server.stet has the rules that each server follows, and src/door.stet joins servers and disks by a network. src/simulator.stet decides what happens when. Each file in src/proofs/ begins with its argument: door.stet for agreement, progress.stet for the lone server, and simulator.stet for why a run doesn't end early. proofs/found/ holds proofs that `stet prove` has saved.
 
 A night of 10,000 doors, with five servers and five disks, takes about 2 seconds. The time grows with the square of the servers and of the disks: one door takes about a second with 400 servers, and 13 seconds with 20,000 disks.
