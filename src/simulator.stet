@@ -97,6 +97,7 @@ pub spec fn Outcome.is_agreed(self, drafts: [Plan], disk_count: Int) -> Bool {
 
 // Doors don't affect each other. Each meets the night's faults, and has random numbers of its own.
 pub fn run_door(night: Night, door_index: Size, settings: Settings) -> Outcome {
+  require door_index < night.doors.size
   claim result.is_agreed(night.doors[door_index].drafts, night.disk_count)
   claim any Simulation.run(_) returned outcome { outcome == result }
 
