@@ -87,3 +87,8 @@ test problem_with {
   "fail 1 at -1"               => "expected from 0 to 4294967295 milliseconds, not -1"
   "fail 1 at 1 for 4294967296" => "expected from 0 to 4294967295 milliseconds, not 4294967296"
 }
+
+test "a line after a bare carriage return doesn't vanish into a plan or a comment" {
+  before = each("plan south alder milk", "# A comment")
+  expect problem_with("{before}\rstop alder at 0") == "it has a control character"
+}
