@@ -92,3 +92,32 @@ test "a line after a bare carriage return doesn't vanish into a plan or a commen
   before = each("plan south alder milk", "# A comment")
   expect problem_with("{before}\rstop alder at 0") == "it has a control character"
 }
+
+// All of Unicode's control characters and line breaks, but for the tab and the line feed.
+fn control_chars() -> List<Char> {
+  codes = List.filled_by(0xa0, code => code).filter(code => code < 0x20 or code >= 0x7f)
+  (codes + [0x2028, 0x2029])
+    .filter_map(code => Char.of(u32(code)))
+    .filter(char => char is not '\t' | '\n')
+}
+
+test "a control character is refused wherever it is inside any kind of line" {
+  line = each(
+    "# A comment",
+    "disks 3",
+    "plan south alder milk, then eggs",
+    "wipe alder at 1",
+    "stop alder at 1 for 2",
+    "fail 1 at 1",
+  )
+  for char in control_chars() {
+    for at in 1..line.size {
+      expect problem_with("{line[..at]}{char}{line[at..]}") == "it has a control character"
+    }
+  }
+}
+
+test "a byte-order mark, CR LF and space around a line change nothing" {
+  expect parse("\u{feff}# A\tcomment\r\n\tdisks 1 \r\n\u{c}\r\nplan north alder fish\r")
+    == parse("disks 1\nplan north alder fish")
+}
