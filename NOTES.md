@@ -23,5 +23,6 @@
 - A random outage lasts from 1 ms to the time that the slowest ballot takes, which is 4 × the number of servers × `--max-delay`.
 - A server or a disk with overlapping faults is down until the last of them ends.
 - A run ends when nothing more can happen. "Has no plan" means that no server announced one. A vote may still be on the disks, and a later ballot may have to choose it.
-- Door and server names are single words, and case matters. Runs of spaces in a plan become one space, and control characters are refused.
+- Door and server names are single words, and case matters. Runs of spaces and tabs in a plan become one space.
+- A line ends with LF or CR LF. Inside a line, even a comment, any control character but a tab is refused, and so is a Unicode line separator or direction mark.
 - The number of disks, `--max-delay`, `--wipes` and `--outages` are 16-bit numbers, up to 65,535. A fault's time and length are 32-bit, up to about 49 days. Larger ones are refused.

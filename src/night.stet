@@ -29,7 +29,7 @@ pub spec fn Night.spares(self, target: Target) -> Bool {
 
 pub data Invalid { message: Text }
 
-// A line that isn't blank or a comment.
+// One line of the input.
 data Line { number: Int, words: List<Str> }
 
 pub fn parse(text: Str) -> Night {
@@ -69,14 +69,16 @@ pub fn parse(text: Str) -> Night {
 
 fn read_lines(text: Str) -> List<Line> {
   var lines = List<Line>()
-  for index, content in text.lines() {
-    if content.is_blank() or content.trim().starts_with("#") { continue }
+  for index, untrimmed in text.lines() {
+    content = untrimmed.trim()
     line = Line { number: index + 1, words: content.words().list() }
-    if line.words.any(word => word.chars.any(char => char.is_unsafe_to_print())) {
+
+    // An editor may show one as a line break, even in a comment, and the next line would be lost.
+    if content.chars.any(char => char != '\t' and char.is_unsafe_to_print()) {
       fail line.invalid("it has a control character")
     }
 
-    lines.push(line)
+    if not content.is_empty() and not content.starts_with("#") { lines.push(line) }
   }
 
   lines
