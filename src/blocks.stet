@@ -36,6 +36,7 @@ pub fn Block.learn(edit self, other: Block) {
   claim @covers(old self) and @covers(other)
   claim @ballot == old @ballot or @ballot == other.ballot
   claim @vote == old @vote or @vote == other.vote
+  claim never allocates
 
   if @ballot.is_below(other.ballot) { @ballot = other.ballot }
 

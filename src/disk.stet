@@ -38,6 +38,9 @@ pub fn Disk.perform(edit self, sender: Size, request: Request) -> Reply {
   claim @blocks.size == old @blocks.size
   claim every owner, block in old @blocks { owner == sender or @blocks[owner] == block }
 
+  // Copying a block doesn't copy its plan's text.
+  claim never allocates
+
   match request {
     :read(owner) => {
       block = @blocks[owner]
