@@ -1,6 +1,7 @@
 // What the servers keep on the shared disks. Each disk has one block for each server and door.
 
-pub type Plan = Text
+// A plan ends up in a great many blocks, which all share its text.
+pub type Plan = Frozen<Text>
 
 // One attempt to choose a plan. It names its server, so two servers never use the same ballot.
 pub data Ballot { round: Size, server: Size }

@@ -11,8 +11,8 @@ test "the round matters more than the server" {
 }
 
 test "the ballot and the vote are learned separately" {
-  fish = Vote { ballot: ballot(1, 0), plan: "fish" }
-  peas = Vote { ballot: ballot(2, 1), plan: "peas" }
+  fish = Vote { ballot: ballot(1, 0), plan: Frozen.of("fish") }
+  peas = Vote { ballot: ballot(2, 1), plan: Frozen.of("peas") }
   var block = Block { ballot: ballot(5, 0), vote: fish }
 
   block.learn(Block { ballot: ballot(2, 1), vote: peas })

@@ -19,7 +19,7 @@ type Audit {
 }
 
 fn Audit.new(server_count: Size, disk_count: Size) -> Audit {
-  drafts = List.filled_by(server_count, id => "draft {id}")
+  drafts = List.filled_by(server_count, id => Frozen.of("draft {id}"))
   Audit { door: Door.new(drafts, disk_count), drafts, history: Map() }
 }
 
@@ -215,7 +215,7 @@ test "a plan outlives its server, and all but one of the disks that it was chose
   audit.run_alone(0, [0, 1])
   audit.door.wipe(0)
   audit.run_alone(1, [1, 2])
-  expect audit.door.decisions.map(decision => decision.vote.plan) == ["draft 0", "draft 0"]
+  expect audit.door.decisions.map(decision => decision.vote.plan.value) == ["draft 0", "draft 0"]
 }
 
 test "a write from before a wipe lands late, and doesn't change the chosen plan" {
@@ -231,8 +231,9 @@ test "a write from before a wipe lands late, and doesn't change the chosen plan"
   audit.run_alone(1, [0])
 
   audit.finish_operation(0, 0)
-  expect audit.door.disks[0].blocks.map(block => block.vote?.plan else "") == ["draft 0", "draft 1"]
+  expect audit.door.disks[0].blocks.map(block => block.vote?.plan.value else "")
+    == ["draft 0", "draft 1"]
 
   audit.run_alone(0, [0])
-  expect audit.door.decisions.map(decision => decision.vote.plan) == ["draft 1", "draft 1"]
+  expect audit.door.decisions.map(decision => decision.vote.plan.value) == ["draft 1", "draft 1"]
 }

@@ -45,7 +45,7 @@ pub fn parse(text: Str) -> Night {
         servers.add(server)
         edit drafts = drafts_by_door.get_or_insert(door, Map())
         if drafts.has(server) { fail line.invalid("{server} already has a plan for {door}") }
-        drafts[server] = line.words[3..].join(" ")
+        drafts[server] = Frozen.of(line.words[3..].join(" "))
       }
       ["wipe" | "stop" | "fail", ..] => fault_lines.push(line)
       ["disks", ..] => fail line.invalid("expected `disks COUNT`")

@@ -1,5 +1,7 @@
 import random
 
+fn plans(texts: [Text]) -> List<Plan> { texts.map(text => Frozen.of(text)) }
+
 test "a night with every kind of line, in any order" {
   text = """
     # A comment
@@ -19,8 +21,8 @@ test "a night with every kind of line, in any order" {
     disk_count: 3,
     servers: ["alder", "birch"],
     doors: [
-      DoorDrafts { name: "north", drafts: ["fish, then peas", "pallet #4"] },
-      DoorDrafts { name: "south", drafts: ["cheese", "milk"] },
+      DoorDrafts { name: "north", drafts: plans(["fish, then peas", "pallet #4"]) },
+      DoorDrafts { name: "south", drafts: plans(["cheese", "milk"]) },
     ],
     faults: [
       Fault { target: :server(1), at: 40, lasts: 0 },
@@ -50,7 +52,7 @@ test "each draft stays with its door and its server, in any order of the lines" 
   night = parse(lines.join("\n"))
   expect night.doors.size == door_count and night.servers.size == server_count
   for door in night.doors {
-    expect door.drafts == night.servers.map(server => "by {server} for {door.name}")
+    expect door.drafts == plans(night.servers.map(server => "by {server} for {door.name}"))
   }
 }
 

@@ -1,18 +1,17 @@
 import ./blocks { Vote }
 import ./server { Sighting }
 
-const north = DoorDrafts { name: "north", drafts: ["fish", "peas", "milk"] }
+fn north() -> DoorDrafts {
+  DoorDrafts { name: "north", drafts: [Frozen.of("fish"), Frozen.of("peas"), Frozen.of("milk")] }
+}
 
-const sample = Night {
-  disk_count: 3,
-  servers: ["alder", "birch", "cedar"],
-  doors: [north],
-  faults: [],
+fn sample() -> Night {
+  Night { disk_count: 3, servers: ["alder", "birch", "cedar"], doors: [north()], faults: [] }
 }
 
 fn voted(round: Size, server: Size) -> Block {
   ballot = Ballot { round, server }
-  Block { ballot, vote: Vote { ballot, plan: "fish" } }
+  Block { ballot, vote: Vote { ballot, plan: Frozen.of("fish") } }
 }
 
 fn announcement(at: Int, own: Block, others_by_disk: [List<Block>?]) -> Announcement {
@@ -27,25 +26,25 @@ test "each block is shown with its disk and its owner" {
     announcement(90, voted(2, 1), [some([voted(1, 0), blank]), none, some([blank, outbid])]),
     announcement(250, voted(3, 2), []),
   ]
-  expect describe(sample, north, Outcome { announcements, running_servers: 0, working_disks: 0 })
-    == """
-      Door north: fish
-        Chosen by birch at 90 ms, in ballot 2.birch.
-        On each disk that counted, birch wrote its block and then read the others:
-          disk  step   block of  ballot   vote
-          1     wrote  birch     2.birch  "fish" in 2.birch
-                read   alder     1.alder  "fish" in 1.alder
-                read   cedar     -        -
-          3     wrote  birch     2.birch  "fish" in 2.birch
-                read   alder     -        -
-                read   cedar     1.cedar  -
-        Confirmed by cedar at 250 ms, in ballot 3.cedar.
+  outcome = Outcome { announcements, running_servers: 0, working_disks: 0 }
+  expect describe(sample(), north(), outcome) == """
+    Door north: fish
+      Chosen by birch at 90 ms, in ballot 2.birch.
+      On each disk that counted, birch wrote its block and then read the others:
+        disk  step   block of  ballot   vote
+        1     wrote  birch     2.birch  "fish" in 2.birch
+              read   alder     1.alder  "fish" in 1.alder
+              read   cedar     -        -
+        3     wrote  birch     2.birch  "fish" in 2.birch
+              read   alder     -        -
+              read   cedar     1.cedar  -
+      Confirmed by cedar at 250 ms, in ballot 3.cedar.
 
-      """
+    """
 }
 
 fn without_plan(running_servers: Size, working_disks: Size) -> Text {
-  describe(sample, north, Outcome { announcements: [], running_servers, working_disks })
+  describe(sample(), north(), Outcome { announcements: [], running_servers, working_disks })
 }
 
 test without_plan {
@@ -53,7 +52,7 @@ test without_plan {
   2, 1 => "Door north has no plan: it needs 2 of the 3 disks to respond, and has 1.\n"
 }
 
-fn told(happening: Happening) -> Text { happening_text(sample, happening) }
+fn told(happening: Happening) -> Text { happening_text(sample(), happening) }
 
 test told {
   :went_down(:server(1))          => "birch stops, and loses its memory"

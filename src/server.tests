@@ -5,7 +5,7 @@ fn block(round: Size, server: Size, vote: Vote? = none) -> Block {
 }
 
 fn vote(round: Size, server: Size, plan: Str) -> Vote {
-  Vote { ballot: Ballot { round, server }, plan }
+  Vote { ballot: Ballot { round, server }, plan: Frozen.of(plan) }
 }
 
 const blank = Block.blank()
@@ -33,7 +33,7 @@ fn Server.expect_visit(edit self, disk: Size, own: Block) -> ignorable Decision?
 
 // Returns a server that has recalled this block from disks 0 and 1, and has started a ballot.
 fn started(recalled: Block = Block.blank()) -> Server {
-  var server = Server.new(1, 3, 3, "fish")
+  var server = Server.new(1, 3, 3, Frozen.of("fish"))
   for disk in 0..2 { server.expect_read(disk, 1, recalled) }
   server.start_ballot()
   server
@@ -54,7 +54,7 @@ test "a server chooses its draft after two phases on a majority of the disks" {
 }
 
 test "no ballot starts until a majority of the disks are recalled" {
-  var server = Server.new(1, 3, 4, "fish")
+  var server = Server.new(1, 3, 4, Frozen.of("fish"))
   for disk in 0..3 {
     server.start_ballot()
     expect server.phase == :idle
@@ -125,7 +125,7 @@ test "a late reply from the first phase doesn't count in the second" {
 }
 
 test "a late reply from before a wipe isn't taken for the server's own block" {
-  var server = Server.new(1, 3, 3, "fish")
+  var server = Server.new(1, 3, 3, Frozen.of("fish"))
   expect server.hear(0, :read(blank)) is none
   expect server.send(0) == :read(1)
 }

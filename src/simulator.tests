@@ -4,10 +4,11 @@ type ServerCount = Int where 1 <= it <= 5
 type FewDisks = u16 where 1 <= it <= 5
 
 fn night_of(server_count: Size, disk_count: FewDisks, faults: [Fault]) -> Night {
+  drafts = List.filled_by(server_count, id => Frozen.of("draft {id}"))
   Night {
     disk_count,
     servers: List.filled_by(server_count, id => "server {id}"),
-    doors: [DoorDrafts { name: "north", drafts: List.filled_by(server_count, id => "draft {id}") }],
+    doors: [DoorDrafts { name: "north", drafts }],
     faults,
   }
 }
@@ -43,7 +44,7 @@ test "a lone server decides in the time that its operations take" {
   // It recalls its block, and then makes one write and two reads in each phase, at 2 ms each.
   // Its pause before the ballot is shorter than those two phases.
   expect 14 <= announcement.at < 14 + 12
-  expect announcement.decision.vote.plan == "draft 1"
+  expect announcement.decision.vote.plan.value == "draft 1"
   expect announcement.decision.evidence.map(seen => seen is not none) == [true, false, true]
 }
 
