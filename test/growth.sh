@@ -16,6 +16,27 @@ expect_quick() {
   fi
 }
 
-expect_quick disks 'print "disks 65535\nplan north alder fish\nplan north birch peas"'
+rivals='print "plan north alder fish\nplan north birch peas"'
+
+expect_quick disks "$rivals"'; print "disks 65535"'
+
+expect_quick 'failed disks' "$rivals"'; print "disks 65535"
+  for (disk = 1; disk <= 65535; disk++) print "fail", disk, "at", disk % 9, disk % 2 ? "for 99" : ""'
+
+expect_quick doors 'print "disks 3"
+  for (door = 0; door < 200000; door++) print "plan door" door, "alder fish"'
+
+# Running servers all read each other's blocks, so their time has to grow with the square.
+expect_quick 'stopped servers' 'print "disks 1"
+  for (server = 0; server < 300000; server++) print "plan north server" server, "fish"
+  for (server = 1; server < 300000; server++) print "stop server" server, "at 0"'
+
+expect_quick 'fault lines' "$rivals"'; print "disks 3"
+  for (at = 0; at < 200000; at++) print "wipe alder at", 200 * at, "\nfail 1 at", at, "for 9"'
+
+expect_quick 'random faults' "$rivals"'; print "disks 3"' --wipes 65535 --outages 65535 --trace
+
+expect_quick 'words in a plan' 'printf "disks 3\nplan north alder"
+  for (word = 0; word < 1000000; word++) printf " fish"'
 
 exit $status
