@@ -36,7 +36,12 @@ pub type Server {
   pub readonly block: Block,
   pub readonly phase: Phase,
   pub readonly visits: List<Visit>,
+  // These are kept up to date, so that a reply from one disk doesn't cost a look at all the others.
+  recalled_disks: Size = 0,
+  counted_disks: Size = 0,
 }
+  claim @recalled_disks == @visits.count(visit => visit.is_recalled)
+  claim @counted_disks == @visits.count(visit => visit.counts(@server_count))
 
 pub fn is_majority(count: Size, disk_count: Size) -> Bool { count * 2 > disk_count }
 
@@ -53,7 +58,7 @@ pub fn Server.is_in_ballot(self) -> Bool { @phase is :preparing | :proposing }
 // Every ballot in which a server has proposed is on a majority of the disks. So once it has
 // recalled its block from a majority, its next ballot can't repeat one of those.
 pub fn Server.can_start_ballot(self) -> Bool {
-  @phase is :idle and is_majority(@visits.count(visit => visit.is_recalled), @visits.size)
+  @phase is :idle and is_majority(@recalled_disks, @visits.size)
 }
 
 // Starts a ballot that's above every one that the server has seen, if it can.
@@ -92,7 +97,13 @@ pub fn Server.receive(edit self, disk: Size, reply: Reply) {
 
   if not @visits[disk].is_waiting or @phase is :decided { return }
 
-  @visits[disk].record(reply)
+  edit visit = @visits[disk]
+  was_recalled = visit.is_recalled
+  did_count = visit.counts(@server_count)
+  visit.record(reply)
+  @recalled_disks += Int(visit.is_recalled) - Int(was_recalled)
+  @counted_disks += Int(visit.counts(@server_count)) - Int(did_count)
+
   if reply is :read(block) {
     if @block.ballot.is_below(block.ballot) { @phase = :idle }
     @block.learn(block)
@@ -146,14 +157,13 @@ pub fn Visit.counts(self, server_count: Size) -> Bool {
   @sighting is some(sighting) and sighting.others.size == server_count - 1
 }
 
-fn Server.has_majority(self) -> Bool {
-  is_majority(@visits.count(visit => visit.counts(@server_count)), @visits.size)
-}
+fn Server.has_majority(self) -> Bool { is_majority(@counted_disks, @visits.size) }
 
 // Nothing that was written or read in an earlier phase counts in this one.
 fn Server.begin(edit self, phase: Phase) {
   @phase = phase
   @visits = @visits.map(visit => Visit { is_recalled: visit.is_recalled })
+  @counted_disks = 0
 }
 
 // The latest vote may already have been chosen, so the server's draft is only used if there's none.

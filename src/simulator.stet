@@ -367,7 +367,10 @@ fn Simulation.reply_arrives(edit self, server: Size, disk: Size) {
     @announcements.push(Announcement { at: @now, decision })
   }
 
-  if @door.servers[server].phase != phase { @note_phase(server) }
+  // Within a phase, a reply only gives the server more to send to the disk that it came from.
+  if @door.servers[server].phase == phase { return @act_on(server, disk, disk + 1) }
+
+  @note_phase(server)
   @act(server)
 }
 
@@ -376,17 +379,35 @@ fn Simulation.act(edit self, server: Size) {
   claim attends_to(old self, self, [:boot(server)])
   claim has_same_lasting_faults(old self, self)
 
+  @act_on(server, 0, @drives.size)
+}
+
+// The same, for a server that can only have something to send to the disks in `first..end`.
+fn Simulation.act_on(edit self, server: Size, first: Size, end: Size) {
+  claim attends_to(old self, self, [])
+  claim if @neglects(:boot(server)) {
+    any disk in 0..@drives.size {
+      (old self).can_send(server, disk) and not (first <= disk < end)
+    }
+  }
+
+  claim has_same_lasting_faults(old self, self)
+
   if @hosts[server].faults > 0 { return }
   if @hosts[server].alarm is none and @door.servers[server].can_start_ballot() {
     @set_alarm(server)
   }
 
-  for disk in 0..@drives.size {
+  for disk in first..end {
     invariant every event: Event {
-      if @neglects(event) { (old self).neglects(event) or event == :boot(server) }
+      if @neglects(event) { (old self).neglects(event) }
     }
 
-    invariant @has_alarm_if_ready(server) and every done in 0..disk { not @can_send(server, done) }
+    invariant @has_alarm_if_ready(server) and every other in 0..@drives.size {
+      if @can_send(server, other) {
+        (old self).can_send(server, other) and not (first <= other < disk)
+      }
+    }
 
     if @door.send(server, disk) { @travel(:request_arrives(server, disk)) }
   }
