@@ -63,7 +63,7 @@ pub fn parse(text: Str) -> Night {
   }
 
   // These are read last, so that they can name a server or a disk that's declared below them.
-  night.faults = fault_lines.map(line => line.fault(night))
+  night.faults = fault_lines.map(line => line.fault(servers, night.disk_count))
   night
 }
 
@@ -97,16 +97,16 @@ fn door_drafts(name: Str, by_server: Map<Text, Plan>, servers: Set<Text>) -> Doo
 
 fn Line.invalid(self, problem: Str) -> Invalid { Invalid { message: "line {@number}: {problem}" } }
 
-fn Line.fault(self, night: Night) -> Fault {
+fn Line.fault(self, servers: Set<Text>, disk_count: DiskCount) -> Fault {
   match @words {
     ["wipe", server, "at", at] => Fault {
-      target: @server(server, night),
+      target: @server(server, servers),
       at: @millis(at),
       lasts: 0,
     }
     ["wipe", ..] => fail @invalid("expected `wipe SERVER at MS`")
-    ["stop", server, ..] => @downtime(@server(server, night))
-    ["fail", disk, ..] => @downtime(@disk(disk, night))
+    ["stop", server, ..] => @downtime(@server(server, servers))
+    ["fail", disk, ..] => @downtime(@disk(disk, disk_count))
     else => fail @invalid("expected `stop SERVER at MS` or `fail DISK at MS`")
   }
 }
@@ -119,16 +119,15 @@ fn Line.downtime(self, target: Target) -> Fault {
   }
 }
 
-fn Line.server(self, name: Str, night: Night) -> Target {
-  id = night.servers.find_where(server => server == name)
-    else fail @invalid("no `plan` line names the server {name}")
+fn Line.server(self, name: Str, servers: Set<Text>) -> Target {
+  id = servers.position(name) else fail @invalid("no `plan` line names the server {name}")
   :server(id)
 }
 
 // Users number the disks from 1.
-fn Line.disk(self, word: Str, night: Night) -> Target {
-  if word.to_int() is some(number) and 1 <= number <= night.disk_count { return :disk(number - 1) }
-  fail @invalid("expected a disk from 1 to {night.disk_count}, not {word}")
+fn Line.disk(self, word: Str, disk_count: DiskCount) -> Target {
+  if word.to_int() is some(number) and 1 <= number <= disk_count { return :disk(number - 1) }
+  fail @invalid("expected a disk from 1 to {disk_count}, not {word}")
 }
 
 fn Line.disk_count(self, word: Str) -> DiskCount {
