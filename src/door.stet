@@ -40,6 +40,15 @@ pub type Door {
       and (old @decisions).is_prefix_of(@decisions)
       and have_advanced(old @disks, @disks)
   }
+  // A block only changes to what its owner had asked to write there.
+  claim every method {
+    every at, disk in @disks {
+      every owner, block in disk.blocks {
+        block == (old @disks)[at].blocks[owner]
+          or (old @links)[owner][at] == :request(:write(block))
+      }
+    }
+  }
   // The rest is what the proof needs. proofs/door.stet explains it.
   claim @servers.size == @drafts.size and @links.size == @drafts.size
   claim every row in @links { row.size == @disks.size }

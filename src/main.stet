@@ -69,6 +69,10 @@ fn main() -> u8 {
     result == 3 or result == if is_complete { 0 } else { 1 }
   }
 
+  // It refuses no night that it has read, and only reports lost output if printing failed.
+  claim after read_night(_) returned _ { run_doors called }
+  claim if result == 3 { io.with_stdout failed _ }
+
   // It simulates the night that it read, with the options that it was given.
   claim before run_doors(tonight, settings, _) {
     (any read_night(_) returned given { given == tonight })
@@ -88,6 +92,7 @@ fn main() -> u8 {
     }
   }
 
+  claim never uses Console except [cli.read, cli.report, Stdout.write]
   claim before Stdout.write(data) {
     data == ['\n']
       or (last report.describe(_, _, _) returned text and data == text.bytes)

@@ -22,7 +22,8 @@ pub fn run_alone(
   require server < door.servers.size, responds.size == door.disks.size
   claim terminates
   claim if 2 * responds.count(is_up => is_up) > responds.size {
-    has_announced(door.decisions, server)
+    // An announcement from before its last wipe isn't enough.
+    door.servers[server].phase is :decided and has_announced(door.decisions, server)
   }
 
   // So it doesn't end by outbidding itself until the round overflows.
@@ -52,7 +53,7 @@ pub fn run_alone(
 
   prove not is_possible(door, server, responds, :start_ballot)
   prove if 2 * responds.count(is_up => is_up) > responds.size {
-    has_announced(door.decisions, server)
+    door.servers[server].phase is :decided
   } by {
     is_never_stuck(door, server, responds)
   }
