@@ -174,6 +174,19 @@ fn expect_blocks_from_trace(output: Str, servers: [Text], disk_count: Size) {
   expect disks.size == rows.size / servers.size
 }
 
+// Each choice in the trace is reported once, in order, with its server, its time and its ballot.
+fn expect_choices_from_trace(output: Str) {
+  var expected = List<Text>()
+  for line in output.lines() {
+    [_, time, "ms", server, "chooses", _, "in", ballot] = line.words().list() else continue
+    verb = if expected.is_empty() { "Chosen" } else { "Confirmed" }
+    expected.push("  {verb} by {server} at {time} ms, in ballot {ballot}.")
+  }
+
+  reported = output.lines().filter(line => line.contains(", in ballot "))
+  expect reported.join("\n") == expected.join("\n")
+}
+
 // Rewrites a row's ballot and vote in the words of a trace.
 fn as_traced(cells: [Str]) -> Text {
   match cells {
@@ -183,12 +196,13 @@ fn as_traced(cells: [Str]) -> Text {
   }
 }
 
-type FewOf = Int where 1 <= it <= 5
+type FewServers = Int where 1 <= it <= 5
+type FewDisks = Int where 1 <= it <= 12
 
-test "the printed blocks are the ones that the trace shows being written and then read" (
+test "the printed choices are the trace's, with the blocks that it wrote and then read" (
   seed: u16,
-  server_count: FewOf,
-  disk_count: FewOf,
+  server_count: FewServers,
+  disk_count: FewDisks,
 ) with scenarios {
   servers = List.filled_by(server_count, id => "server{id}")
   plans = servers.map(server => "plan north {server} draft-of-{server}\n").join("")
@@ -197,5 +211,6 @@ test "the printed blocks are the ones that the trace shows being written and the
     result = run_command("--trace --wipes 8 --outages 8 --seed {seed}", input: input)
     expect result.exit_code == 0
     expect_blocks_from_trace(result.stdout, servers, disk_count)
+    expect_choices_from_trace(result.stdout)
   })
 }

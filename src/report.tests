@@ -1,4 +1,5 @@
 import ./blocks { Vote }
+import ./night { DiskCount }
 import ./server { Sighting }
 
 fn north() -> DoorDrafts {
@@ -24,7 +25,7 @@ test "each block is shown with its disk and its owner" {
   outbid = Block { ballot: Ballot { round: 1, server: 2 }, vote: none }
   announcements: List<Announcement> = [
     announcement(90, voted(2, 1), [some([voted(1, 0), blank]), none, some([blank, outbid])]),
-    announcement(250, voted(3, 2), []),
+    announcement(250, voted(3, 2), [none, some([blank, voted(2, 1)]), some([blank, voted(2, 1)])]),
   ]
   outcome = Outcome { announcements, running_servers: 0, working_disks: 0 }
   expect describe(sample(), north(), outcome) == """
@@ -50,6 +51,13 @@ fn without_plan(running_servers: Size, working_disks: Size) -> Text {
 test without_plan {
   0, 3 => "Door north has no plan: every server has stopped.\n"
   2, 1 => "Door north has no plan: it needs 2 of the 3 disks to respond, and has 1.\n"
+}
+
+test "the disks that a door needs are the fewest that are more than half" {
+  (disk_count, needed) = each((2, 2), (3, 2), (4, 3), (5, 3), (65534, 32768), (65535, 32768))
+  night = Night { ..sample(), disk_count: DiskCount(disk_count) }
+  outcome = Outcome { announcements: [], running_servers: 1, working_disks: needed - 1 }
+  expect obstacle(night, outcome).starts_with("it needs {needed} of the ")
 }
 
 fn told(happening: Happening) -> Text { happening_text(sample(), happening) }

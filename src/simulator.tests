@@ -82,25 +82,20 @@ test "the latest and longest fault doesn't overflow the clock" {
 // The times are short, so that the faults land while ballots are under way.
 data ShortFault { is_disk: Bool, index: u8, at: u8, lasts: u8? }
 
+fn ShortFault.fault(self, server_count: Size, disk_count: FewDisks) -> Fault {
+  index = Int(@index)
+  target: Target = if @is_disk { :disk(index % disk_count) } else { :server(index % server_count) }
+  Fault { target, at: @at, lasts: @lasts.map(lasts => u32(lasts)) }
+}
+
 test "under any faults there's one plan at most, and each survivor gets it from a majority" (
   seed: Int,
   server_count: ServerCount,
   disk_count: FewDisks,
   short_faults: List<ShortFault>,
 ) {
-  var faults = List<Fault>(), lost = Set<Target>()
-  for short in short_faults {
-    index = Int(short.index)
-    target: Target = if short.is_disk {
-      :disk(index % disk_count)
-    } else {
-      :server(index % server_count)
-    }
-
-    faults.push(Fault { target, at: short.at, lasts: short.lasts.map(lasts => u32(lasts)) })
-    if short.lasts is none { lost.add(target) }
-  }
-
+  faults = short_faults.map(short => short.fault(server_count, disk_count))
+  lost = Set.of(faults.filter(fault => fault.lasts is none).map(fault => fault.target))
   outcome = run_door(night_of(server_count, disk_count, faults), 0, Settings { seed, max_delay: 4 })
   expect outcome.plans().size <= 1
   expect outcome.running_servers == server_count - lost.count(target => target is :server(_))
@@ -108,6 +103,34 @@ test "under any faults there's one plan at most, and each survivor gets it from 
   if outcome.working_disks > disk_count / 2 {
     for server in 0..server_count {
       expect lost.has(:server(server)) or outcome.deciders().has(server)
+    }
+  }
+}
+
+fn Fault.covers(self, time: Int) -> Bool {
+  @at <= time and (@lasts is not some(lasts) or time < Int(@at) + lasts)
+}
+
+test "at every door, each server and disk is down exactly when the night says" (
+  seed: Int,
+  server_count: ServerCount,
+  disk_count: FewDisks,
+  short_faults: List<ShortFault>,
+) {
+  faults = short_faults.map(short => short.fault(server_count, disk_count))
+  var night = night_of(server_count, disk_count, faults)
+  night.doors = List.filled(3, night.doors[0])
+  for door_index in 0..night.doors.size {
+    trace = run_door(night, door_index, Settings { seed, max_delay: 4, keeps_trace: true }).trace
+    var down = Set<Target>(), next = 0
+    for time in 0..=2 * Int(u8.max_value()) {
+      while trace.get(next) is some(entry) and entry.at == time {
+        if entry.happening is :went_down(target) { down.add(target) }
+        if entry.happening is :came_up(target) { down.swap_remove(target) }
+        next += 1
+      }
+
+      expect down == Set.of(faults.filter(fault => fault.covers(time)).map(fault => fault.target))
     }
   }
 }
