@@ -4,6 +4,10 @@
 - **Can a delayed write land after a later operation by the same server on the same disk?** The spec doesn't say. Disk Paxos isn't safe if it can, since an old block could then replace a vote. So a server has one operation at a time under way for each door on each disk, and a wiped server waits until its earlier operation has ended. An operation that's reported as failed may have happened, but can't happen later.
 - **Does a failed disk keep its blocks?** It does here. It stops responding, for a while or for good, but never comes back blank or damaged. A blank replacement could let a door get a second plan.
 - **Where do plans come from?** Each server has its own draft for each door, which the user gives. A wipe doesn't lose the draft.
+- **Should the report show a plan that's on the disks, but that no server announced?** It doesn't. If the last server stops after writing its vote to a majority of the disks, the door "has no plan", though any later ballot would have to choose that one. It could print those votes as well.
+- **Are names that look alike the same name?** They aren't: names are compared byte by byte. So `North` and `north` are two doors, each with a plan of its own, and so are two spellings of `café`, or a name with an invisible space in it. Such names could be refused or merged.
+- **Should there be a limit on the servers?** There's none. Every running server reads and keeps every other's block, so thousands of them take minutes and gigabytes.
+- **Should `--wipes` and `--outages` aim at proposals?** They come at random times, so they seldom lead to two rival plans. Only the tests aim their faults.
 
 ## Rules that must always hold
 1. A door never gets two different chosen plans, whatever is delayed, fails or is wiped.
@@ -21,8 +25,8 @@
 - Ballots of the same round are ordered by where their servers first appear in the `plan` lines, with the last one highest.
 - An operation on a disk that's down hangs. If the disk comes back, the operation either carries on or fails and is sent again, with equal chances.
 - A random outage lasts from 1 ms to the time that the slowest ballot takes, which is 4 × the number of servers × `--max-delay`.
-- A server or a disk with overlapping faults is down until the last of them ends.
-- A run ends when nothing more can happen. "Has no plan" means that no server announced one. A vote may still be on the disks, and a later ballot may have to choose it.
-- Door and server names are single words, and case matters. Runs of spaces and tabs in a plan become one space.
+- A server or a disk with overlapping faults is down until the last of them ends. Faults that start or end in the same millisecond do so in the order of their lines, so a server or a disk can be up for an instant between two.
+- A run ends when nothing more can happen. "Has no plan" means that no server announced one. The reason given is how the night ended, and if every server has stopped, failed disks aren't mentioned.
+- Door and server names are single words. Runs of spaces and tabs in a plan become one space.
 - A line ends with LF or CR LF. Inside a line, even a comment, any control character but a tab is refused, and so is a Unicode line separator or direction mark.
 - The number of disks, `--max-delay`, `--wipes` and `--outages` are 16-bit numbers, up to 65,535. A fault's time and length are 32-bit, up to about 49 days. Larger ones are refused.

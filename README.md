@@ -32,7 +32,7 @@ A ballot is a round and a server. The plan is settled because on a majority of t
 | `--outages N` | Fails a random disk for a while N times at each door. |
 | `--trace` | Prints every disk operation, fault and ballot too. |
 
-It exits with 0 if every door got a plan, 1 if one didn't, 2 for bad input, and 3 if the output was lost.
+It exits with 0 if every door got a plan, 1 if one didn't, 2 for bad input, and 3 if the output was lost. If its reader goes away, as with `| head`, it ends quietly with 141.
 
 ## Describing a night
 
@@ -56,11 +56,11 @@ In any order of delays, lost operations and wipes (`Door`, in src/door.stet):
 
 - A door never gets two different plans, and its plan is one of the servers' drafts.
 - A server chooses a plan only when, on more than half of all the disks, it has written its vote and then read every other block, and none had a higher ballot. The decision holds the blocks that it really wrote and read.
-- A server changes only its own block, and no block goes back to an older ballot or vote.
+- A block only changes to what its own server asked to write there, and no block goes back to an older ballot or vote.
 
 One running server is enough (`run_alone`, in src/proofs/progress.stet):
 
-- Whatever happened before, a server that's left alone with a majority of the disks gets a plan after finitely many steps, in any order. That's from the time when no rival acts, it isn't wiped again, and none of its operations is lost any more. None of its steps crashes, unless a door reaches 2^56 rounds. The proof doesn't say how long it takes.
+- Whatever happened before, a server that's left alone with a majority of the disks knows the plan after finitely many steps, in any order. That's from the time when no rival acts, it isn't wiped again, and none of its operations is lost any more. None of its steps crashes, unless a door reaches 2^56 rounds. The proof doesn't say how long it takes.
 
 Of every simulated run that ends (`run_door` and `Simulation`, in src/simulator.stet):
 
@@ -70,17 +70,18 @@ Of every simulated run that ends (`run_door` and `Simulation`, in src/simulator.
 
 Of the command (src/report.stet and src/main.stet):
 
-- It simulates each door of the night that it read, with the options that it was given, and prints a description of that door's own outcome.
+- It simulates each door of the night that it read, with the options that it was given, and prints a description of that door's own outcome. Apart from `--help`, all else on standard output is blank lines and the trace.
 - The plan in a door's heading is the plan of every announcement, so each "Confirmed by" line is for that plan. The table's rows are made from exactly the first announcement's blocks, each with its own disk and owner.
-- After simulating a night, it exits with 0 if every door got a plan and with 1 if one didn't, unless it exits with 3 for lost output.
+- After simulating a night, it exits with 0 if every door got a plan and with 1 if one didn't, unless printing failed. That's for a run that isn't cut short by a crash or a closed pipe.
 
 ### Only tested
 
 - That a simulated run ends, and without a crash. Rivals could outbid each other forever, and only their random pauses prevent it.
 - Reading the night from its text.
 - The simulator's timing: that faults come when they should, that a stop wipes a server and silences it, how long delays take, and that half of the hung operations are lost.
-- Turning the rows into text, with their order and the names of servers and ballots, the wording of the other lines, and the trace. One test checks the printed blocks against the trace.
-- Exit codes 2 and 3.
+- Turning the rows into text, with their order and the names of servers and ballots, the wording of the other lines, and the trace. One test checks the printed choices and blocks against the trace.
+- Exit codes 2, 3 and 141.
+- How time and memory grow: test/growth.sh, and slow/memory.sh, which is run by hand.
 
 Faults at random times seldom lead to two different proposals, which is when agreement is at risk. So one test of the simulator and one of the door aim their faults at proposals, and count how often they get there. They fail if fewer than a fifth of the simulator's runs have two plans proposed, or fewer than half of the door's have two plans written to the disks.
 
@@ -92,4 +93,4 @@ Indexes and counters that aren't proved safe, such as that a server or a disk ne
 
 src/server.stet has the rules that each server follows, and src/door.stet joins servers and disks by a network. src/simulator.stet decides what happens when. Each file in src/proofs/ begins with its argument: door.stet for agreement, progress.stet for the lone server, and simulator.stet for why a run doesn't end early. proofs/found/ holds proofs that `stet prove` has saved.
 
-A night of 10,000 doors, with five servers and five disks, takes about 2 seconds. The time grows with the square of the servers and of the disks: one door takes about a second with 400 servers, and 13 seconds with 20,000 disks.
+A night of 10,000 doors, with five servers and five disks, takes about 2 seconds. So does one door with five servers and 20,000 disks. Time and memory grow in step with the disks, but with the square of the running servers, since each reads every other's block. One door on five disks takes about a second and 100 MB with 400 servers, and 30 seconds and 1.6 GB with 1,600.

@@ -1,4 +1,4 @@
-# Two of the three servers stop, and so does a disk. The last server is wiped in mid-ballot.
+# Two of the three servers stop, and so does a disk. The last server is wiped soon after.
 disks 3
 
 plan north alder fish, then peas
