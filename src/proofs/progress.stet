@@ -38,6 +38,8 @@ pub fn run_alone(
       disk_work(door, server).sum(),
     )
 
+    // Without this, finding that the work can't be negative takes a long search.
+    prove every work in disk_work(door, server) { work >= 0 }
     steps = possible_steps(door, server, responds)
     if steps.is_empty() { break }
     take_step(edit door, server, responds, steps[choose(door, steps) % steps.size], proof_only(top))
