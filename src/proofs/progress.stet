@@ -31,6 +31,7 @@ pub fn run_alone(
 
   spec top = top_round(door, server)
   loop {
+    // Nothing in a later round than `top` can outbid it, so its own round has a limit.
     invariant is_capped(door, server, top)
     decreases (
       top + 1 - door.servers[server].block.ballot.round,
