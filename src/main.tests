@@ -131,6 +131,24 @@ test "bad input gives exit code 2" with scenarios {
   })
 }
 
+test "a night whose names look alike is refused" with scenarios {
+  (plans, message) = each(
+    ("plan north alder fish\nplan North alder peas", "line 3: North looks like north"),
+    (
+      "plan caf\u{e9} alder fish\nplan cafe\u{301} alder peas",
+      "line 3: cafe\u{301} looks like caf\u{e9}",
+    ),
+    (
+      "plan north alder fish\n# again\nplan nor\u{200b}th alder peas",
+      "line 4: nor\u{200b}th looks like north",
+    ),
+    ("plan north alder fish\nplan south Alder peas", "line 3: Alder looks like alder"),
+  )
+  with_tool(() => {
+    expect run_command("", input: "disks 3\n{plans}\n") == refused(message)
+  })
+}
+
 test "a reader that goes away ends the tool with 141" with scenarios {
   with_tool(() => {
     process = start_command("night")
