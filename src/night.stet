@@ -1,4 +1,5 @@
 // Reads the description of a night: its disks, each server's drafts, and what goes wrong.
+import unicode
 import ./blocks { Plan }
 
 pub type DiskCount = u16 where it >= 1
@@ -27,12 +28,40 @@ pub spec fn Night.spares(self, target: Target) -> Bool {
   every fault in @faults { fault.target != target or fault.lasts is not none }
 }
 
+// What's left of a name without its case, its invisible characters or the way that its accents were
+// typed. Two different names look alike if this is the same for both. `unicode.name_key` isn't used
+// because it also drops spaces at the ends, such as a no-break space.
+pub fn appearance(name: Str) -> Text {
+  // These go first, since one between two accents would keep `nfd` from putting them in order.
+  var visible = ""
+  for char in name.chars {
+    if not unicode.is_default_ignorable(char) { visible.push_char(char) }
+  }
+
+  unicode.nfd(unicode.fold_full(unicode.nfd(visible)))
+}
+
 pub data Invalid { message: Text }
 
 // One line of the input.
 data Line { number: Int, words: List<Str> }
 
 pub fn parse(text: Str) -> Night {
+  // No two doors look alike, and nor do two servers.
+  claim if succeeds {
+    every at, door in result.doors {
+      every earlier in 0..at {
+        appearance(result.doors[earlier].name) != appearance(door.name)
+      }
+    }
+  }
+
+  claim if succeeds {
+    every at, server in result.servers {
+      every earlier in 0..at { appearance(result.servers[earlier]) != appearance(server) }
+    }
+  }
+
   var disk_count: DiskCount? = none, servers = Set<Text>(), fault_lines = List<Line>()
   var drafts_by_door = Map<Text, Map<Text, Plan>>()
   for line in read_lines(text) {

@@ -123,3 +123,83 @@ test "a byte-order mark, CR LF and space around a line change nothing" {
   expect parse("\u{feff}# A\tcomment\r\n\tdisks 1 \r\n\u{c}\r\nplan north alder fish\r")
     == parse("disks 1\nplan north alder fish")
 }
+
+// Each row has the ways to type one letter. They're written by hand, so that the test below doesn't
+// depend on the code's idea of what looks alike.
+const letters: List<List<Text>> = [
+  ["e", "E"],
+  ["\u{e9}", "\u{c9}", "e\u{301}", "E\u{301}", "e\u{200d}\u{301}"],
+  ["\u{1ec7}", "\u{1ec6}", "\u{ea}\u{323}", "e\u{323}\u{302}", "E\u{302}\u{34f}\u{323}"],
+  ["\u{435}", "\u{415}"],    // This is Cyrillic, and doesn't count as looking like e.
+  ["\u{ff45}", "\u{ff25}"],  // Nor does a full-width e.
+  ["k", "K", "\u{212a}"],
+  ["ss", "SS", "\u{df}", "\u{1e9e}"],
+  ["\u{3c3}", "\u{3c2}", "\u{3a3}"],
+  ["\u{1fb4}", "\u{3b1}\u{345}\u{301}", "\u{386}\u{399}"],
+  ["\u{d55c}", "\u{1112}\u{1161}\u{11ab}"],
+  ["\u{a0}"],
+]
+
+const invisibles: List<Text> = ["\u{ad}", "\u{200b}", "\u{3164}", "\u{feff}", "\u{e0041}"]
+
+// A name as it was typed, and the rows of `letters` that a reader sees in it.
+data Typed { text: Text, seen: List<Int> }
+
+fn type_name(edit rng: random.Rng, seen: [Int]) -> Typed {
+  var text = ""
+  for letter in seen {
+    if rng.chance(0.1) { text.add(invisibles[rng.below(invisibles.size)]) }
+    text.add(letters[letter][rng.below(letters[letter].size)])
+  }
+
+  if seen.is_empty() or rng.chance(0.1) { text.add(invisibles[rng.below(invisibles.size)]) }
+  Typed { text, seen }
+}
+
+// Up to three different names, each of which is typed anew from one of the words.
+fn type_names(edit rng: random.Rng, words: [List<Int>]) -> List<Typed> {
+  var names = List<Typed>()
+  for _ in 0..rng.between(1, 3) {
+    word = words[rng.below(words.size)]
+    names.push_unique(type_name(edit rng, word))
+  }
+
+  names
+}
+
+// What should be said of the first line whose door or server looks like one on an earlier line.
+fn first_likeness(lines: [[Typed; 2]]) -> Text? {
+  for at, line in lines {
+    for column, name in line {
+      for earlier in lines[..at] {
+        other = earlier[column]
+        if name.seen == other.seen and name.text != other.text {
+          return "line {at + 1}: {name.text} looks like {other.text}"
+        }
+      }
+    }
+  }
+
+  none
+}
+
+test "a night is refused exactly when two doors or two servers look alike, at the first such line" {
+  var refusals = 0
+  for seed in 0..2000 {
+    var rng = random.new(seed), lines = List<[Typed; 2]>()
+    words = List.filled_by(5, _ => List.filled_by(rng.below(3), _ => rng.below(letters.size)))
+    servers = type_names(edit rng, words)
+    for door in type_names(edit rng, words) {
+      for server in servers { lines.push([door, server]) }
+    }
+
+    rng.shuffle(edit lines)
+    plans = lines.map(line => "plan {line[0].text} {line[1].text} fish\n").join("")
+    expected = first_likeness(lines)
+    expect problem("{plans}disks 1") == (expected else "accepted")
+    if expected is not none { refusals += 1 }
+  }
+
+  // Both answers have to be common.
+  expect 500 <= refusals <= 1500
+}
