@@ -5,7 +5,6 @@
 - **Does a failed disk keep its blocks?** It does here. It stops responding, for a while or for good, but never comes back blank or damaged. A blank replacement could let a door get a second plan.
 - **Where do plans come from?** Each server has its own draft for each door, which the user gives. A wipe doesn't lose the draft.
 - **Should the report show a plan that's on the disks, but that no server announced?** It doesn't. If the last server stops after writing its vote to a majority of the disks, the door "has no plan", though any later ballot would have to choose that one. It could print those votes as well.
-- **Are names that look alike the same name?** They aren't: names are compared byte by byte. So `North` and `north` are two doors, each with a plan of its own, and so are two spellings of `café`, or a name with an invisible space in it. Such names could be refused or merged.
 - **Should there be a limit on the servers?** There's none. Every running server reads and keeps every other's block, so thousands of them take minutes and gigabytes.
 - **Should `--wipes` and `--outages` aim at proposals?** They come at random times, so they seldom lead to two rival plans. Only the tests aim their faults.
 
@@ -16,6 +15,7 @@
 4. A disk counts only after the server has written its own block there and then read all the others.
 5. A plan is chosen only when a majority of all the disks count, and the blocks that are printed with it are the ones that the server wrote and read there.
 6. A server writes only its own block, and never replaces it with an older ballot or vote, even after a wipe.
+7. No accepted night has two doors, or two servers, whose names look alike.
 
 ## Other rules
 - Each door is simulated separately, with its own blocks and delays. The night's faults hit every door at the same times, and random faults differ by door.
@@ -28,5 +28,7 @@
 - A server or a disk with overlapping faults is down until the last of them ends. Faults that start or end in the same millisecond do so in the order of their lines, so a server or a disk can be up for an instant between two.
 - A run ends when nothing more can happen. "Has no plan" means that no server announced one. The reason given is how the night ended, and if every server has stopped, failed disks aren't mentioned.
 - Door and server names are single words. Runs of spaces and tabs in a plan become one space.
+- Case is ignored by Unicode's full default folding, so `Straße` looks like `STRASSE`, but Turkish `ı` doesn't look like `I`.
+- Of several mistakes, a name that looks like an earlier one is reported in its line's turn, like any other mistake in a `plan` line. If a line's door and server both do, the door is named.
 - A line ends with LF or CR LF. Inside a line, even a comment, any control character but a tab is refused, and so is a Unicode line separator or direction mark.
 - The number of disks, `--max-delay`, `--wipes` and `--outages` are 16-bit numbers, up to 65,535. A fault's time and length are 32-bit, up to about 49 days. Larger ones are refused.

@@ -46,6 +46,8 @@ The night comes from the file, or from standard input. Times are in milliseconds
 | `stop alder at 40` | It stops for good. With `for 100` at the end, it starts again 100 ms later, wiped. |
 | `fail 2 at 40` | Disk 2 stops responding for good, or with `for 100`, for that long. |
 
+A night is refused if two doors, or two servers, have names that look alike, as in `line 3: North looks like north`. Names look alike if they differ, but are the same once you ignore case, invisible characters (Unicode's default ignorable ones), and whether an accented letter is one character or two. Accents still count, so `cote` and `côte` are two doors. Similar letters of different alphabets, such as a Latin and a Cyrillic `o`, aren't caught, and nor are full-width letters or a no-break space. A `wipe` or `stop` line has to spell its server exactly.
+
 ## What's proved, and what's tested
 
 The proofs are of the code that runs, for any number of servers and disks. They're about the network described in src/door.stet and NOTES.md, where a disk keeps its blocks and a server's operations on it never overtake each other.
@@ -68,8 +70,9 @@ Of every simulated run that ends (`run_door` and `Simulation`, in src/simulator.
 - If a majority of the disks never fail for good, each server that never stops for good has announced the plan. So a door only has no plan if every server stops, or half of the disks or more fail.
 - A request or a reply that arrives while its disk is down changes no block and tells no server anything.
 
-Of the command (src/report.stet and src/main.stet):
+Of the command (src/night.stet, src/report.stet and src/main.stet):
 
+- No night that it accepts has two doors, or two servers, whose names are the same once they're put in a standard form. That this form ignores just case, invisible characters and how accents are typed is only tested.
 - It simulates each door of the night that it read, with the options that it was given, and prints a description of that door's own outcome. Apart from `--help`, all else on standard output is blank lines and the trace.
 - The plan in a door's heading is the plan of every announcement, so each "Confirmed by" line is for that plan. The table's rows are made from exactly the first announcement's blocks, each with its own disk and owner.
 - After simulating a night, it exits with 0 if every door got a plan and with 1 if one didn't, unless printing failed. That's for a run that isn't cut short by a crash or a closed pipe.
@@ -77,7 +80,7 @@ Of the command (src/report.stet and src/main.stet):
 ### Only tested
 
 - That a simulated run ends, and without a crash. Rivals could outbid each other forever, and only their random pauses prevent it.
-- Reading the night from its text.
+- The rest of reading the night from its text, including that a night is only refused for a real mistake, and which line is blamed.
 - The simulator's timing: that faults come when they should, that a stop wipes a server and silences it, how long delays take, and that half of the hung operations are lost.
 - Turning the rows into text, with their order and the names of servers and ballots, the wording of the other lines, and the trace. One test checks the printed choices and blocks against the trace.
 - Exit codes 2, 3 and 141.

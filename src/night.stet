@@ -46,6 +46,9 @@ pub data Invalid { message: Text }
 // One line of the input.
 data Line { number: Int, words: List<Str> }
 
+// The names so far, as they were typed, by their appearance.
+type Spellings = Map<Text, Text>
+
 pub fn parse(text: Str) -> Night {
   // No two doors look alike, and nor do two servers.
   claim if succeeds {
@@ -64,14 +67,19 @@ pub fn parse(text: Str) -> Night {
 
   var disk_count: DiskCount? = none, servers = Set<Text>(), fault_lines = List<Line>()
   var drafts_by_door = Map<Text, Map<Text, Plan>>()
+  var door_spellings = Spellings(), server_spellings = Spellings()
   for line in read_lines(text) {
+    invariant every door, _ in drafts_by_door { door_spellings.get(appearance(door)) == door }
+    invariant every server in servers { server_spellings.get(appearance(server)) == server }
+
     match line.words {
       ["disks", count] => {
         if disk_count is not none { fail line.invalid("the disks were already given") }
         disk_count = line.disk_count(count)
       }
       ["plan", door, server, _, ..] => {
-        servers.add(server)
+        if not drafts_by_door.has(door) { line.add_spelling(door, edit door_spellings) }
+        if servers.add(server) { line.add_spelling(server, edit server_spellings) }
         edit drafts = drafts_by_door.get_or_insert(door, Map())
         if drafts.has(server) { fail line.invalid("{server} already has a plan for {door}") }
         drafts[server] = Frozen.of(line.words[3..].join(" "))
@@ -87,8 +95,15 @@ pub fn parse(text: Str) -> Night {
   var night = Night {
     disk_count: disk_count else fail Invalid { message: "there's no `disks` line" },
     servers: servers.keys(),
-    doors: drafts_by_door.map((door, drafts) => door_drafts(door, drafts, servers)),
+    doors: [],
     faults: [],
+  }
+
+  for at in 0..drafts_by_door.size {
+    invariant night.doors.size == at
+    invariant every done, door in night.doors { door.name == drafts_by_door.key_at(done) }
+
+    night.doors.push(door_drafts(drafts_by_door.key_at(at), drafts_by_door.value_at(at), servers))
   }
 
   // These are read last, so that they can name a server or a disk that's declared below them.
@@ -115,6 +130,8 @@ fn read_lines(text: Str) -> List<Line> {
 
 // Any server may be the only one left, so each needs a draft for every door.
 fn door_drafts(name: Str, by_server: Map<Text, Plan>, servers: Set<Text>) -> DoorDrafts {
+  claim if succeeds { result.name == name }
+
   var drafts = List<Plan>()
   for server in servers {
     drafts.push(by_server.get(server)
@@ -125,6 +142,11 @@ fn door_drafts(name: Str, by_server: Map<Text, Plan>, servers: Set<Text>) -> Doo
 }
 
 fn Line.invalid(self, problem: Str) -> Invalid { Invalid { message: "line {@number}: {problem}" } }
+
+fn Line.add_spelling(self, name: Str, edit spellings: Spellings) {
+  earlier = spellings.get_or_insert(appearance(name), name)
+  if earlier != name { fail @invalid("{name} looks like {earlier}") }
+}
 
 fn Line.fault(self, servers: Set<Text>, disk_count: DiskCount) -> Fault {
   match @words {

@@ -79,6 +79,10 @@ test problem_with {
   "plan north alder peas"      => "alder already has a plan for north"
   "plan south alder"           => "expected `plan DOOR SERVER TEXT`"
   "plan south alder \u{1b}[2J" => "it has a control character"
+  "plan North Alder peas"      => "North looks like north"
+  "plan Alder alder peas"      => "accepted"
+  "wipe Alder at 1"            => "no `plan` line names the server Alder"
+  "stop al\u{200b}der at 1"    => "no `plan` line names the server al\u{200b}der"
   "melt 1"                     => "expected `disks`, `plan`, `wipe`, `stop` or `fail`"
   "wipe alder at 1 for 2"      => "expected `wipe SERVER at MS`"
   "wipe birch at 1"            => "no `plan` line names the server birch"
@@ -122,6 +126,11 @@ test "a control character is refused wherever it is inside any kind of line" {
 test "a byte-order mark, CR LF and space around a line change nothing" {
   expect parse("\u{feff}# A\tcomment\r\n\tdisks 1 \r\n\u{c}\r\nplan north alder fish\r")
     == parse("disks 1\nplan north alder fish")
+}
+
+test "a name that looks alike is reported ahead of a missing draft" {
+  expect problem("disks 1\nplan north alder fish\nplan south birch milk\nplan South alder eggs")
+    == "line 4: South looks like south"
 }
 
 // Each row has the ways to type one letter. They're written by hand, so that the test below doesn't

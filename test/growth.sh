@@ -39,4 +39,9 @@ expect_quick 'random faults' "$rivals"'; print "disks 3"' --wipes 65535 --outage
 expect_quick 'words in a plan' 'printf "disks 3\nplan north alder"
   for (word = 0; word < 1000000; word++) printf " fish"'
 
+# The accents alternate between above and below, so comparing the name has to sort them.
+expect_quick 'accents in a name' 'printf "disks 3\nplan e"
+  for (pair = 0; pair < 500000; pair++) printf "\314\201\314\243"
+  print " alder fish"'
+
 exit $status
