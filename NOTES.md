@@ -1,12 +1,7 @@
 # Notes
 
 ## Open questions
-- **Can a delayed write land after a later operation by the same server on the same disk?** The spec doesn't say. Disk Paxos isn't safe if it can, since an old block could then replace a vote. So a server has one operation at a time under way for each door on each disk, and a wiped server waits until its earlier operation has ended. An operation that's reported as failed may have happened, but can't happen later.
-- **Does a failed disk keep its blocks?** It does here. It stops responding, for a while or for good, but never comes back blank or damaged. A blank replacement could let a door get a second plan.
-- **Where do plans come from?** Each server has its own draft for each door, which the user gives. A wipe doesn't lose the draft.
-- **Should the report show a plan that's on the disks, but that no server announced?** It doesn't. If the last server stops after writing its vote to a majority of the disks, the door "has no plan", though any later ballot would have to choose that one. It could print those votes as well.
-- **Should there be a limit on the servers?** There's none. Every running server reads and keeps every other's block, so thousands of them take minutes and gigabytes.
-- **Should `--wipes` and `--outages` aim at proposals?** They come at random times, so they seldom lead to two rival plans. Only the tests aim their faults.
+None.
 
 ## Rules that must always hold
 1. A door never gets two different chosen plans, whatever is delayed, fails or is wiped.
@@ -16,8 +11,14 @@
 5. A plan is chosen only when a majority of all the disks count, and the blocks that are printed with it are the ones that the server wrote and read there.
 6. A server writes only its own block, and never replaces it with an older ballot or vote, even after a wipe.
 7. No accepted night has two doors, or two servers, whose names look alike.
+8. The votes shown for a door with no plan are exactly those on its disks when its run ends, and none is later than the one called latest.
 
 ## Other rules
+- A server's operations on one disk never overtake each other, since an old block could then replace a vote. So a server has one operation at a time under way for each door on each disk, and a wiped server waits until its earlier operation has ended. An operation that's reported as failed may have happened, but can't happen later.
+- A failed disk keeps its blocks. It stops responding, for a while or for good, but never comes back blank or damaged, which could let a door get a second plan.
+- Plans come from the user's drafts, which a wipe doesn't lose.
+- There's no limit on the servers. README.md gives the cost.
+- `--wipes` and `--outages` come at random times, and don't aim at proposals.
 - Each door is simulated separately, with its own blocks and delays. The night's faults hit every door at the same times, and random faults differ by door.
 - A wiped server reads its own block back from a majority of the disks before it starts a ballot. Unlike in the Disk Paxos paper, it also reads it from any other disk before it first writes there. That's what keeps rule 6.
 - A block holds the latest vote that its server knew of, which may be another server's.
@@ -27,6 +28,7 @@
 - A random outage lasts from 1 ms to the time that the slowest ballot takes, which is 4 × the number of servers × `--max-delay`.
 - A server or a disk with overlapping faults is down until the last of them ends. Faults that start or end in the same millisecond do so in the order of their lines, so a server or a disk can be up for an instant between two.
 - A run ends when nothing more can happen. "Has no plan" means that no server announced one. The reason given is how the night ended, and if every server has stopped, failed disks aren't mentioned.
+- A door with no plan lists every block that holds a vote, by disk and then in the servers' order, even on a failed disk. The latest vote is the one cast in the highest ballot, however few blocks hold it. A vote that never reached a disk isn't shown, and with no vote on any disk, the door has just its one line.
 - Door and server names are single words. Runs of spaces and tabs in a plan become one space.
 - Case is ignored by Unicode's full default folding, so `Straße` looks like `STRASSE`, but Turkish `ı` doesn't look like `I`.
 - Of several mistakes, a name that looks like an earlier one is reported in its line's turn, like any other mistake in a `plan` line. If a line's door and server both do, the door is named.
