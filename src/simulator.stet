@@ -4,6 +4,7 @@ part proofs/simulator
 
 import random
 import ./blocks { Block, Plan }
+import ./disk { HeldVote, are_votes_on, held_votes }
 import ./door { Door, has_announced, have_advanced, is_justified, is_never_stuck }
 import ./night { Night, Target }
 import ./server { Decision, Phase }
@@ -32,11 +33,12 @@ pub type Happening =
 
 pub data TraceEntry { at: Int, happening: Happening }
 
-// What was announced, in order, and what was still working once nothing more could happen.
+// What was announced, in order, and what was left once nothing more could happen.
 pub data Outcome {
   announcements: List<Announcement>,
   running_servers: Size,
   working_disks: Size,
+  votes: List<HeldVote> = [],  // These include the ones on failed disks.
   trace: List<TraceEntry> = [],
 }
 
@@ -227,6 +229,7 @@ fn Simulation.travel(edit self, event: Event) {
 fn Simulation.run(edit self) -> Outcome {
   proved require @neglects_nothing()
   claim are_announced(result.announcements, @door.decisions)
+  claim are_votes_on(result.votes, @door.disks)
   claim every server, host in @hosts { host.faults == (old self).lasting(:server(server)) }
   claim every disk, drive in @drives { drive.faults == (old self).lasting(:disk(disk)) }
   claim result.running_servers == @hosts.count(host => host.faults == 0)
@@ -256,6 +259,7 @@ fn Simulation.run(edit self) -> Outcome {
     announcements: @announcements,
     running_servers: @hosts.count(host => host.faults == 0),
     working_disks: @drives.count(drive => drive.faults == 0),
+    votes: held_votes(@door.disks),
     trace: @trace,
   }
 }

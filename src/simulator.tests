@@ -107,6 +107,26 @@ test "under any faults there's one plan at most, and each survivor gets it from 
   }
 }
 
+test "a run ends with the votes that were last written to each block, even on a failed disk" (
+  seed: Int,
+  server_count: ServerCount,
+  disk_count: FewDisks,
+  short_faults: List<ShortFault>,
+) {
+  faults = short_faults.map(short => short.fault(server_count, disk_count))
+  settings = Settings { seed, max_delay: 4, keeps_trace: true }
+  outcome = run_door(night_of(server_count, disk_count, faults), 0, settings)
+  var written = Map<(Size, Size), Block>()
+  for entry in outcome.trace {
+    if entry.happening is :wrote(server, disk, block) { written[(disk, server)] = block }
+  }
+
+  expect outcome.votes == written.keys().sorted().filter_map(place => {
+    block = written[place]
+    HeldVote { disk: place.0, owner: place.1, ballot: block.ballot, vote: try block.vote }
+  })
+}
+
 fn Fault.covers(self, time: Int) -> Bool {
   @at <= time and (@lasts is not some(lasts) or time < Int(@at) + lasts)
 }
