@@ -115,6 +115,116 @@ test "any one door without a plan gives exit code 1, and the others still get th
   })
 }
 
+test "a door with no plan shows the vote that its stopped server left" with scenarios {
+  input = """
+    disks 3
+    plan north alder fish
+    stop alder at 6
+    """
+  stdout = """
+    Door north has no plan: every server has stopped.
+      The latest vote on the disks is "fish" in 1.alder. No server chose it.
+      These blocks hold a vote:
+        disk  block of  ballot   vote
+        1     alder     1.alder  "fish" in 1.alder
+        2     alder     1.alder  "fish" in 1.alder
+        3     alder     1.alder  "fish" in 1.alder
+
+    """
+  with_tool(() => {
+    expect run_command("--max-delay 1", input: input) == CommandResult { exit_code: 1, stdout }
+  })
+}
+
+test "rival votes are listed by disk and then by server" with scenarios {
+  input = """
+    disks 3
+    plan north alder fish
+    plan north birch peas
+    fail 1 at 7 for 4
+    fail 2 at 6 for 6
+    fail 1 at 31
+    stop alder at 18
+    stop birch at 16
+    """
+  stdout = """
+    Door north has no plan: every server has stopped.
+      The latest vote on the disks is "peas" in 1.birch. No server chose it.
+      These blocks hold a vote:
+        disk  block of  ballot   vote
+        1     alder     1.alder  "fish" in 1.alder
+        1     birch     1.birch  "peas" in 1.birch
+        2     alder     1.alder  "fish" in 1.alder
+        3     alder     1.alder  "fish" in 1.alder
+        3     birch     1.birch  "peas" in 1.birch
+
+    """
+  with_tool(() => {
+    expect run_command("--max-delay 1 --seed 8", input: input)
+      == CommandResult { exit_code: 1, stdout }
+  })
+}
+
+test "votes on failed disks are shown, each with its block's own ballot" with scenarios {
+  input = """
+    disks 3
+    plan north alder fish
+    plan north birch peas
+    fail 3 at 14
+    fail 1 at 3 for 5
+    fail 2 at 2 for 2
+    fail 2 at 12
+    """
+  stdout = """
+    Door north has no plan: it needs 2 of the 3 disks to respond, and has 1.
+      The latest vote on the disks is "peas" in 1.birch. No server chose it.
+      These blocks hold a vote:
+        disk  block of  ballot   vote
+        1     alder     2.alder  "peas" in 1.birch
+        1     birch     1.birch  "peas" in 1.birch
+        3     alder     1.alder  "fish" in 1.alder
+        3     birch     1.birch  "peas" in 1.birch
+
+    """
+  with_tool(() => {
+    expect run_command("--max-delay 1 --seed 8", input: input)
+      == CommandResult { exit_code: 1, stdout }
+  })
+}
+
+test "each door shows only its own votes, and an accent makes another door" with scenarios {
+  input = """
+    disks 3
+    plan cote cote fish
+    plan côte cote peas
+    plan south cote milk
+    stop cote at 7
+    """
+  stdout = """
+    Door cote has no plan: every server has stopped.
+      The latest vote on the disks is "fish" in 1.cote. No server chose it.
+      These blocks hold a vote:
+        disk  block of  ballot  vote
+        1     cote      1.cote  "fish" in 1.cote
+        2     cote      1.cote  "fish" in 1.cote
+        3     cote      1.cote  "fish" in 1.cote
+
+    Door côte: peas
+      Chosen by cote at 6 ms, in ballot 1.cote.
+      On each disk that counted, cote wrote its block and then read the others:
+        disk  step   block of  ballot  vote
+        1     wrote  cote      1.cote  "peas" in 1.cote
+        2     wrote  cote      1.cote  "peas" in 1.cote
+
+    Door south has no plan: every server has stopped.
+
+    """
+  with_tool(() => {
+    expect run_command("--max-delay 1 --seed 5", input: input)
+      == CommandResult { exit_code: 1, stdout }
+  })
+}
+
 fn refused(message: Str) -> CommandResult {
   CommandResult { exit_code: 2, stderr: "doorplans: {message}\n" }
 }

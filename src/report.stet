@@ -1,6 +1,7 @@
 // Writes what happened at a door, for the supervisor to read.
 import unicode
-import ./blocks { Ballot, Block }
+import ./blocks { Ballot, Block, Vote }
+import ./disk { HeldVote }
 import ./night { DoorDrafts, Night }
 import ./server { Decision, Phase }
 import ./simulator { Announcement, Happening, Outcome, TraceEntry }
@@ -16,6 +17,13 @@ pub fn describe(night: Night, door: DoorDrafts, outcome: Outcome) -> Text {
 
   claim if outcome.announcements.is_empty() { result.starts_with("Door {door.name} has no plan: ") }
 
+  // A door with no plan goes on with the votes that its run left, and one with a plan doesn't.
+  claim if outcome.announcements.is_empty() {
+    result
+      == "Door {door.name} has no plan: {obstacle(night, outcome)}.\n".bytes
+        + leftover_votes(night, outcome.votes).bytes
+  }
+
   // The rest is the first announcement with its blocks, and then a line for each later one.
   claim if outcome.announcements.first() is some(first) {
     result
@@ -24,8 +32,10 @@ pub fn describe(night: Night, door: DoorDrafts, outcome: Outcome) -> Text {
         + outcome.announcements[1..].flat_map(later => confirmation(night, later).bytes)
   }
 
-  first = outcome.announcements.first()
-    else return "Door {door.name} has no plan: {obstacle(night, outcome)}.\n"
+  first = outcome.announcements.first() else {
+    heading = "Door {door.name} has no plan: {obstacle(night, outcome)}.\n"
+    return heading + leftover_votes(night, outcome.votes)
+  }
 
   var text = "Door {door.name}: {first.decision.vote.plan}\n"
   text.add(justification(night, first))
@@ -57,6 +67,46 @@ fn obstacle(night: Night, outcome: Outcome) -> Text {
   if outcome.working_disks >= needed { panic("a server gave up on a majority of the disks") }
   "it needs {needed} of the {Int(night.disk_count).with_noun("disk", "disks")} to respond, "
     + "and has {outcome.working_disks}"
+}
+
+// A server that came back might choose one of these, so the supervisor needs to know of them.
+fn leftover_votes(night: Night, votes: [HeldVote]) -> Text {
+  claim result.is_empty() == votes.is_empty()
+
+  // The vote that it calls the latest is one of these, and none of them is later.
+  claim votes.is_empty() or any latest_line(_, latest) returned line {
+    result.starts_with(line)
+      and votes.any(held => held.vote == latest)
+      and every held in votes { not latest.ballot.is_below(held.vote.ballot) }
+  }
+
+  latest = votes.max_by(held => (held.vote.ballot.round, held.vote.ballot.server)) else return ""
+  var text = latest_line(night, latest.vote)
+  text.add("  These blocks hold a vote:\n")
+  for line in unicode.format_table(vote_cells(night, votes), []).lines() {
+    text.add("    {line}\n")
+  }
+
+  text
+}
+
+fn latest_line(night: Night, latest: Vote) -> Text {
+  "  The latest vote on the disks is {vote_text(night, latest)}. No server chose it.\n"
+}
+
+fn vote_cells(night: Night, votes: [HeldVote]) -> List<List<Text>> {
+  // There's a heading, and then a row for each vote.
+  claim result.size == 1 + votes.size
+
+  var cells: List<List<Text>> = [["disk", "block of", "ballot", "vote"]]
+  for held in votes {
+    disk: List<Text> = ["{held.disk + 1}"]
+    cells.push(
+      disk + block_cells(night, held.owner, Block { ballot: held.ballot, vote: held.vote })
+    )
+  }
+
+  cells
 }
 
 fn evidence_table(night: Night, decision: Decision) -> Text {
@@ -115,7 +165,7 @@ fn evidence_rows(decision: Decision) -> List<Row> {
 }
 
 fn block_cells(night: Night, owner: Size, block: Block) -> List<Text> {
-  [night.servers[owner], ballot_name(night, block.ballot), vote_text(night, block)]
+  [night.servers[owner], ballot_name(night, block.ballot), vote_text(night, block.vote)]
 }
 
 // Shows one step on the way to a door's plan.
@@ -143,20 +193,20 @@ fn phase_text(night: Night, phase: Phase, block: Block) -> Text {
   match phase {
     :idle => "is outbid by ballot {ballot_name(night, block.ballot)}"
     :preparing => "starts ballot {ballot_name(night, block.ballot)}"
-    :proposing => "proposes {vote_text(night, block)}"
-    :decided => "chooses {vote_text(night, block)}"
+    :proposing => "proposes {vote_text(night, block.vote)}"
+    :decided => "chooses {vote_text(night, block.vote)}"
   }
 }
 
 fn block_text(night: Night, block: Block) -> Text {
   if block == Block.blank() { return "blank" }
-  vote = if block.vote is none { "no vote" } else { "vote {vote_text(night, block)}" }
+  vote = if block.vote is none { "no vote" } else { "vote {vote_text(night, block.vote)}" }
   "ballot {ballot_name(night, block.ballot)}, {vote}"
 }
 
-fn vote_text(night: Night, block: Block) -> Text {
-  vote = block.vote else return "-"
-  "\"{vote.plan}\" in {ballot_name(night, vote.ballot)}"
+fn vote_text(night: Night, vote: Vote?) -> Text {
+  cast = vote else return "-"
+  "\"{cast.plan}\" in {ballot_name(night, cast.ballot)}"
 }
 
 fn ballot_name(night: Night, ballot: Ballot) -> Text {

@@ -1,4 +1,3 @@
-import ./blocks { Vote }
 import ./night { DiskCount }
 import ./server { Sighting }
 
@@ -51,6 +50,32 @@ fn without_plan(running_servers: Size, working_disks: Size) -> Text {
 test without_plan {
   0, 3 => "Door north has no plan: every server has stopped.\n"
   2, 1 => "Door north has no plan: it needs 2 of the 3 disks to respond, and has 1.\n"
+}
+
+fn held(disk: Size, owner: Size, round: Size, cast_in: (Size, Size), plan: Str) -> HeldVote {
+  vote = Vote { ballot: Ballot { round: cast_in.0, server: cast_in.1 }, plan: Frozen.of("{plan}") }
+  HeldVote { disk, owner, ballot: Ballot { round, server: owner }, vote }
+}
+
+test "the latest vote isn't the commonest, the last server's or the one in the highest block" {
+  votes: List<HeldVote> = [
+    held(0, 2, 9, (9, 2), "milk"),
+    held(1, 0, 10, (10, 0), "fish"),
+    held(1, 1, 11, (9, 2), "milk"),
+    held(2, 2, 9, (9, 2), "milk"),
+  ]
+  outcome = Outcome { announcements: [], running_servers: 0, working_disks: 3, votes }
+  expect describe(sample(), north(), outcome) == """
+    Door north has no plan: every server has stopped.
+      The latest vote on the disks is "fish" in 10.alder. No server chose it.
+      These blocks hold a vote:
+        disk  block of  ballot    vote
+        1     cedar     9.cedar   "milk" in 9.cedar
+        2     alder     10.alder  "fish" in 10.alder
+        2     birch     11.birch  "milk" in 9.cedar
+        3     cedar     9.cedar   "milk" in 9.cedar
+
+    """
 }
 
 test "the disks that a door needs are the fewest that are more than half" {
