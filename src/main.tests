@@ -1,4 +1,5 @@
 // These tests run the real main on a simulated machine.
+import random
 import server/scenarios { CommandResult, run_command, start_command }
 
 const two_doors = """
@@ -340,5 +341,79 @@ test "the printed choices are the trace's, with the blocks that it wrote and the
     expect result.exit_code == 0
     expect_blocks_from_trace(result.stdout, servers, disk_count)
     expect_choices_from_trace(result.stdout)
+  })
+}
+
+const trees: List<Text> = ["cedar", "alder", "birch"]  // They aren't in alphabetical order.
+
+// Three servers on three disks, which fail on and off. Each server stops for good, often too soon.
+fn cut_short_night(seed: Int) -> Text {
+  var rng = random.new(seed), night = "disks 3\n"
+  for server in trees {
+    night.add("plan north {server} draft-of-{server}\nstop {server} at {rng.between(24, 40)}\n")
+  }
+
+  for _ in 0..3 {
+    length = if rng.chance(0.1) { "" } else { " for {rng.between(1, 10)}" }
+    night.add("fail {rng.between(1, 3)} at {rng.below(30)}{length}\n")
+  }
+
+  night
+}
+
+// A block as the trace last showed it being written.
+data TracedVote { disk: Text, owner: Text, ballot: Text, plan: Text, cast_in: Text }
+
+fn traced_votes(trace: Str) -> List<TracedVote> {
+  var votes = List<TracedVote>()
+  for disk in 1..=3 {
+    for owner in trees {
+      since_write = trace.split_text("{owner} writes on disk {disk}: ").last() else continue
+      ["ballot", ballot, "vote", plan, "in", cast_in, ..] = since_write.words().list() else continue
+      votes.push(TracedVote {
+        disk: "{disk}",
+        owner,
+        ballot: ballot.trim_suffix(","),
+        plan,
+        cast_in,
+      })
+    }
+  }
+
+  votes
+}
+
+fn ballot_rank(name: Str) -> (Int, Int) {
+  (round, some(server)) = name.cut('.') else panic("a ballot has a dot")
+  (round.to_int() else panic("no round"), trees.find(server) else panic("no server"))
+}
+
+test "a door with no plan shows the votes in its trace, and the latest of them" with scenarios {
+  with_tool(() => {
+    var without_votes = 0, with_rivals = 0
+    for seed in 0..2000 {
+      result = run_command("--trace --max-delay 2 --seed {seed}", input: cut_short_night(seed))
+      (trace, some(report)) = result.stdout.cut_text("Door north has no plan: ") else continue
+      expect result.exit_code == 1 and not trace.contains(" chooses ")
+
+      votes = traced_votes(trace)
+      shown = report.lines()[1..].map(line => line.words().list().join(" "))
+      latest = votes.max_by(vote => ballot_rank(vote.cast_in)) else {
+        expect shown.is_empty()
+        without_votes += 1
+        continue
+      }
+
+      expect shown[0]
+        == "The latest vote on the disks is {latest.plan} in {latest.cast_in}. No server chose it."
+      expect shown[3..] == votes.map(vote => {
+        "{vote.disk} {vote.owner} {vote.ballot} {vote.plan} in {vote.cast_in}"
+      })
+
+      if votes.any(vote => vote.plan != latest.plan) { with_rivals += 1 }
+    }
+
+    // The nights have to reach empty disks, and disks that hold two different plans.
+    expect without_votes >= 100 and with_rivals >= 10
   })
 }

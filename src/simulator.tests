@@ -127,6 +127,33 @@ test "a run ends with the votes that were last written to each block, even on a 
   })
 }
 
+// This is what a supervisor who loads a door by hand relies on.
+test "a server that comes back chooses the latest vote, if most of the disks hold it" {
+  var comebacks = 0
+  for seed in 0..1000 {
+    var rng = random.new(seed)
+    stops = List.filled_by(3, id => Fault {
+      target: :server(id),
+      at: u32(rng.between(20, 50)),
+      lasts: none,
+    })
+
+    var night = night_of(3, 3, stops)
+    settings = Settings { seed, max_delay: 2 }
+    left = run_door(night, 0, settings)
+    latest =
+      left.votes.max_by(held => (held.vote.ballot.round, held.vote.ballot.server)) else continue
+    holders = Set.of(left.votes.filter(held => held.vote == latest.vote).map(held => held.disk))
+    if not left.announcements.is_empty() or holders.size < 2 { continue }
+
+    night.faults[rng.below(3)].lasts = 1000
+    expect run_door(night, 0, settings).plans() == Set.of([latest.vote.plan])
+    comebacks += 1
+  }
+
+  expect comebacks >= 200
+}
+
 fn Fault.covers(self, time: Int) -> Bool {
   @at <= time and (@lasts is not some(lasts) or time < Int(@at) + lasts)
 }
