@@ -72,6 +72,7 @@ fn obstacle(night: Night, outcome: Outcome) -> Text {
 // A server that came back might choose one of these, so the supervisor needs to know of them.
 fn leftover_votes(night: Night, votes: [HeldVote]) -> Text {
   claim result.is_empty() == votes.is_empty()
+  claim votes.is_empty() or any votes_table(_, listed) returned _ { listed == votes }
 
   // The vote that it calls the latest is one of these, and none of them is later.
   claim votes.is_empty() or any latest_line(_, latest) returned line {
@@ -83,10 +84,7 @@ fn leftover_votes(night: Night, votes: [HeldVote]) -> Text {
   latest = votes.max_by(held => (held.vote.ballot.round, held.vote.ballot.server)) else return ""
   var text = latest_line(night, latest.vote)
   text.add("  These blocks hold a vote:\n")
-  for line in unicode.format_table(vote_cells(night, votes), []).lines() {
-    text.add("    {line}\n")
-  }
-
+  for line in votes_table(night, votes).lines() { text.add("    {line}\n") }
   text
 }
 
@@ -94,19 +92,22 @@ fn latest_line(night: Night, latest: Vote) -> Text {
   "  The latest vote on the disks is {vote_text(night, latest)}. No server chose it.\n"
 }
 
-fn vote_cells(night: Night, votes: [HeldVote]) -> List<List<Text>> {
-  // There's a heading, and then a row for each vote.
-  claim result.size == 1 + votes.size
-
-  var cells: List<List<Text>> = [["disk", "block of", "ballot", "vote"]]
-  for held in votes {
-    disk: List<Text> = ["{held.disk + 1}"]
-    cells.push(
-      disk + block_cells(night, held.owner, Block { ballot: held.ballot, vote: held.vote })
-    )
+fn votes_table(night: Night, votes: [HeldVote]) -> Text {
+  // Below the heading, there's a row for each vote, in order.
+  claim any unicode.format_table(rows, _) returned text {
+    text == result
+      and rows.size == 1 + votes.size
+      and every at, held in votes { rows[1 + at] == vote_cells(night, held) }
   }
 
-  cells
+  var cells: List<List<Text>> = [["disk", "block of", "ballot", "vote"]]
+  for held in votes { cells.push(vote_cells(night, held)) }
+  unicode.format_table(cells, [])
+}
+
+fn vote_cells(night: Night, held: HeldVote) -> List<Text> {
+  disk: List<Text> = ["{held.disk + 1}"]
+  disk + block_cells(night, held.owner, Block { ballot: held.ballot, vote: held.vote })
 }
 
 fn evidence_table(night: Night, decision: Decision) -> Text {
