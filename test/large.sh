@@ -48,3 +48,15 @@ if [ "$(head -n 1 out)" != 'Door door0: draft-0-42' ] || [ "$(wc -l < out)" -ne 
   echo "expected the lone server's plan with 50,100 blocks, but got: $(head -n 2 out)"
   exit 1
 fi
+
+# The only server stops while its vote is on the way to the most disks that a night can have.
+night 1 65535 1 > lone
+proposed_at=$("$PROGRAM" lone --max-delay 1 --trace | awk '$5 == "proposes" { print $2 }')
+echo "stop server0 at $((proposed_at + 1))" >> lone
+code=0
+"$PROGRAM" lone --max-delay 1 > out || code=$?
+rows=$(awk '$1 == NR - 4 && $4 == "\"draft-0-0\""' out | wc -l)
+if [ "$code" -ne 1 ] || [ "$rows" -ne 65535 ] || [ "$(wc -l < out)" -ne 65539 ]; then
+  echo "expected no plan and a vote on each of 65,535 disks, but got: $(head -n 5 out)"
+  exit 1
+fi
