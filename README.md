@@ -34,6 +34,20 @@ A ballot is a round and a server. The plan is settled because on a majority of t
 
 It exits with 0 if every door got a plan, 1 if one didn't, 2 for bad input, and 3 if the output was lost. If its reader goes away, as with `| head`, it ends quietly with 141.
 
+## A door with no plan
+
+The output says why the door has no plan, and then lists any votes that were on its disks when its run ended, even on disks that have failed:
+
+    Door north has no plan: every server has stopped.
+      The latest vote on the disks is "fish" in 1.alder. No server chose it.
+      These blocks hold a vote:
+        disk  block of  ballot   vote
+        1     alder     1.alder  "fish" in 1.alder
+        2     alder     1.alder  "fish" in 1.alder
+        3     alder     1.alder  "fish" in 1.alder
+
+The latest vote is the one cast in the highest ballot. It isn't a chosen plan, and the exit code is still 1. A server that came back could choose it, but a later ballot could miss it if few disks hold it.
+
 ## Describing a night
 
 The night comes from the file, or from standard input. Times are in milliseconds, and a line that starts with `#` is a comment.
@@ -68,6 +82,7 @@ Of every simulated run that ends (`run_door` and `Simulation`, in src/simulator.
 
 - It announces exactly the door's decisions, in order, for that door's drafts and the night's number of disks.
 - If a majority of the disks never fail for good, each server that never stops for good has announced the plan. So a door only has no plan if every server stops, or half of the disks or more fail.
+- The votes that it reports are exactly those on the door's disks when it ends, failed disks included, by disk and then in the servers' order.
 - A request or a reply that arrives while its disk is down changes no block and tells no server anything.
 
 Of the command (src/night.stet, src/report.stet and src/main.stet):
@@ -75,6 +90,7 @@ Of the command (src/night.stet, src/report.stet and src/main.stet):
 - No night that it accepts has two doors, or two servers, whose names are the same once they're put in a standard form. That this form ignores just case, invisible characters and how accents are typed is only tested.
 - It simulates each door of the night that it read, with the options that it was given, and prints a description of that door's own outcome. Apart from `--help`, all else on standard output is blank lines and the trace.
 - The plan in a door's heading is the plan of every announcement, so each "Confirmed by" line is for that plan. The table's rows are made from exactly the first announcement's blocks, each with its own disk and owner.
+- For a door with no plan, the table is made with one row for each of those votes. The vote that's called the latest is one of them, and none is later. With no votes, the door has only its heading.
 - After simulating a night, it exits with 0 if every door got a plan and with 1 if one didn't, unless printing failed. That's for a run that isn't cut short by a crash or a closed pipe.
 
 ### Only tested
@@ -82,7 +98,8 @@ Of the command (src/night.stet, src/report.stet and src/main.stet):
 - That a simulated run ends, and without a crash. Rivals could outbid each other forever, and only their random pauses prevent it.
 - The rest of reading the night from its text, including that a night is only refused for a real mistake, and which line is blamed.
 - The simulator's timing: that faults come when they should, that a stop wipes a server and silences it, how long delays take, and that half of the hung operations are lost.
-- Turning the rows into text, with their order and the names of servers and ballots, the wording of the other lines, and the trace. One test checks the printed choices and blocks against the trace.
+- Turning the rows into text, with their order and the names of servers and ballots, the wording of the other lines, and the trace. Two tests check the printed choices, blocks and leftover votes against the trace.
+- That a server that comes back chooses the latest vote, if a majority of the disks hold it.
 - Exit codes 2, 3 and 141.
 - How time and memory grow: test/growth.sh, and slow/memory.sh, which is run by hand.
 
@@ -96,4 +113,4 @@ Indexes and counters that aren't proved safe, such as that a server or a disk ne
 
 src/server.stet has the rules that each server follows, and src/door.stet joins servers and disks by a network. src/simulator.stet decides what happens when. Each file in src/proofs/ begins with its argument: door.stet for agreement, progress.stet for the lone server, and simulator.stet for why a run doesn't end early. proofs/found/ holds proofs that `stet prove` has saved.
 
-A night of 10,000 doors, with five servers and five disks, takes about 2 seconds. So does one door with five servers and 20,000 disks. Time and memory grow in step with the disks, but with the square of the running servers, since each reads every other's block. One door on five disks takes about a second and 100 MB with 400 servers, and 30 seconds and 1.6 GB with 1,600.
+A night of 10,000 doors, with five servers and five disks, takes about 2 seconds. So does one door with five servers and 20,000 disks. There's no limit on the servers. Time and memory grow in step with the disks, but with the square of the running servers, since each reads every other's block. One door on five disks takes about a second and 100 MB with 400 servers, and 30 seconds and 1.6 GB with 1,600.
