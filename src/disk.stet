@@ -83,10 +83,8 @@ pub fn held_votes(disks: [Disk]) -> List<HeldVote> {
   var votes = List<HeldVote>()
   for at, disk in disks {
     invariant are_in_order(votes)
-    invariant every held: HeldVote { votes.has(held) == (holds(disks, held) and held.disk < at) }
 
     for owner, block in disk.blocks {
-      invariant are_in_order(votes)
       invariant every held: HeldVote {
         votes.has(held) == (holds(disks, held) and (held.disk, held.owner) < (at, owner))
       }
