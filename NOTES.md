@@ -1,7 +1,7 @@
 # Notes
 
 ## Open questions
-None.
+- **Should a no-break space count as invisible?** It doesn't, as it isn't one of Unicode's default ignorable characters. So `north`, and `north` with one at its end, are two doors, whose headings differ only by a space before the colon.
 
 ## Rules that must always hold
 1. A door never gets two different chosen plans, whatever is delayed, fails or is wiped.

@@ -6,7 +6,8 @@ import ./night { DoorDrafts, Night }
 import ./server { Decision, Phase }
 import ./simulator { Announcement, Happening, Outcome, TraceEntry }
 
-// Shows the door's plan with the blocks behind its first announcement, or says why it has none.
+// Shows the door's plan with the blocks behind its first announcement, or says why it has none
+// and lists the votes on its disks.
 pub fn describe(night: Night, door: DoorDrafts, outcome: Outcome) -> Text {
   proved require outcome.is_agreed(door.drafts, night.disk_count)
 
