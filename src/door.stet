@@ -3,10 +3,10 @@
 // Each method is one thing that can happen, and does nothing if it can't happen yet. The caller
 // chooses their order, so a delay, a failed disk or a stopped server is just a call that it puts
 // off or never makes. Servers have no links to each other.
-part proofs/door, proofs/progress
+part proofs/door, proofs/progress, proofs/resume
 
 import ./blocks { Ballot, Block, Plan, Vote, reaches }
-import ./disk { Disk, Reply, Request }
+import ./disk { Disk, Reply, Request, remembers }
 import ./server { Decision, Server, Sighting, Visit, rounds_ran_out }
 
 // The connection between one server and one disk, which carries one operation at a time.
@@ -20,14 +20,21 @@ pub type Door {
   pub readonly links: List<List<Link>>,
   // Every choice that a server has announced, even if it was wiped afterward.
   pub readonly decisions: List<Decision>,
+  // The vote that was chosen first, if that was in an earlier run.
+  pub readonly earlier: ProofOnly<Vote?> = proof_only(none),
+  // The drafts, and the plans of the votes that earlier runs left.
+  pub readonly candidates: ProofOnly<List<Plan>>,
   proposals: ProofOnly<Proposals> = proof_only(SpecMap<Ballot, Proposal>()),
 }
   // A door never gets two different plans.
   claim every one in @decisions {
     every other in @decisions { one.vote.plan == other.vote.plan }
   }
-  // A chosen plan is one of the drafts.
-  claim every decision in @decisions { @drafts.has(decision.vote.plan) }
+  claim if @earlier is some(chosen) {
+    every decision in @decisions { decision.vote.plan == chosen.plan }
+  }
+  // A chosen plan is one of the drafts, or was already in a vote when the run began.
+  claim every decision in @decisions { @candidates.has(decision.vote.plan) }
   // Every decision comes with the blocks that justify it.
   claim every decision in @decisions { is_justified(decision, @drafts.size, @disks.size) }
   // When a decision is made, each disk that counts has had the server's write and then its reads.
@@ -37,6 +44,8 @@ pub type Door {
   // No decision is withdrawn, and no block on a disk goes back to an older ballot or vote.
   claim every method {
     @drafts == old @drafts
+      and @earlier == old @earlier
+      and @candidates == old @candidates
       and (old @decisions).is_prefix_of(@decisions)
       and have_advanced(old @disks, @disks)
   }
@@ -73,7 +82,11 @@ pub type Door {
     }
   }
   claim are_backed(@proposals, @disks)
-  claim are_inherited(@proposals, @drafts)
+  claim every draft in @drafts { @candidates.has(draft) }
+  claim are_inherited(@proposals, @candidates)
+  claim if @earlier is some(chosen) {
+    is_proposed(@proposals, chosen) and is_accepted(@disks, chosen.ballot)
+  }
   claim every decision in @decisions {
     is_proposed(@proposals, decision.vote) and is_accepted(@disks, decision.vote.ballot)
   }
@@ -140,6 +153,7 @@ pub spec fn Door.is_quiet(self, server: Size, disk: Int) -> Bool {
 // There's one server for each draft.
 pub fn Door.new(drafts: [Plan], disk_count: Size) -> Door {
   claim result.drafts == drafts and result.disks.size == disk_count and result.decisions.is_empty()
+  claim result.earlier is none and result.candidates == drafts
 
   server_count = drafts.size
   Door {
@@ -151,6 +165,24 @@ pub fn Door.new(drafts: [Plan], disk_count: Size) -> Door {
     disks: List.filled(disk_count, Disk.new(server_count)),
     links: List.filled(server_count, List.filled(disk_count, Link.idle)),
     decisions: [],
+    candidates: proof_only(drafts),
+  }
+}
+
+// Starts on the disks that an earlier run left, with every server wiped and nothing on its way.
+pub fn Door.resume(drafts: [Plan], disks: [List<Block>], chosen: Vote?) -> Door {
+  proved require every blocks in disks { blocks.size == drafts.size }
+  proved require can_resume(disks, chosen)
+  claim result.drafts == drafts and result.decisions.is_empty() and result.earlier == chosen
+  claim result.disks.map(disk => disk.blocks) == disks
+  claim every plan in result.candidates { drafts.has(plan) or has_plan(disks, chosen, plan) }
+
+  Door {
+    ..Door.new(drafts, disks.size),
+    disks: disks.map(blocks => Disk.reopen(blocks, chosen)),
+    earlier: proof_only(chosen),
+    candidates: proof_only(drafts + kept_votes(disks, chosen).map(vote => vote.plan)),
+    proposals: proof_only(as_proposals(kept_votes(disks, chosen), chosen)),
   }
 }
 
@@ -217,7 +249,7 @@ pub fn Door.deliver(edit self, server: Size, disk: Size) {
   proof phase_ends(@proposals, before, @disks)
   if @servers[server].advance() is some(decision) {
     prove every earlier in @decisions { earlier.vote.plan == decision.vote.plan } by {
-      accepted_votes_agree(@proposals, @disks, @drafts, earlier.vote, decision.vote)
+      accepted_votes_agree(@proposals, @disks, @candidates, earlier.vote, decision.vote)
     }
 
     @decisions.push(decision)

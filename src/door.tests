@@ -12,7 +12,9 @@ data Operation { is_write: Bool, owner: Size, block: Block }
 // The auditor's checks come from the spec's words, and call none of the servers' rules.
 type Audit {
   door: Door,
+  // Those of every run so far, and the first vote that any of those runs chose.
   drafts: List<Plan>,
+  chosen: Vote? = none,
   history: Map<(Size, Size), List<Operation>>,
   // Every plan that has been on a disk.
   written: Set<Plan> = Set(),
@@ -21,6 +23,17 @@ type Audit {
 fn Audit.new(server_count: Size, disk_count: Size) -> Audit {
   drafts = List.filled_by(server_count, id => Frozen.of("draft {id}"))
   Audit { door: Door.new(drafts, disk_count), drafts, history: Map() }
+}
+
+// Ends the run wherever it has got to, and starts another on its disks, with new drafts.
+fn Audit.start_next_run(edit self) {
+  drafts = List.filled_by(@door.drafts.size, id => Frozen.of("draft {@drafts.size + id}"))
+  before = @door.disks.map(disk => disk.blocks)
+  @door = Door.resume(drafts, before, @chosen)
+  expect @door.disks.map(disk => disk.blocks) == before
+
+  @drafts += drafts
+  @history = Map()
 }
 
 fn rank(ballot: Ballot?) -> (Int, Int) { (ballot?.round else -1, ballot?.server else -1) }
@@ -48,7 +61,8 @@ fn Audit.deliver(edit self, server: Size, disk: Size) {
   @door.deliver(server, disk)
   decision = @door.decisions.get(earlier) else return
 
-  expect decision.vote.plan == @door.decisions[0].vote.plan
+  if @chosen is none { @chosen = decision.vote }
+  expect decision.vote.plan == @chosen?.plan
   expect @drafts.has(decision.vote.plan)
   expect decision.vote.ballot.server == server
   expect decision.evidence.count(seen => seen is not none) > @door.disks.size / 2
@@ -68,7 +82,7 @@ fn Audit.expect_written_then_read(self, server: Size, disk: Size, sighting: Sigh
   expect operations[write].block == sighting.own
 
   var others = sighting.others
-  for owner in reverse 0..@drafts.size {
+  for owner in reverse 0..@door.drafts.size {
     if owner == server { continue }
     block = others.pop() else panic("a disk counted without a block of {owner}'s")
     expect operations[write..].has(Operation { is_write: false, owner, block })
@@ -87,18 +101,18 @@ fn Audit.finish_operation(edit self, server: Size, disk: Size) {
 // gets far into a ballot before a rival or a wipe cuts in.
 fn Audit.disturb(edit self, edit rng: random.Rng, turns: Size) {
   for _ in 0..turns {
-    server = rng.below(@drafts.size)
+    server = rng.below(@door.drafts.size)
     disks = List.filled_by(@door.disks.size, disk => disk)
     reachable = rng.sample(disks, rng.between(disks.size / 2 + 1, disks.size))
     if rng.chance(0.3) { @door.wipe(server) }
 
-    for _ in 0..rng.below(6 * @drafts.size * disks.size) {
+    for _ in 0..rng.below(6 * @door.drafts.size * disks.size) {
       disk = reachable[rng.below(reachable.size)]
       match rng.below(16) {
         0 => @door.send(server, disk)
-        1 => @door.lose(rng.below(@drafts.size), disk)
-        2 => @perform(rng.below(@drafts.size), rng.below(disks.size))
-        3 => @deliver(rng.below(@drafts.size), rng.below(disks.size))
+        1 => @door.lose(rng.below(@door.drafts.size), disk)
+        2 => @perform(rng.below(@door.drafts.size), rng.below(disks.size))
+        3 => @deliver(rng.below(@door.drafts.size), rng.below(disks.size))
         4..=6 => @door.start_ballot(server)
         else => @finish_operation(server, disk)
       }
@@ -108,7 +122,7 @@ fn Audit.disturb(edit self, edit rng: random.Rng, turns: Size) {
 
 // Runs one server on these disks, for long enough to be outbid by each block and then finish.
 fn Audit.run_alone(edit self, server: Size, disks: [Int], until: Phase? = none) {
-  for _ in 0..(@drafts.size + 2) * (@drafts.size + 2) * (disks.size + 2) {
+  for _ in 0..(@door.drafts.size + 2) * (@door.drafts.size + 2) * (disks.size + 2) {
     @door.start_ballot(server)
     for disk in disks {
       @finish_operation(server, disk)
@@ -124,8 +138,8 @@ fn Audit.draw_majority(self, edit rng: random.Rng) -> List<Int> {
 // Lets one server after another get as far as a proposal, and then cuts it off. Its write lands on
 // some disks, is lost on others, and is left on its way to the rest.
 fn Audit.leave_proposals(edit self, edit rng: random.Rng) {
-  for turn in 0..rng.between(2, 2 * @drafts.size) {
-    server = turn % @drafts.size
+  for turn in 0..rng.between(2, 2 * @door.drafts.size) {
+    server = turn % @door.drafts.size
     @door.wipe(server)
     @run_alone(server, @draw_majority(edit rng), until: :proposing)
     expect @door.servers[server].phase == :proposing
@@ -236,4 +250,40 @@ test "a write from before a wipe lands late, and doesn't change the chosen plan"
 
   audit.run_alone(0, [0])
   expect audit.door.decisions.map(decision => decision.vote.plan.value) == ["draft 1", "draft 1"]
+}
+
+test "a door that's cut off and resumed with new drafts still gets one plan" {
+  shapes: List<(Size, Size)> = [(2, 1), (2, 3), (3, 3), (4, 4), (3, 5)]
+  var contested = 0, chosen_early = 0
+  for seed in 0..500 {
+    (server_count, disk_count) = shapes[seed % shapes.size]
+    var rng = random.new(seed), audit = Audit.new(server_count, disk_count)
+    for _ in 0..3 {
+      audit.leave_proposals(edit rng)
+      audit.disturb(edit rng, rng.below(3))
+      audit.start_next_run()
+    }
+
+    if audit.chosen is not none { chosen_early += 1 }
+    for server in 0..server_count {
+      audit.run_alone(server, audit.draw_majority(edit rng))
+      expect audit.door.servers[server].phase == :decided
+      audit.start_next_run()
+    }
+
+    if audit.written.size > 1 { contested += 1 }
+  }
+
+  // The runs have to leave rival plans on the disks, both with and without a choice.
+  expect contested >= 200 and 100 <= chosen_early <= 400
+}
+
+test "a write that hung in an earlier run never lands" {
+  var audit = Audit.new(1, 1)
+  audit.run_alone(0, [0], until: :proposing)
+  expect audit.door.send(0, 0)
+
+  audit.start_next_run()
+  audit.run_alone(0, [0])
+  expect audit.chosen == Vote { ballot: Ballot { round: 2, server: 0 }, plan: Frozen.of("draft 1") }
 }

@@ -185,11 +185,11 @@ spec fn are_backed(proposals: Proposals, disks: [Disk]) -> Bool {
   }
 }
 
-// A proposal has a draft's plan, and if it inherited a vote, it has that vote's plan.
-spec fn are_inherited(proposals: Proposals, drafts: [Plan]) -> Bool {
+// A proposal has one of these plans, and if it inherited a vote, it has that vote's plan.
+spec fn are_inherited(proposals: Proposals, candidates: [Plan]) -> Bool {
   every ballot: Ballot {
     if proposals.get(ballot) is some(proposal) {
-      drafts.has(proposal.plan)
+      candidates.has(proposal.plan)
         and if proposal.inherited is some(vote) {
           is_proposed(proposals, vote)
             and vote.plan == proposal.plan
@@ -263,11 +263,11 @@ proof fn recalls_its_ballots(proposals: Proposals, server: Server, disks: [Disk]
 proof fn later_votes_agree(
   proposals: Proposals,
   disks: [Disk],
-  drafts: [Plan],
+  candidates: [Plan],
   chosen: Vote,
   later: Vote,
 ) {
-  require are_backed(proposals, disks), are_inherited(proposals, drafts)
+  require are_backed(proposals, disks), are_inherited(proposals, candidates)
   require is_proposed(proposals, chosen), is_accepted(disks, chosen.ballot)
   require is_proposed(proposals, later), not later.ballot.is_below(chosen.ballot)
   claim later.plan == chosen.plan
@@ -278,7 +278,7 @@ proof fn later_votes_agree(
     // one.
     prove reaches(proposal.inherited, chosen.ballot)
     if proposal.inherited is some(vote) {
-      later_votes_agree(proposals, disks, drafts, chosen, vote)
+      later_votes_agree(proposals, disks, candidates, chosen, vote)
     }
   }
 }
@@ -286,18 +286,18 @@ proof fn later_votes_agree(
 proof fn accepted_votes_agree(
   proposals: Proposals,
   disks: [Disk],
-  drafts: [Plan],
+  candidates: [Plan],
   a: Vote,
   b: Vote,
 ) {
-  require are_backed(proposals, disks), are_inherited(proposals, drafts)
+  require are_backed(proposals, disks), are_inherited(proposals, candidates)
   require is_proposed(proposals, a), is_accepted(disks, a.ballot)
   require is_proposed(proposals, b), is_accepted(disks, b.ballot)
   claim a.plan == b.plan
 
   if a.ballot.is_below(b.ballot) {
-    later_votes_agree(proposals, disks, drafts, a, b)
+    later_votes_agree(proposals, disks, candidates, a, b)
   } else {
-    later_votes_agree(proposals, disks, drafts, b, a)
+    later_votes_agree(proposals, disks, candidates, b, a)
   }
 }
