@@ -23,18 +23,19 @@ Options is cli.Cli { file as "FILE" }
 // Returns whether every door got a plan.
 fn run_doors(night: Night, settings: Settings, print: fn([u8]) fails io.Error) -> Bool {
   claim if succeeds {
-    result == every simulator.run_door(_, _, _) returned outcome { outcome.announcements.size > 0 }
+    result
+      == every simulator.run_door(_, _, _, _) returned outcome { outcome.announcements.size > 0 }
   }
 
   // Each door is simulated once, in order, and is described with its own outcome.
   claim if succeeds { report.describe.calls.size == night.doors.size }
-  claim before simulator.run_door(played, index, given) {
+  claim before simulator.run_door(played, index, given, _) {
     played == night and given == settings and index == report.describe.calls.size
   }
 
   claim before report.describe(shown, door, outcome) {
     shown == night
-      and last simulator.run_door(_, index, _) returned found
+      and last simulator.run_door(_, index, _, _) returned found
       and index == report.describe.calls.size
       and found == outcome
       and night.doors.get(index) == door

@@ -6,50 +6,59 @@ import ./night { DoorDrafts, Night }
 import ./server { Decision, Phase }
 import ./simulator { Announcement, Happening, Outcome, TraceEntry }
 
-// Shows the door's plan with the blocks behind its first announcement, or says why it has none
+// Shows the door's plan with the blocks behind its first choice, or says why it has none
 // and lists the votes on its disks.
 pub fn describe(night: Night, door: DoorDrafts, outcome: Outcome) -> Text {
-  proved require outcome.is_agreed(door.drafts, night.disk_count)
+  proved require outcome.is_agreed(door.drafts.size, night.disk_count)
 
   // The plan in the heading is that of every announcement, so each later one really confirms it.
   claim every announcement in outcome.announcements {
     result.starts_with("Door {door.name}: {announcement.decision.vote.plan}\n")
   }
 
-  claim if outcome.announcements.is_empty() { result.starts_with("Door {door.name} has no plan: ") }
+  claim if not outcome.has_plan() { result.starts_with("Door {door.name} has no plan: ") }
 
   // A door with no plan goes on with the votes that its run left, and one with a plan doesn't.
-  claim if outcome.announcements.is_empty() {
+  claim if not outcome.has_plan() {
     result
       == "Door {door.name} has no plan: {obstacle(night, outcome)}.\n".bytes
         + leftover_votes(night, outcome.votes).bytes
   }
 
   // The rest is the first announcement with its blocks, and then a line for each later one.
-  claim if outcome.announcements.first() is some(first) {
+  claim if outcome.earlier is none and outcome.announcements.first() is some(first) {
     result
       == "Door {door.name}: {first.decision.vote.plan}\n".bytes
-        + justification(night, first).bytes
+        + justification(night, first, false).bytes
         + outcome.announcements[1..].flat_map(later => confirmation(night, later).bytes)
   }
 
-  first = outcome.announcements.first() else {
+  // After an earlier run's choice, every announcement of this run gets such a line.
+  claim if outcome.earlier is some(first) {
+    result
+      == "Door {door.name}: {first.decision.vote.plan}\n".bytes
+        + justification(night, first, true).bytes
+        + outcome.announcements.flat_map(later => confirmation(night, later).bytes)
+  }
+
+  first = outcome.choice() else {
     heading = "Door {door.name} has no plan: {obstacle(night, outcome)}.\n"
     return heading + leftover_votes(night, outcome.votes)
   }
 
   var text = "Door {door.name}: {first.decision.vote.plan}\n"
-  text.add(justification(night, first))
-  for later in outcome.announcements[1..] { text.add(confirmation(night, later)) }
+  text.add(justification(night, first, outcome.earlier is not none))
+  for later in outcome.confirmations() { text.add(confirmation(night, later)) }
   text
 }
 
-fn justification(night: Night, first: Announcement) -> Text {
+fn justification(night: Night, first: Announcement, is_earlier: Bool) -> Text {
   claim any evidence_rows(decision) returned _ { decision == first.decision }
 
   ballot = first.decision.vote.ballot
   server = night.servers[ballot.server]
-  var text = "  Chosen by {server} at {first.at} ms, in ballot {ballot_name(night, ballot)}.\n"
+  run = if is_earlier { " of an earlier run" } else { "" }
+  var text = "  Chosen by {server} at {first.at} ms{run}, in ballot {ballot_name(night, ballot)}.\n"
   text.add("  On each disk that counted, {server} wrote its block and then read the others:\n")
   for line in evidence_table(night, first.decision).lines() { text.add("    {line}\n") }
   text

@@ -43,6 +43,33 @@ test "each block is shown with its disk and its owner" {
     """
 }
 
+test "an earlier run's choice comes first, and each announcement of this run confirms it" {
+  blank = some(List.filled(2, Block.blank()))
+  outcome = Outcome {
+    earlier: announcement(90, voted(2, 1), [blank, none, blank]),
+    announcements: [announcement(7, voted(3, 2), [none, blank, blank])],
+    running_servers: 0,
+    working_disks: 0,
+  }
+
+  chosen = """
+    Door north: fish
+      Chosen by birch at 90 ms of an earlier run, in ballot 2.birch.
+      On each disk that counted, birch wrote its block and then read the others:
+        disk  step   block of  ballot   vote
+        1     wrote  birch     2.birch  "fish" in 2.birch
+              read   alder     -        -
+              read   cedar     -        -
+        3     wrote  birch     2.birch  "fish" in 2.birch
+              read   alder     -        -
+              read   cedar     -        -
+
+    """
+  expect describe(sample(), north(), Outcome { ..outcome, announcements: [] }) == chosen
+  expect describe(sample(), north(), outcome)
+    == chosen + "  Confirmed by cedar at 7 ms, in ballot 3.cedar.\n"
+}
+
 fn without_plan(running_servers: Size, working_disks: Size) -> Text {
   describe(sample(), north(), Outcome { announcements: [], running_servers, working_disks })
 }

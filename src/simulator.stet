@@ -3,9 +3,11 @@
 part proofs/simulator
 
 import random
-import ./blocks { Block, Plan }
+import ./blocks { Block, Plan, Vote }
 import ./disk { HeldVote, are_votes_on, held_votes }
-import ./door { Door, has_announced, have_advanced, is_justified, is_never_stuck }
+import ./door {
+  Door, can_resume, has_announced, has_plan, have_advanced, is_justified, is_never_stuck,
+}
 import ./night { Night, Target }
 import ./server { Decision, Phase }
 
@@ -23,6 +25,18 @@ pub data Settings {
 
 pub data Announcement { at: Int, decision: Decision }
 
+// All that one run of a door leaves for the next: its disks, and the first choice of any run.
+pub data KeptDoor { disks: List<List<Block>>, choice: Announcement? }
+
+pub fn KeptDoor.chosen(self) -> Vote? { @choice?.decision.vote }
+
+pub spec fn KeptDoor.is_sound(self, server_count: Int, disk_count: Int) -> Bool {
+  @disks.size == disk_count
+    and (every blocks in @disks { blocks.size == server_count })
+    and can_resume(@disks, @chosen())
+    and if @choice is some(first) { is_justified(first.decision, server_count, disk_count) }
+}
+
 pub type Happening =
   | went_down(Target)
   | came_up(Target)
@@ -35,12 +49,31 @@ pub data TraceEntry { at: Int, happening: Happening }
 
 // What was announced, in order, and what was left once nothing more could happen.
 pub data Outcome {
+  earlier: Announcement? = none,  // This is the first choice, if an earlier run made it.
   announcements: List<Announcement>,
   running_servers: Size,
   working_disks: Size,
   votes: List<HeldVote> = [],  // These include the ones on failed disks.
+  disks: List<List<Block>> = [],
   trace: List<TraceEntry> = [],
 }
+
+// The door has a plan if this run or an earlier one chose it.
+pub fn Outcome.has_plan(self) -> Bool { @earlier is not none or not @announcements.is_empty() }
+
+pub fn Outcome.choice(self) -> read Announcement? {
+  if @earlier is some(first) { first } else { @announcements.first() }
+}
+
+pub fn Outcome.confirmations(self) -> [Announcement] {
+  if @earlier is none and not @announcements.is_empty() {
+    @announcements[1..]
+  } else {
+    @announcements
+  }
+}
+
+pub fn Outcome.kept(self) -> KeptDoor { KeptDoor { disks: @disks, choice: @choice() } }
 
 type Event =
   | go_down(Target)
@@ -61,6 +94,7 @@ data Drive { faults: Size = 0, stalled: List<Size> = [] }
 
 type Simulation {
   door: Door,
+  earlier: Announcement?,
   hosts: List<Host>,
   drives: List<Drive>,
   settings: Settings,
@@ -76,9 +110,12 @@ type Simulation {
   // It never starts the door afresh, or takes back a decision or a block.
   claim every method {
     @door.drafts == old @door.drafts
+      and @door.candidates == old @door.candidates
+      and @earlier == old @earlier
       and (old @door.decisions).is_prefix_of(@door.decisions)
       and have_advanced(old @door.disks, @door.disks)
   }
+  claim @door.earlier == @earlier?.decision.vote
   claim @hosts.size == @door.servers.size and @drives.size == @door.disks.size
   // A stopped server doesn't wake.
   claim every host in @hosts { host.faults == 0 or host.alarm is none }
@@ -88,19 +125,35 @@ spec fn are_announced(announcements: [Announcement], decisions: [Decision]) -> B
     and every at, announcement in announcements { announcement.decision == decisions[at] }
 }
 
-// Every announcement has the same plan, which is one of these drafts, and has blocks to justify it.
-pub spec fn Outcome.is_agreed(self, drafts: [Plan], disk_count: Int) -> Bool {
+// Every announcement has the same plan as any earlier choice, and has blocks to justify it.
+pub spec fn Outcome.is_agreed(self, server_count: Int, disk_count: Int) -> Bool {
   every one in @announcements {
-    drafts.has(one.decision.vote.plan)
-      and is_justified(one.decision, drafts.size, disk_count)
+    is_justified(one.decision, server_count, disk_count)
+      and (if @earlier is some(first) { one.decision.vote.plan == first.decision.vote.plan })
       and every other in @announcements { one.decision.vote.plan == other.decision.vote.plan }
   }
 }
 
 // Doors don't affect each other. Each meets the night's faults, and has random numbers of its own.
-pub fn run_door(night: Night, door_index: Size, settings: Settings) -> Outcome {
+// A door that wasn't kept starts on blank disks.
+pub fn run_door(
+  night: Night,
+  door_index: Size,
+  settings: Settings,
+  kept: read KeptDoor? = none,
+) -> Outcome {
   require door_index < night.doors.size
-  claim result.is_agreed(night.doors[door_index].drafts, night.disk_count)
+  proved require if kept is some(was) {
+    was.is_sound(night.doors[door_index].drafts.size, night.disk_count)
+  }
+
+  claim result.is_agreed(night.doors[door_index].drafts.size, night.disk_count)
+  claim result.earlier == kept?.choice
+  claim every one in result.announcements {
+    night.doors[door_index].drafts.has(one.decision.vote.plan)
+      or (kept is some(was) and has_plan(was.disks, was.chosen(), one.decision.vote.plan))
+  }
+
   claim any Simulation.run(_) returned outcome { outcome == result }
 
   // A server or a disk is only down at the end if the night has it stop or fail for good.
@@ -120,7 +173,7 @@ pub fn run_door(night: Night, door_index: Size, settings: Settings) -> Outcome {
     }
   }
 
-  var simulation = Simulation.of_night(night, door_index, settings)
+  var simulation = Simulation.of_night(night, door_index, settings, kept)
   outcome = simulation.run()
   prove simulation.hosts.map(host => host.faults == 0)
     == servers.map(server => night.spares(:server(server)))
@@ -130,7 +183,12 @@ pub fn run_door(night: Night, door_index: Size, settings: Settings) -> Outcome {
 }
 
 // Schedules the faults, and then each server's start.
-fn Simulation.of_night(night: Night, door_index: Size, settings: Settings) -> Simulation {
+fn Simulation.of_night(
+  night: Night,
+  door_index: Size,
+  settings: Settings,
+  kept: read KeptDoor?,
+) -> Simulation {
   claim result.door.drafts == night.doors[door_index].drafts
   claim result.door.disks.size == night.disk_count
   claim result.neglects_nothing()
@@ -139,6 +197,7 @@ fn Simulation.of_night(night: Night, door_index: Size, settings: Settings) -> Si
   var simulation = Simulation.new(
     night.doors[door_index].drafts,
     night.disk_count,
+    kept,
     settings,
     random.stream(settings.seed, door_index),
   )
@@ -166,11 +225,17 @@ fn Simulation.of_night(night: Night, door_index: Size, settings: Settings) -> Si
 fn Simulation.new(
   drafts: [Plan],
   disk_count: Size,
+  kept: read KeptDoor?,
   settings: Settings,
   take rng: random.Rng,
 ) -> Simulation {
   Simulation {
-    door: Door.new(drafts, disk_count),
+    door: if kept is some(was) {
+      Door.resume(drafts, was.disks, was.chosen())
+    } else {
+      Door.new(drafts, disk_count)
+    },
+    earlier: kept?.choice,
     hosts: List.filled(drafts.size, Host {}),
     drives: List.filled(disk_count, Drive {}),
     settings,
@@ -230,6 +295,7 @@ fn Simulation.run(edit self) -> Outcome {
   proved require @neglects_nothing()
   claim are_announced(result.announcements, @door.decisions)
   claim are_votes_on(result.votes, @door.disks)
+  claim result.earlier == @earlier and result.disks == @door.disks.map(disk => disk.blocks)
   claim every server, host in @hosts { host.faults == (old self).lasting(:server(server)) }
   claim every disk, drive in @drives { drive.faults == (old self).lasting(:disk(disk)) }
   claim result.running_servers == @hosts.count(host => host.faults == 0)
@@ -256,10 +322,12 @@ fn Simulation.run(edit self) -> Outcome {
 
   proof ends_with_plans(self)
   Outcome {
+    earlier: @earlier,
     announcements: @announcements,
     running_servers: @hosts.count(host => host.faults == 0),
     working_disks: @drives.count(drive => drive.faults == 0),
     votes: held_votes(@door.disks),
+    disks: @door.disks.map(disk => disk.blocks),
     trace: @trace,
   }
 }

@@ -363,3 +363,19 @@ test "when rival plans are proposed, every server still announces the same one" 
 fn reads_other_plan(happening: Happening, plan: Plan) -> Bool {
   happening is :read(_, _, _, block) and block.vote is some(vote) and vote.plan != plan
 }
+
+test "a run on kept blank disks is the same as one on new disks" (seed: Int) {
+  night = night_of(3, 3, [])
+  settings = Settings { seed, wipes: 3, outages: 3, keeps_trace: true }
+  blank = KeptDoor { disks: List.filled(3, List.filled(3, Block.blank())), choice: none }
+  expect run_door(night, 0, settings, blank) == run_door(night, 0, settings)
+}
+
+test "a later run starts at 0 ms, with its server wiped and its disk responding" (seed: Int) {
+  first = lone_run(seed, [Fault { target: :disk(0), at: 100, lasts: none }])
+  settings = Settings { seed, max_delay: 1, keeps_trace: true }
+  second = run_door(night_of(1, 1, []), 0, settings, first.kept())
+  expect second.trace[0] == TraceEntry { at: 1, happening: :read(0, 0, 0, first.disks[0][0]) }
+  expect second.earlier == first.announcements[0] and second.deciders() == [0]
+  expect second.kept().choice == first.announcements[0]
+}
