@@ -56,7 +56,7 @@ fn run_doors(night: Night, settings: Settings, print: fn([u8]) fails io.Error) -
 fn read_night(file: cli.File?) -> Night {
   // So what `parse` claims of the names holds of every night that's simulated.
   claim if succeeds {
-    any night.parse(_) returned parsed { parsed == result }
+    any night.parse(_, _) returned parsed { parsed == result }
   }
 
   bytes = io.reader_or_stdin(file?.path()).read_all()

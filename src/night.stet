@@ -43,13 +43,16 @@ pub fn appearance(name: Str) -> Text {
 
 pub data Invalid { message: Text }
 
+// What a night has to agree with, to carry on from the disks that are kept in this file.
+pub data KeptNames { file: Text, disk_count: DiskCount, servers: Set<Text>, doors: List<Text> }
+
 // One line of the input.
 data Line { number: Int, words: List<Str> }
 
 // The names so far, as they were typed, by their appearance.
 type Spellings = Map<Text, Text>
 
-pub fn parse(text: Str) -> Night {
+pub fn parse(text: Str, kept: read KeptNames? = none) -> Night {
   // No two doors look alike, and nor do two servers.
   claim if succeeds {
     every at, door in result.doors {
@@ -65,9 +68,24 @@ pub fn parse(text: Str) -> Night {
     }
   }
 
+  // It has the kept disks and servers, in their order, and no new door looks like a kept one.
+  claim if succeeds and kept is some(names) {
+    result.disk_count == names.disk_count
+      and result.servers == names.servers.keys()
+      and every door in result.doors {
+        names.doors.has(door.name)
+          or every name in names.doors { appearance(name) != appearance(door.name) }
+      }
+  }
+
   var disk_count: DiskCount? = none, servers = Set<Text>(), fault_lines = List<Line>()
   var drafts_by_door = Map<Text, Map<Text, Plan>>()
   var door_spellings = Spellings(), server_spellings = Spellings()
+  if kept is some(names) {
+    door_spellings = spellings_of(names.doors)
+    server_spellings = spellings_of(names.servers.keys())
+  }
+
   for line in read_lines(text) {
     invariant every door, _ in drafts_by_door { door_spellings.get(appearance(door)) == door }
     invariant every server in servers { server_spellings.get(appearance(server)) == server }
@@ -92,13 +110,13 @@ pub fn parse(text: Str) -> Night {
   }
 
   if servers.is_empty() { fail Invalid { message: "there's no `plan` line" } }
-  var night = Night {
-    disk_count: disk_count else fail Invalid { message: "there's no `disks` line" },
-    servers: servers.keys(),
-    doors: [],
-    faults: [],
+  given_disks = disk_count else fail Invalid { message: "there's no `disks` line" }
+  if kept is some(names) {
+    names.admit(given_disks, servers)
+    servers = names.servers  // These are the same ones, but in the order of the kept blocks.
   }
 
+  var night = Night { disk_count: given_disks, servers: servers.keys(), doors: [], faults: [] }
   for at in 0..drafts_by_door.size {
     invariant night.doors.size == at
     invariant every done, door in night.doors { door.name == drafts_by_door.key_at(done) }
@@ -109,6 +127,25 @@ pub fn parse(text: Str) -> Night {
   // These are read last, so that they can name a server or a disk that's declared below them.
   night.faults = fault_lines.map(line => line.fault(servers, night.disk_count))
   night
+}
+
+fn spellings_of(names: [Text]) -> Spellings { Map.of(names, name => (appearance(name), name)) }
+
+fn KeptNames.admit(self, disk_count: DiskCount, servers: Set<Text>) {
+  if disk_count != @disk_count {
+    noun = if @disk_count == 1 { "disk" } else { "disks" }
+    fail Invalid { message: "{@file} has {@disk_count} {noun}, not {disk_count}" }
+  }
+
+  for server in servers {
+    if not @servers.has(server) { fail Invalid { message: "{@file} has no server {server}" } }
+  }
+
+  for server in @servers {
+    if not servers.has(server) {
+      fail Invalid { message: "{@file} has the server {server}, but no `plan` line names it" }
+    }
+  }
 }
 
 fn read_lines(text: Str) -> List<Line> {

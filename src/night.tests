@@ -212,3 +212,44 @@ test "a night is refused exactly when two doors or two servers look alike, at th
   // Both answers have to be common.
   expect 500 <= refusals <= 1500
 }
+
+fn kept_names() -> KeptNames {
+  KeptNames { file: "kept", disk_count: 3, servers: Set.of(["birch", "alder"]), doors: ["north"] }
+}
+
+test "a later night's servers keep their first order, with their drafts and faults" {
+  text = "disks 3\nplan south alder milk\nplan south birch eggs\nstop alder at 4"
+  expect parse(text, kept_names()) == Night {
+    disk_count: 3,
+    servers: ["birch", "alder"],
+    doors: [DoorDrafts { name: "south", drafts: plans(["eggs", "milk"]) }],
+    faults: [Fault { target: :server(1), at: 4, lasts: none }],
+  }
+}
+
+// Each server has a draft for the door.
+fn later_problem(disk_count: Int, door: Str, servers: Str) -> Text {
+  lines = servers.words().map(server => "plan {door} {server} fish\n").join("")
+  _ = parse("disks {disk_count}\n{lines}", kept_names()) catch invalid { return invalid.message }
+  "accepted"
+}
+
+test later_problem {
+  3, "north", "alder birch"       => "accepted"
+  3, "Alder", "alder birch"       => "accepted"
+  5, "north", "alder birch"       => "kept has 3 disks, not 5"
+  2, "north", "alder"             => "kept has 3 disks, not 2"
+  3, "north", "alder"             => "kept has the server birch, but no `plan` line names it"
+  3, "north", "alder birch cedar" => "kept has no server cedar"
+  3, "north", "alder cedar"       => "kept has no server cedar"
+  3, "North", "alder birch"       => "line 2: North looks like north"
+  3, "north", "alder Birch"       => "line 3: Birch looks like birch"
+  3, "nor\u{200b}th", "alder"     => "line 2: nor\u{200b}th looks like north"
+}
+
+test "one kept disk is named in the singular" {
+  expect parse("disks 2\nplan north alder fish", KeptNames {
+    ..kept_names(),
+    disk_count: 1,
+  }) fails Invalid { message: "kept has 1 disk, not 2" }
+}
