@@ -37,6 +37,14 @@ pub spec fn KeptDoor.is_sound(self, server_count: Int, disk_count: Int) -> Bool 
     and if @choice is some(first) { is_justified(first.decision, server_count, disk_count) }
 }
 
+// No block has gone back to an older ballot or vote.
+pub spec fn have_moved_on(before: [List<Block>], after: [List<Block>]) -> Bool {
+  after.size == before.size and every at, blocks in before {
+    after[at].size == blocks.size
+      and every owner, block in blocks { after[at][owner].covers(block) }
+  }
+}
+
 pub type Happening =
   | went_down(Target)
   | came_up(Target)
