@@ -1,5 +1,9 @@
 // One night's disks, as they're carried from one run to the next.
+import ./blocks { Ballot, Block, Plan, Vote }
+import ./disk { remembers }
+import ./door { can_resume, is_justified }
 import ./night { DiskCount, KeptNames, Night }
+import ./server { Decision }
 import ./simulator { KeptDoor, Outcome, Settings, have_moved_on }
 
 // The servers and the doors are in the order that they were first kept.
@@ -22,6 +26,19 @@ pub fn Kept.blank(night: Night) -> Kept {
   Kept { disk_count: night.disk_count, servers: Set.of(night.servers), doors: Map() }
 }
 
+// Returns none if a door's blocks or its choice can't be what a run left.
+pub fn Kept.of(
+  disk_count: DiskCount,
+  take servers: Set<Text>,
+  take doors: Map<Text, KeptDoor>,
+) -> Kept? {
+  for _, door in doors {
+    if not passes_check(door, servers.size, disk_count) { return none }
+  }
+
+  Kept { disk_count, servers, doors }
+}
+
 pub fn Kept.names(self, file: Str) -> KeptNames {
   KeptNames { file, disk_count: @disk_count, servers: @servers, doors: @doors.keys() }
 }
@@ -35,4 +52,62 @@ pub fn Kept.run_door(edit self, night: Night, index: Size, settings: Settings) -
   outcome = simulator.run_door(night, index, settings, @doors.get(name))
   @doors[name] = outcome.kept()
   outcome
+}
+
+fn passes_check(door: KeptDoor, server_count: Size, disk_count: Size) -> Bool {
+  claim result == door.is_sound(server_count, disk_count)
+
+  if door.choice is some(first) and not has_evidence(first.decision, server_count, disk_count) {
+    return false
+  }
+
+  door.disks.size == disk_count
+    and door.disks.all(blocks => blocks.size == server_count)
+    and are_consistent(door.disks, door.chosen())
+}
+
+fn has_evidence(decision: Decision, server_count: Size, disk_count: Size) -> Bool {
+  claim result == is_justified(decision, server_count, disk_count)
+
+  own = Block { ballot: decision.vote.ballot, vote: decision.vote }
+  for seen in decision.evidence {
+    sighting = seen else continue
+    if sighting.own != own or sighting.others.size != server_count - 1 { return false }
+    if sighting.others.any(other => own.ballot.is_below(other.ballot)) { return false }
+  }
+
+  decision.evidence.size == disk_count
+    and 2 * decision.evidence.count(seen => seen is not none) > disk_count
+}
+
+fn are_consistent(disks: [List<Block>], chosen: Vote?) -> Bool {
+  claim result == can_resume(disks, chosen)
+
+  // Many blocks hold the same vote, and each one that differs costs a look at every disk.
+  var plans = Map<Ballot, Plan>()
+  if chosen is some(first) {
+    if 2 * disks.count(blocks => remembers(blocks, first.ballot)) <= disks.size { return false }
+    plans[first.ballot] = first.plan
+  }
+
+  for blocks in disks {
+    for block in blocks {
+      vote = block.vote else continue
+      if block.ballot.is_below(vote.ballot) { return false }
+      if plans.get_or_insert(vote.ballot, vote.plan) != vote.plan { return false }
+    }
+  }
+
+  for ballot, plan in plans {
+    if chosen is some(first) and not ballot.is_below(first.ballot) and plan != first.plan {
+      return false
+    }
+
+    holders = disks.count(
+      blocks => blocks.get(ballot.server) is some(own) and not own.ballot.is_below(ballot)
+    )
+    if 2 * holders <= disks.size { return false }
+  }
+
+  true
 }

@@ -1,5 +1,6 @@
 import random
-import ./blocks { Ballot }
+import ./server { Sighting }
+import ./simulator { Announcement }
 
 const trees: List<Text> = ["cedar", "alder", "birch"]
 
@@ -57,6 +58,7 @@ test "over many runs, a door has one plan, which was drafted for it, and no bloc
         }
 
         expect kept.doors[door.name].chosen()?.plan.value == plans.get(door.name)
+        expect Kept.of(3, kept.servers, kept.doors) == kept
         expect kept.doors.keys().first_items(before.size) == before.keys()
         for name, was in before {
           expect name == door.name or kept.doors[name] == was
@@ -68,4 +70,59 @@ test "over many runs, a door has one plan, which was drafted for it, and no bloc
 
   // The runs have to choose votes that earlier ones left, and to confirm earlier choices.
   expect inherited >= 100 and confirmed >= 100
+}
+
+fn voted(round: Size, server: Size, plan: Str) -> Block {
+  ballot = Ballot { round, server }
+  Block { ballot, vote: Vote { ballot, plan: Frozen.of("{plan}") } }
+}
+
+// The first of two servers chose fish on two of three disks, and the second has begun a ballot.
+fn chosen_door() -> KeptDoor {
+  own = voted(1, 0, "fish")
+  rival = Block { ballot: Ballot { round: 1, server: 1 }, vote: none }
+  seen = Sighting { own, others: [Block.blank()] }
+  decision = Decision { vote: own.vote else panic("no vote"), evidence: [seen, seen, none] }
+  KeptDoor {
+    disks: [[own, rival], [own, rival], [Block.blank(), Block.blank()]],
+    choice: Announcement { at: 9, decision },
+  }
+}
+
+fn is_accepted(door: KeptDoor) -> Bool {
+  Kept.of(3, Set.of(["alder", "birch"]), Map.of_pairs([("north", door)])) is not none
+}
+
+fn accepts_block(disk: Size, owner: Size, block: Block) -> Bool {
+  var door = chosen_door()
+  door.disks[disk][owner] = block
+  is_accepted(door)
+}
+
+test accepts_block {
+  2, 1, voted(1, 1, "fish")                         => true
+  2, 1, voted(1, 1, "peas")                         => false  // A later vote is for another plan.
+  2, 0, voted(1, 0, "peas")                         => false  // One ballot has two plans.
+  2, 1, voted(2, 1, "fish")                         => false  // Its server could use the ballot again.
+  2, 1, Block { ..voted(1, 1, "fish"), ballot: Ballot { round: 1, server: 0 } } => false
+  1, 0, Block { ..voted(1, 0, "fish"), vote: none } => false  // Too few disks hold the choice.
+}
+
+test "a door is refused if it lacks a disk, a block or evidence for its choice" {
+  var door = chosen_door()
+  expect is_accepted(door)
+
+  edit evidence = (door.choice else panic("no choice")).decision.evidence
+  own = voted(1, 0, "fish")
+  match each(0..7) {
+    0 => evidence[1] = none
+    1 => evidence.push(none)
+    2 => evidence[1] = Sighting { own, others: [] }
+    3 => evidence[1] = Sighting { own, others: [voted(1, 1, "fish")] }
+    4 => evidence[1] = Sighting { own: Block.blank(), others: [Block.blank()] }
+    5 => door.disks.truncate(2)
+    else => door.disks[2].truncate(1)
+  }
+
+  expect not is_accepted(door)
 }
