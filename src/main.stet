@@ -1,9 +1,12 @@
-// doorplans [FILE]
+// doorplans [FILE] [--keep FILE]
 //
 // Reads a night from the file or from standard input, simulates each door, and prints its plan.
+// With --keep, the doors carry on from the disks that earlier runs left.
 import cli
 import io
 import system
+import ./kept { Kept }
+import ./kept_file { Unusable }
 import ./night { Night }
 import ./report
 import ./simulator { MaxDelay, Settings }
@@ -16,15 +19,32 @@ data Options {
   wipes: u16 = 0,            // wipe a random server's memory N times at each door
   outages: u16 = 0,          // fail a random disk for a while N times at each door
   trace: Bool,               // also print every disk operation, fault and ballot
+  keep: cli.File?,           // start on the disks that are kept in FILE, and save them there
 }
 
-Options is cli.Cli { file as "FILE" }
+Options is cli.Cli { file as "FILE", keep as "--keep FILE" }
+
+fn Options.settings(self) -> Settings {
+  Settings {
+    seed: @seed,
+    max_delay: @max_delay,
+    wipes: @wipes,
+    outages: @outages,
+    keeps_trace: @trace,
+  }
+}
 
 // Returns whether every door got a plan.
-fn run_doors(night: Night, settings: Settings, print: fn([u8]) fails io.Error) -> Bool {
+fn run_doors(
+  night: Night,
+  settings: Settings,
+  edit kept: Kept?,
+  print: fn([u8]) fails io.Error,
+) -> Bool {
   claim if succeeds {
-    result
-      == every simulator.run_door(_, _, _, _) returned outcome { outcome.announcements.size > 0 }
+    result == every simulator.run_door(_, _, _, _) returned outcome {
+      outcome.earlier is not none or outcome.announcements.size > 0
+    }
   }
 
   // Each door is simulated once, in order, and is described with its own outcome.
@@ -43,8 +63,13 @@ fn run_doors(night: Night, settings: Settings, print: fn([u8]) fails io.Error) -
 
   var is_complete = true
   for index, door in night.doors {
-    outcome = simulator.run_door(night, index, settings)
-    if outcome.announcements.is_empty() { is_complete = false }
+    outcome = if edit kept is some(disks) {
+      disks.run_door(night, index, settings)
+    } else {
+      simulator.run_door(night, index, settings)
+    }
+
+    if not outcome.has_plan() { is_complete = false }
     if index > 0 { print("\n") }
     for entry in outcome.trace { print(report.trace_line(night, door, entry)) }
     print(report.describe(night, door, outcome))
@@ -53,14 +78,18 @@ fn run_doors(night: Night, settings: Settings, print: fn([u8]) fails io.Error) -
   is_complete
 }
 
+fn read_input(file: cli.File?) -> Text {
+  bytes = io.reader_or_stdin(file?.path()).read_all()
+  bytes.into_text() else fail night.Invalid { message: "the input isn't UTF-8" }
+}
+
 fn read_night(file: cli.File?) -> Night {
   // So what `parse` claims of the names holds of every night that's simulated.
   claim if succeeds {
     any night.parse(_, _) returned parsed { parsed == result }
   }
 
-  bytes = io.reader_or_stdin(file?.path()).read_all()
-  night.parse(bytes.utf8() else fail night.Invalid { message: "the input isn't UTF-8" })
+  night.parse(read_input(file))
 }
 
 // Prints the message on standard error, with any control characters escaped, and returns the code.
@@ -68,10 +97,20 @@ fn report_error(exit_code: u8, message: Str) -> u8 {
   io.report(exit_code, "doorplans: {system.unquoted_line(message)}")
 }
 
-fn main() -> u8 {
+// Returns the exit code for a run that has nothing left to do but print.
+fn print_all(fill: fn(fn([u8]) fails io.Error) -> Bool fails io.Error) -> u8 {
+  var is_complete = false
+  io.with_stdout(print => is_complete = fill(print)) catch e {
+    return report_error(3, "the output is incomplete: {e.text()}")
+  }
+
+  if is_complete { 0 } else { 1 }
+}
+
+fn run_on_blank_disks(options: Options) -> u8 {
   // The exit code says whether every door got a plan, unless the output was lost.
   claim if result <= 1 { run_doors returned _ }
-  claim every run_doors(_, _, _) returned is_complete {
+  claim every run_doors(_, _, _, _) returned is_complete {
     result == 3 or result == if is_complete { 0 } else { 1 }
   }
 
@@ -79,16 +118,9 @@ fn main() -> u8 {
   claim after read_night(_) returned _ { run_doors called }
   claim if result == 3 { io.with_stdout failed _ }
 
-  // It simulates the night that it read, with the options that it was given.
-  claim before run_doors(tonight, settings, _) {
-    (any read_night(_) returned given { given == tonight })
-      and any cli.read<Options>(_, _, _, _, _) returned options {
-        settings.seed == options.seed
-          and settings.max_delay == options.max_delay
-          and settings.wipes == options.wipes
-          and settings.outages == options.outages
-          and settings.keeps_trace == options.trace
-      }
+  // It simulates the night that it read.
+  claim before run_doors(tonight, _, kept, _) {
+    kept is none and any read_night(_) returned given { given == tonight }
   }
 
   // It prints each door's description, and between them only blank lines and traces.
@@ -98,14 +130,12 @@ fn main() -> u8 {
     }
   }
 
-  claim never uses Console except [cli.read, cli.report, Stdout.write]
   claim before Stdout.write(data) {
     data == ['\n']
       or (last report.describe(_, _, _) returned text and data == text.bytes)
       or (last report.trace_line(_, _, _) returned line and data == line.bytes)
   }
 
-  options = cli.read<Options>("doorplans") catch e { return cli.report(e) }
   tonight = read_night(options.file) catch e {
     return match e {
       io.Error(error) => report_error(2, "{error}")
@@ -113,18 +143,84 @@ fn main() -> u8 {
     }
   }
 
-  settings = Settings {
-    seed: options.seed,
-    max_delay: options.max_delay,
-    wipes: options.wipes,
-    outages: options.outages,
-    keeps_trace: options.trace,
+  var kept: Kept? = none
+  print_all(print => run_doors(tonight, options.settings(), edit kept, print))
+}
+
+// Returns none if the file doesn't exist.
+fn read_kept_file(path: Path) -> List<u8>? {
+  stat = try io.stat(path)
+  if stat.kind is not :file { fail Unusable.another_kind }  // Reading a pipe could wait forever.
+  io.read(path)
+}
+
+// Returns the disks that the night starts on, and the night.
+fn read_both(path: Path, contents: [u8]?, text: Str) -> (Kept, Night) {
+  saved = contents else {
+    first = night.parse(text)
+    return (Kept.blank(first), first)
   }
 
-  var is_complete = false
-  io.with_stdout(print => is_complete = run_doors(tonight, settings, print)) catch e {
-    return report_error(3, "the output is incomplete: {e.text()}")
+  kept = kept_file.decode(saved)
+  tonight = night.parse(text, kept.names(path.display()))
+  (kept, tonight)
+}
+
+// What a run has to print, once its disks are saved.
+data Printout { text: List<u8> = [], is_complete: Bool = false }
+
+data NotSaved { cause: io.Error }
+
+// Simulates the night on the file's disks and saves them, while other runs wait for their turn.
+fn run_and_save(path: Path, text: Str, settings: Settings) -> Printout {
+  var printout: Printout? = none
+  io.update(path, contents => {
+    (start, tonight) = read_both(path, contents, text)
+    var kept: Kept? = start, output = List<u8>()
+    is_complete = run_doors(tonight, settings, edit kept, piece => output.extend(piece))
+    printout = Printout { text: output, is_complete }
+    kept_file.encode(kept else panic("the disks are still kept"))
+  }) catch io.Error(cause) {
+    // If the run never got its turn, the file or the night may be at fault, and that comes first.
+    if printout is none { _ = read_both(path, read_kept_file(path), text) }
+    fail NotSaved { cause }
   }
 
-  if is_complete { 0 } else { 1 }
+  printout else panic("the file was saved without a run")
+}
+
+fn run_on_kept_disks(path: Path, options: Options) -> u8 {
+  // The input is read first, so that a slow one doesn't hold up other runs.
+  printout = run_and_save(path, read_input(options.file), options.settings()) catch e {
+    return match e {
+      io.Error(error) => report_error(2, "{error}")
+      night.Invalid(invalid) => report_error(2, invalid.message)
+      Unusable(file) => report_error(2, "{path.display()} {file.problem}")
+      NotSaved(failure) => report_error(3, "the disks couldn't be saved: {failure.cause}")
+    }
+  }
+
+  print_all(print => {
+    print(printout.text)
+    printout.is_complete
+  })
+}
+
+fn main() -> u8 {
+  // It simulates with the options that it was given.
+  claim before run_doors(_, settings, _, _) {
+    any cli.read<Options>(_, _, _, _, _) returned options {
+      settings.seed == options.seed
+        and settings.max_delay == options.max_delay
+        and settings.wipes == options.wipes
+        and settings.outages == options.outages
+        and settings.keeps_trace == options.trace
+    }
+  }
+
+  claim never uses Console except [cli.read, cli.report, Stdout.write]
+
+  options = cli.read<Options>("doorplans") catch e { return cli.report(e) }
+  keep = options.keep else return run_on_blank_disks(options)
+  run_on_kept_disks(keep.path(), options)
 }

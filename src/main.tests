@@ -417,3 +417,186 @@ test "a door with no plan shows the votes in its trace, and the latest of them" 
     expect without_votes >= 100 and with_rivals >= 10
   })
 }
+
+const first_night = """
+  disks 3
+  plan north alder fish
+  plan north birch peas
+  plan south alder milk
+  plan south birch eggs
+  stop birch at 0
+  fail 2 at 12
+  fail 3 at 12
+
+  """
+
+const second_night = """
+  disks 3
+  plan north birch corn
+  plan north alder beans
+  plan south birch cream
+  plan south alder butter
+  plan east birch rice
+  plan east alder oats
+  stop alder at 0
+  fail 1 at 0
+
+  """
+
+const third_night = """
+  disks 3
+  plan west alder ham
+  plan west birch jam
+  plan south alder tea
+  plan south birch soup
+  stop alder at 0
+  stop birch at 0
+
+  """
+
+const keep = "--keep night.disks"
+const quick_keep = "--keep night.disks --max-delay 1 --seed 5"
+
+test "a night is carried on from its kept disks" with scenarios {
+  first = """
+    Door north has no plan: it needs 2 of the 3 disks to respond, and has 1.
+      The latest vote on the disks is "fish" in 1.alder. No server chose it.
+      These blocks hold a vote:
+        disk  block of  ballot   vote
+        1     alder     1.alder  "fish" in 1.alder
+        2     alder     1.alder  "fish" in 1.alder
+        3     alder     1.alder  "fish" in 1.alder
+
+    Door south: milk
+      Chosen by alder at 11 ms, in ballot 1.alder.
+      On each disk that counted, alder wrote its block and then read the others:
+        disk  step   block of  ballot   vote
+        1     wrote  alder     1.alder  "milk" in 1.alder
+              read   birch     -        -
+        2     wrote  alder     1.alder  "milk" in 1.alder
+              read   birch     -        -
+
+    """
+  second = """
+    Door north: fish
+      Chosen by birch at 16 ms, in ballot 1.birch.
+      On each disk that counted, birch wrote its block and then read the others:
+        disk  step   block of  ballot   vote
+        2     wrote  birch     1.birch  "fish" in 1.birch
+              read   alder     1.alder  "fish" in 1.alder
+        3     wrote  birch     1.birch  "fish" in 1.birch
+              read   alder     1.alder  "fish" in 1.alder
+
+    Door south: milk
+      Chosen by alder at 11 ms of an earlier run, in ballot 1.alder.
+      On each disk that counted, alder wrote its block and then read the others:
+        disk  step   block of  ballot   vote
+        1     wrote  alder     1.alder  "milk" in 1.alder
+              read   birch     -        -
+        2     wrote  alder     1.alder  "milk" in 1.alder
+              read   birch     -        -
+      Confirmed by birch at 15 ms, in ballot 1.birch.
+
+    Door east: rice
+      Chosen by birch at 12 ms, in ballot 1.birch.
+      On each disk that counted, birch wrote its block and then read the others:
+        disk  step   block of  ballot   vote
+        2     wrote  birch     1.birch  "rice" in 1.birch
+              read   alder     -        -
+        3     wrote  birch     1.birch  "rice" in 1.birch
+              read   alder     -        -
+
+    """
+  third = """
+    Door west has no plan: every server has stopped.
+
+    Door south: milk
+      Chosen by alder at 11 ms of an earlier run, in ballot 1.alder.
+      On each disk that counted, alder wrote its block and then read the others:
+        disk  step   block of  ballot   vote
+        1     wrote  alder     1.alder  "milk" in 1.alder
+              read   birch     -        -
+        2     wrote  alder     1.alder  "milk" in 1.alder
+              read   birch     -        -
+
+    """
+  with_tool(() => {
+    expect run_command(quick_keep, input: first_night)
+      == CommandResult { exit_code: 1, stdout: first }
+    expect run_command(quick_keep, input: second_night) == CommandResult { stdout: second }
+    expect run_command(keep, input: third_night) == CommandResult { exit_code: 1, stdout: third }
+  })
+}
+
+test "the first run on a file prints what a run without one does" (seed: u16) with scenarios {
+  options = "--trace --wipes 2 --outages 2 --max-delay 2 --seed {seed}"
+  input = cut_short_night(seed)
+  with_tool(() => {
+    expect run_command("{keep} {options}", input: input) == run_command(options, input: input)
+    expect scenarios.read_file_bytes("night.disks") is not none
+  })
+}
+
+test "the order of a later night's servers changes nothing" with scenarios {
+  options = "--trace --wipes 3 --outages 3"
+  alder = "plan north alder beans\nplan east alder oats\nwipe alder at 30\n"
+  birch = "plan north birch corn\nplan east birch rice\n"
+  with_tool(() => {
+    for file in ["one", "other"] { _ = run_command("--keep {file}", input: first_night) }
+    expect run_command("--keep one {options}", input: "disks 3\n{alder}{birch}")
+      == run_command("--keep other {options}", input: "disks 3\n{birch}{alder}")
+  })
+}
+
+test "a door's random numbers go by its place in tonight's lines" with scenarios {
+  input = "disks 3\nplan west alder ham\nplan west birch jam"
+  with_tool(() => {
+    _ = run_command(keep, input: first_night)
+    expect run_command("{keep} --trace", input: input) == run_command("--trace", input: input)
+  })
+}
+
+test "the exit code goes by tonight's doors, even if nobody confirms their plans" with scenarios {
+  input = "disks 3\nplan south alder tea\nplan south birch soup\nfail 1 at 0\nfail 2 at 0"
+  with_tool(() => {
+    expect run_command(quick_keep, input: first_night).exit_code == 1
+    result = run_command(keep, input: input)
+    expect result.exit_code == 0 and not result.stdout.contains("Confirmed")
+  })
+}
+
+test "a night that doesn't match the file is refused, and leaves it as it was" with scenarios {
+  (input, message) = each(
+    ("disks 5\nplan dock alder fish\nplan dock birch peas\n", "night.disks has 3 disks, not 5"),
+    ("disks 3\nplan North alder fish\nplan North birch peas\n", "line 2: North looks like north"),
+    ("disks 3\nplan dock cedar fish\n", "night.disks has no server cedar"),
+    ("disks", "line 1: expected `disks COUNT`"),
+  )
+  with_tool(() => {
+    _ = run_command(quick_keep, input: first_night)
+    before = scenarios.read_file_bytes("night.disks")
+    expect run_command(keep, input: input) == refused(message)
+    expect scenarios.read_file_bytes("night.disks") == before
+  })
+}
+
+test "a refused first run makes no file" with scenarios {
+  with_tool(() => {
+    expect run_command(keep, input: "disks 3") == refused("there's no `plan` line")
+    expect scenarios.read_file_bytes("night.disks") is none
+  })
+}
+
+test "a file that's empty, cut short or of another kind is refused, and left as it was"
+    with scenarios {
+  (contents, problem) = each(
+    ("", "is empty"),
+    ("doorplans kept disks\n", "is damaged or cut short"),
+    (two_doors, "isn't a file of kept disks"),
+  )
+  with_tool(() => {
+    scenarios.write_file("night.disks", contents)
+    expect run_command("night {keep}") == refused("night.disks {problem}")
+    expect scenarios.read_file("night.disks") == contents
+  })
+}
