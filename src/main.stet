@@ -1,4 +1,5 @@
 // doorplans [FILE] [--keep FILE]
+// doorplans --keep FILE --list
 //
 // Reads a night from the file or from standard input, simulates each door, and prints its plan.
 // With --keep, the doors carry on from the disks that earlier runs left.
@@ -20,7 +21,10 @@ data Options {
   outages: u16 = 0,          // fail a random disk for a while N times at each door
   trace: Bool,               // also print every disk operation, fault and ballot
   keep: cli.File?,           // start on the disks that are kept in FILE, and save them there
+  list: Bool,                // only print the plan of each door that's kept
 }
+  where not list or keep is not none, "--list needs --keep",
+    not list or file is none, "--list reads no night"
 
 Options is cli.Cli { file as "FILE", keep as "--keep FILE" }
 
@@ -206,6 +210,28 @@ fn run_on_kept_disks(path: Path, options: Options) -> u8 {
   })
 }
 
+fn read_kept(path: Path) -> Kept {
+  kept_file.decode(read_kept_file(path) else fail io.error(path, :missing))
+}
+
+// A save replaces the whole file at once, so this doesn't have to wait for a turn.
+fn list_doors(path: Path) -> u8 {
+  claim never uses files except [files.read]
+
+  kept = read_kept(path) catch e {
+    return match e {
+      io.Error(error) => report_error(2, "{error}")
+      Unusable(file) => report_error(2, "{path.display()} {file.problem}")
+    }
+  }
+
+  servers = kept.servers.keys()
+  print_all(print => {
+    for name, door in kept.doors { print(report.summary(servers, name, door)) }
+    kept.doors.all((_, door) => door.choice is not none)
+  })
+}
+
 fn main() -> u8 {
   // It simulates with the options that it was given.
   claim before run_doors(_, settings, _, _) {
@@ -222,5 +248,5 @@ fn main() -> u8 {
 
   options = cli.read<Options>("doorplans") catch e { return cli.report(e) }
   keep = options.keep else return run_on_blank_disks(options)
-  run_on_kept_disks(keep.path(), options)
+  if options.list { list_doors(keep.path()) } else { run_on_kept_disks(keep.path(), options) }
 }

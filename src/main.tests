@@ -455,6 +455,7 @@ const third_night = """
   """
 
 const keep = "--keep night.disks"
+const list = "--keep night.disks --list"
 const quick_keep = "--keep night.disks --max-delay 1 --seed 5"
 
 test "a night is carried on from its kept disks" with scenarios {
@@ -597,6 +598,40 @@ test "a file that's empty, cut short or of another kind is refused, and left as 
   with_tool(() => {
     scenarios.write_file("night.disks", contents)
     expect run_command("night {keep}") == refused("night.disks {problem}")
+    expect run_command(list) == refused("night.disks {problem}")
     expect scenarios.read_file("night.disks") == contents
+  })
+}
+
+test "--list has a line for each door, in the order that they were first kept" with scenarios {
+  first = """
+    Door north has no plan. The latest vote on the disks is "fish" in 1.alder.
+    Door south: milk
+
+    """
+  planned = "Door north: fish\nDoor south: milk\nDoor east: rice\n"
+  with_tool(() => {
+    _ = run_command(quick_keep, input: first_night)
+    expect run_command(list) == CommandResult { exit_code: 1, stdout: first }
+
+    _ = run_command(quick_keep, input: second_night)
+    expect run_command(list, input: "not a night") == CommandResult { stdout: planned }
+
+    _ = run_command(keep, input: third_night)
+    before = scenarios.read_file_bytes("night.disks")
+    expect run_command(list)
+      == CommandResult { exit_code: 1, stdout: "{planned}Door west has no plan.\n" }
+    expect scenarios.read_file_bytes("night.disks") == before
+  })
+}
+
+test "--list is refused without a kept file, or with a night's file" with scenarios {
+  with_tool(() => {
+    expect run_command(list) == refused("\"night.disks\": no such file or folder")
+    expect scenarios.read_file_bytes("night.disks") is none
+
+    _ = run_command("night {keep}")
+    expect run_command("--list") == refused("--list needs --keep (see --help)")
+    expect run_command("night {list}") == refused("--list reads no night (see --help)")
   })
 }

@@ -4,7 +4,7 @@ import ./blocks { Ballot, Block, Vote }
 import ./disk { HeldVote }
 import ./night { DoorDrafts, Night }
 import ./server { Decision, Phase }
-import ./simulator { Announcement, Happening, Outcome, TraceEntry }
+import ./simulator { Announcement, Happening, KeptDoor, Outcome, TraceEntry }
 
 // Shows the door's plan with the blocks behind its first choice, or says why it has none
 // and lists the votes on its disks.
@@ -58,7 +58,8 @@ fn justification(night: Night, first: Announcement, is_earlier: Bool) -> Text {
   ballot = first.decision.vote.ballot
   server = night.servers[ballot.server]
   run = if is_earlier { " of an earlier run" } else { "" }
-  var text = "  Chosen by {server} at {first.at} ms{run}, in ballot {ballot_name(night, ballot)}.\n"
+  var text =
+    "  Chosen by {server} at {first.at} ms{run}, in ballot {ballot_name(night.servers, ballot)}.\n"
   text.add("  On each disk that counted, {server} wrote its block and then read the others:\n")
   for line in evidence_table(night, first.decision).lines() { text.add("    {line}\n") }
   text
@@ -67,7 +68,7 @@ fn justification(night: Night, first: Announcement, is_earlier: Bool) -> Text {
 fn confirmation(night: Night, later: Announcement) -> Text {
   ballot = later.decision.vote.ballot
   server = night.servers[ballot.server]
-  "  Confirmed by {server} at {later.at} ms, in ballot {ballot_name(night, ballot)}.\n"
+  "  Confirmed by {server} at {later.at} ms, in ballot {ballot_name(night.servers, ballot)}.\n"
 }
 
 fn obstacle(night: Night, outcome: Outcome) -> Text {
@@ -99,7 +100,7 @@ fn leftover_votes(night: Night, votes: [HeldVote]) -> Text {
 }
 
 fn latest_line(night: Night, latest: Vote) -> Text {
-  "  The latest vote on the disks is {vote_text(night, latest)}. No server chose it.\n"
+  "  The latest vote on the disks is {vote_text(night.servers, latest)}. No server chose it.\n"
 }
 
 fn votes_table(night: Night, votes: [HeldVote]) -> Text {
@@ -176,7 +177,30 @@ fn evidence_rows(decision: Decision) -> List<Row> {
 }
 
 fn block_cells(night: Night, owner: Size, block: Block) -> List<Text> {
-  [night.servers[owner], ballot_name(night, block.ballot), vote_text(night, block.vote)]
+  [
+    night.servers[owner],
+    ballot_name(night.servers, block.ballot),
+    vote_text(night.servers, block.vote),
+  ]
+}
+
+// A kept door's line in `--list`.
+pub fn summary(servers: [Text], name: Str, door: KeptDoor) -> Text {
+  claim if door.choice is some(first) { result == "Door {name}: {first.decision.vote.plan}\n" }
+  claim if door.choice is none { result.starts_with("Door {name} has no plan.") }
+
+  if door.chosen() is some(vote) { return "Door {name}: {vote.plan}\n" }
+  latest = latest_vote(door.disks) else return "Door {name} has no plan.\n"
+  "Door {name} has no plan. The latest vote on the disks is {vote_text(servers, latest)}.\n"
+}
+
+fn latest_vote(disks: [List<Block>]) -> Vote? {
+  var known = Block.blank()
+  for blocks in disks {
+    for block in blocks { known.learn(block) }
+  }
+
+  known.vote
 }
 
 // Shows one step on the way to a door's plan.
@@ -202,24 +226,24 @@ fn happening_text(night: Night, happening: Happening) -> Text {
 
 fn phase_text(night: Night, phase: Phase, block: Block) -> Text {
   match phase {
-    :idle => "is outbid by ballot {ballot_name(night, block.ballot)}"
-    :preparing => "starts ballot {ballot_name(night, block.ballot)}"
-    :proposing => "proposes {vote_text(night, block.vote)}"
-    :decided => "chooses {vote_text(night, block.vote)}"
+    :idle => "is outbid by ballot {ballot_name(night.servers, block.ballot)}"
+    :preparing => "starts ballot {ballot_name(night.servers, block.ballot)}"
+    :proposing => "proposes {vote_text(night.servers, block.vote)}"
+    :decided => "chooses {vote_text(night.servers, block.vote)}"
   }
 }
 
 fn block_text(night: Night, block: Block) -> Text {
   if block == Block.blank() { return "blank" }
-  vote = if block.vote is none { "no vote" } else { "vote {vote_text(night, block.vote)}" }
-  "ballot {ballot_name(night, block.ballot)}, {vote}"
+  vote = if block.vote is none { "no vote" } else { "vote {vote_text(night.servers, block.vote)}" }
+  "ballot {ballot_name(night.servers, block.ballot)}, {vote}"
 }
 
-fn vote_text(night: Night, vote: Vote?) -> Text {
+fn vote_text(servers: [Text], vote: Vote?) -> Text {
   cast = vote else return "-"
-  "\"{cast.plan}\" in {ballot_name(night, cast.ballot)}"
+  "\"{cast.plan}\" in {ballot_name(servers, cast.ballot)}"
 }
 
-fn ballot_name(night: Night, ballot: Ballot) -> Text {
-  if ballot == Block.blank().ballot { "-" } else { "{ballot.round}.{night.servers[ballot.server]}" }
+fn ballot_name(servers: [Text], ballot: Ballot) -> Text {
+  if ballot == Block.blank().ballot { "-" } else { "{ballot.round}.{servers[ballot.server]}" }
 }

@@ -123,3 +123,11 @@ test told {
   :read(2, 1, 0, Block.blank())   => "cedar reads alder's block on disk 2: blank"
   :entered(0, :idle, voted(2, 1)) => "alder is outbid by ballot 2.birch"
 }
+
+test "a kept door's latest vote is the one in the highest ballot, wherever it is" {
+  outbid = Block { ..voted(9, 2), ballot: Ballot { round: 11, server: 1 } }
+  var disks: List<List<Block>> = List.filled(3, [Block.blank(), outbid, voted(9, 2)])
+  disks[each(0..3)][0] = voted(10, 0)
+  expect summary(sample().servers, "north", KeptDoor { disks, choice: none })
+    == "Door north has no plan. The latest vote on the disks is \"fish\" in 10.alder.\n"
+}
