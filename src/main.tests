@@ -1,6 +1,8 @@
 // These tests run the real main on a simulated machine.
 import random
-import server/scenarios { CommandResult, run_command, start_command }
+import server/scenarios {
+  CommandResult, check_all_or_nothing, check_concurrent, run_command, start_command,
+}
 
 const two_doors = """
   disks 3
@@ -633,5 +635,61 @@ test "--list is refused without a kept file, or with a night's file" with scenar
     _ = run_command("night {keep}")
     expect run_command("--list") == refused("--list needs --keep (see --help)")
     expect run_command("night {list}") == refused("--list reads no night (see --help)")
+  })
+}
+
+test "a run that can't save prints nothing, not even its trace, and exits with 3" with scenarios {
+  is_first = each(true, false)
+  with_tool(() => {
+    if not is_first { _ = run_command(quick_keep, input: first_night) }
+    before = scenarios.read_file_bytes("night.disks")
+    scenarios.main_host().edit_disk(disk => disk.free_bytes = 0)
+
+    result = run_command("{keep} --trace", input: second_night)
+    expect result.exit_code == 3 and result.stdout == ""
+    expect result.stderr.starts_with("doorplans: the disks couldn't be saved: \"night.disks\": ")
+    expect scenarios.read_file_bytes("night.disks") == before
+  })
+}
+
+test "a mistake in the night is reported ahead of a file that can't be made" with scenarios {
+  with_tool(() => {
+    expect run_command("night --keep nowhere/disks").exit_code == 3
+    expect run_command("--keep nowhere/disks", input: "") == refused("there's no `plan` line")
+  })
+}
+
+test "the disks are saved even if the reader has gone away" with scenarios {
+  with_tool(() => {
+    process = start_command("night {keep}")
+    process.close_output()
+    expect process.wait_for_exit(1m) == 141
+    expect run_command(list) == CommandResult { stdout: "Door north: peas\nDoor south: eggs\n" }
+  })
+}
+
+test "a kill, a power cut or a failing disk leaves the file as it was, or fully saved"
+    with scenarios {
+  set_time_limit(120s)
+  is_first = each(true, false)
+  with_tool(() => {
+    if not is_first { _ = run_command(quick_keep, input: first_night) }
+    check_all_or_nothing(quick_keep, input: second_night, reads: [list])
+  })
+}
+
+test "two runs on one file take turns, even if it doesn't exist yet" with scenarios {
+  is_first = each(true, false)
+  with_tool(() => {
+    if not is_first { _ = run_command(quick_keep, input: first_night) }
+    check_concurrent("night {keep}", quick_keep, second_input: second_night)
+  })
+}
+
+test "--list sees the file from before a run or after it" with scenarios {
+  with_tool(() => {
+    _ = run_command(quick_keep, input: first_night)
+    check_concurrent(quick_keep, list, first_input: second_night)
+    check_concurrent(list, keep, second_input: third_night)
   })
 }

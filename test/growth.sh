@@ -14,6 +14,15 @@ expect_quick() {
     echo "$name: expected every door to get a plan within 20 seconds of CPU time"
     status=1
   fi
+
+  # The same goes for saving the night's disks, carrying on from them, and listing them.
+  rm -f kept
+  for last in night night --list; do
+    if ! (ulimit -t 20 && exec "$PROGRAM" --keep kept "$last" "$@" > out); then
+      echo "$name: expected --keep kept $last to show every plan within 20 seconds of CPU time"
+      status=1
+    fi
+  done
 }
 
 rivals='print "plan north alder fish\nplan north birch peas"'
