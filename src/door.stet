@@ -177,9 +177,11 @@ pub fn Door.resume(drafts: [Plan], disks: [List<Block>], chosen: Vote?) -> Door 
   claim result.disks.map(disk => disk.blocks) == disks
   claim every plan in result.candidates { drafts.has(plan) or has_plan(disks, chosen, plan) }
 
+  reopened = disks.map(blocks => Disk.reopen(blocks, chosen))
+  proof history_is_sound(disks, reopened, chosen)
   Door {
     ..Door.new(drafts, disks.size),
-    disks: disks.map(blocks => Disk.reopen(blocks, chosen)),
+    disks: reopened,
     earlier: proof_only(chosen),
     candidates: proof_only(drafts + kept_votes(disks, chosen).map(vote => vote.plan)),
     proposals: proof_only(as_proposals(kept_votes(disks, chosen), chosen)),
@@ -250,6 +252,12 @@ pub fn Door.deliver(edit self, server: Size, disk: Size) {
   if @servers[server].advance() is some(decision) {
     prove every earlier in @decisions { earlier.vote.plan == decision.vote.plan } by {
       accepted_votes_agree(@proposals, @disks, @candidates, earlier.vote, decision.vote)
+    }
+
+    prove if @earlier is some(chosen) { chosen.plan == decision.vote.plan } by {
+      if @earlier is some(chosen) {
+        accepted_votes_agree(@proposals, @disks, @candidates, chosen, decision.vote)
+      }
     }
 
     @decisions.push(decision)

@@ -1,10 +1,10 @@
 // One night's disks, as they're carried from one run to the next.
 import ./blocks { Ballot, Block, Plan, Vote }
 import ./disk { remembers }
-import ./door { can_resume, is_justified }
+import ./door { can_resume, is_justified, is_kept }
 import ./night { DiskCount, KeptNames, Night }
 import ./server { Decision }
-import ./simulator { KeptDoor, Outcome, Settings, have_moved_on }
+import ./simulator { KeptDoor, Outcome, Settings, have_moved_on, is_on_offer }
 
 // The servers and the doors are in the order that they were first kept.
 pub type Kept {
@@ -32,6 +32,8 @@ pub fn Kept.of(
   take servers: Set<Text>,
   take doors: Map<Text, KeptDoor>,
 ) -> Kept? {
+  claim (result is not none) == every _, door in doors { door.is_sound(servers.size, disk_count) }
+
   for _, door in doors {
     if not passes_check(door, servers.size, disk_count) { return none }
   }
@@ -47,6 +49,28 @@ pub fn Kept.names(self, file: Str) -> KeptNames {
 pub fn Kept.run_door(edit self, night: Night, index: Size, settings: Settings) -> Outcome {
   require index < night.doors.size
   require night.disk_count == @disk_count, night.doors[index].drafts.size == @servers.size
+
+  // The door keeps the run's disks and its first choice, and every announcement has that plan.
+  spec tonight = night.doors[index]
+  claim @doors.get(tonight.name) == result.kept()
+  claim result.earlier == (old @doors).get(tonight.name)?.choice
+  claim every one in result.announcements {
+    @doors.get(tonight.name)?.chosen()?.plan == one.decision.vote.plan
+  }
+
+  // It only comes to hold a plan if that was drafted for it.
+  claim every plan: Plan {
+    if result.kept().holds(plan) {
+      is_on_offer(plan, tonight.drafts, (old @doors).get(tonight.name))
+    }
+  }
+
+  // The other doors stay as they are, and where they are.
+  claim every other: Text {
+    other == tonight.name or @doors.get(other) == (old @doors).get(other)
+  }
+
+  claim (old @doors).keys().is_prefix_of(@doors.keys())
 
   name = night.doors[index].name
   outcome = simulator.run_door(night, index, settings, @doors.get(name))
@@ -80,6 +104,12 @@ fn has_evidence(decision: Decision, server_count: Size, disk_count: Size) -> Boo
     and 2 * decision.evidence.count(seen => seen is not none) > disk_count
 }
 
+spec fn is_noted(block: Block, plans: Map<Ballot, Plan>) -> Bool {
+  if block.vote is some(vote) {
+    not block.ballot.is_below(vote.ballot) and plans.get(vote.ballot) == vote.plan
+  }
+}
+
 fn are_consistent(disks: [List<Block>], chosen: Vote?) -> Bool {
   claim result == can_resume(disks, chosen)
 
@@ -90,12 +120,30 @@ fn are_consistent(disks: [List<Block>], chosen: Vote?) -> Bool {
     plans[first.ballot] = first.plan
   }
 
-  for blocks in disks {
-    for block in blocks {
+  for at, blocks in disks {
+    invariant every ballot, plan in plans { is_kept(disks, chosen, Vote { ballot, plan }) }
+    invariant if chosen is some(first) { plans.get(first.ballot) == first.plan }
+    invariant every done in disks[..at] {
+      every seen in done { is_noted(seen, plans) }
+    }
+
+    for owner, block in blocks {
+      invariant every ballot, plan in plans { is_kept(disks, chosen, Vote { ballot, plan }) }
+      invariant if chosen is some(first) { plans.get(first.ballot) == first.plan }
+      invariant every done in disks[..at] {
+        every seen in done { is_noted(seen, plans) }
+      }
+
+      invariant every seen in blocks[..owner] { is_noted(seen, plans) }
+
       vote = block.vote else continue
       if block.ballot.is_below(vote.ballot) { return false }
       if plans.get_or_insert(vote.ballot, vote.plan) != vote.plan { return false }
     }
+  }
+
+  prove every vote: Vote {
+    if is_kept(disks, chosen, vote) { plans.get(vote.ballot) == vote.plan }
   }
 
   for ballot, plan in plans {

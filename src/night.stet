@@ -89,6 +89,7 @@ pub fn parse(text: Str, kept: read KeptNames? = none) -> Night {
   for line in read_lines(text) {
     invariant every door, _ in drafts_by_door { door_spellings.get(appearance(door)) == door }
     invariant every server in servers { server_spellings.get(appearance(server)) == server }
+    invariant if kept is some(names) { are_spelled(names.doors, door_spellings) }
 
     match line.words {
       ["disks", count] => {
@@ -129,9 +130,25 @@ pub fn parse(text: Str, kept: read KeptNames? = none) -> Night {
   night
 }
 
-fn spellings_of(names: [Text]) -> Spellings { Map.of(names, name => (appearance(name), name)) }
+fn spellings_of(names: [Text]) -> Spellings {
+  claim are_spelled(names, result)
+
+  var spellings = Spellings()
+  for name in names { spellings[appearance(name)] = name }
+  spellings
+}
+
+// Whatever looks like one of these names has to be spelled as one of them.
+spec fn are_spelled(names: [Text], spellings: Spellings) -> Bool {
+  every name in names {
+    spellings.get(appearance(name)) is some(spelling) and names.has(spelling)
+  }
+}
 
 fn KeptNames.admit(self, disk_count: DiskCount, servers: Set<Text>) {
+  claim succeeds
+    == (disk_count == @disk_count and servers.has_all(@servers) and @servers.has_all(servers))
+
   if disk_count != @disk_count {
     noun = if @disk_count == 1 { "disk" } else { "disks" }
     fail Invalid { message: "{@file} has {@disk_count} {noun}, not {disk_count}" }

@@ -1,6 +1,6 @@
 // Writes what happened at a door, for the supervisor to read.
 import unicode
-import ./blocks { Ballot, Block, Vote }
+import ./blocks { Ballot, Block, Vote, reaches }
 import ./disk { HeldVote }
 import ./night { DoorDrafts, Night }
 import ./server { Decision, Phase }
@@ -48,7 +48,7 @@ pub fn describe(night: Night, door: DoorDrafts, outcome: Outcome) -> Text {
 
   var text = "Door {door.name}: {first.decision.vote.plan}\n"
   text.add(justification(night, first, outcome.earlier is not none))
-  for later in outcome.confirmations() { text.add(confirmation(night, later)) }
+  text.add(confirmations(night, outcome.confirmations()))
   text
 }
 
@@ -62,6 +62,14 @@ fn justification(night: Night, first: Announcement, is_earlier: Bool) -> Text {
     "  Chosen by {server} at {first.at} ms{run}, in ballot {ballot_name(night.servers, ballot)}.\n"
   text.add("  On each disk that counted, {server} wrote its block and then read the others:\n")
   for line in evidence_table(night, first.decision).lines() { text.add("    {line}\n") }
+  text
+}
+
+fn confirmations(night: Night, announcements: [Announcement]) -> Text {
+  claim result == announcements.flat_map(later => confirmation(night, later).bytes)
+
+  var text = ""
+  for later in announcements { text.add(confirmation(night, later)) }
   text
 }
 
@@ -195,6 +203,17 @@ pub fn summary(servers: [Text], name: Str, door: KeptDoor) -> Text {
 }
 
 fn latest_vote(disks: [List<Block>]) -> Vote? {
+  // It's one of the votes on the disks, and none of them is later.
+  claim result is none or any blocks in disks {
+    any block in blocks { block.vote == result }
+  }
+
+  claim every blocks in disks {
+    every block in blocks {
+      if block.vote is some(vote) { reaches(result, vote.ballot) }
+    }
+  }
+
   var known = Block.blank()
   for blocks in disks {
     for block in blocks { known.learn(block) }

@@ -6,7 +6,8 @@ import random
 import ./blocks { Block, Plan, Vote }
 import ./disk { HeldVote, are_votes_on, held_votes }
 import ./door {
-  Door, can_resume, has_announced, has_plan, have_advanced, is_justified, is_never_stuck,
+  Door, can_always_resume, can_resume, has_announced, has_plan, have_advanced, is_justified,
+  is_never_stuck,
 }
 import ./night { Night, Target }
 import ./server { Decision, Phase }
@@ -35,6 +36,14 @@ pub spec fn KeptDoor.is_sound(self, server_count: Int, disk_count: Int) -> Bool 
     and (every blocks in @disks { blocks.size == server_count })
     and can_resume(@disks, @chosen())
     and if @choice is some(first) { is_justified(first.decision, server_count, disk_count) }
+}
+
+// The plan is in the door's choice, or in a vote on its disks.
+pub spec fn KeptDoor.holds(self, plan: Plan) -> Bool { has_plan(@disks, @chosen(), plan) }
+
+// A run takes its plans from the door's drafts, and from what earlier runs of that door left.
+pub spec fn is_on_offer(plan: Plan, drafts: [Plan], kept: KeptDoor?) -> Bool {
+  drafts.has(plan) or (kept is some(was) and was.holds(plan))
 }
 
 // No block has gone back to an older ballot or vote.
@@ -158,8 +167,14 @@ pub fn run_door(
   claim result.is_agreed(night.doors[door_index].drafts.size, night.disk_count)
   claim result.earlier == kept?.choice
   claim every one in result.announcements {
-    night.doors[door_index].drafts.has(one.decision.vote.plan)
-      or (kept is some(was) and has_plan(was.disks, was.chosen(), one.decision.vote.plan))
+    is_on_offer(one.decision.vote.plan, night.doors[door_index].drafts, kept)
+  }
+
+  // The next run can start on what this one leaves, which has no older blocks and no other plans.
+  claim result.kept().is_sound(night.doors[door_index].drafts.size, night.disk_count)
+  claim if kept is some(was) { have_moved_on(was.disks, result.disks) }
+  claim every plan: Plan {
+    if result.kept().holds(plan) { is_on_offer(plan, night.doors[door_index].drafts, kept) }
   }
 
   claim any Simulation.run(_) returned outcome { outcome == result }
@@ -183,6 +198,7 @@ pub fn run_door(
 
   var simulation = Simulation.of_night(night, door_index, settings, kept)
   outcome = simulation.run()
+  proof can_always_resume(simulation.door, outcome.disks)
   prove simulation.hosts.map(host => host.faults == 0)
     == servers.map(server => night.spares(:server(server)))
   prove simulation.drives.map(drive => drive.faults == 0)
@@ -197,6 +213,17 @@ fn Simulation.of_night(
   settings: Settings,
   kept: read KeptDoor?,
 ) -> Simulation {
+  proved require door_index < night.doors.size
+  proved require if kept is some(was) {
+    was.is_sound(night.doors[door_index].drafts.size, night.disk_count)
+  }
+
+  claim result.earlier == kept?.choice
+  claim if kept is some(was) { result.door.disks.map(disk => disk.blocks) == was.disks }
+  claim every plan in result.door.candidates {
+    is_on_offer(plan, night.doors[door_index].drafts, kept)
+  }
+
   claim result.door.drafts == night.doors[door_index].drafts
   claim result.door.disks.size == night.disk_count
   claim result.neglects_nothing()
@@ -237,6 +264,8 @@ fn Simulation.new(
   settings: Settings,
   take rng: random.Rng,
 ) -> Simulation {
+  proved require if kept is some(was) { was.is_sound(drafts.size, disk_count) }
+
   Simulation {
     door: if kept is some(was) {
       Door.resume(drafts, was.disks, was.chosen())

@@ -17,11 +17,13 @@ pub spec fn has_plan(disks: [List<Block>], chosen: Vote?, plan: Plan) -> Bool {
   any vote: Vote { is_kept(disks, chosen, vote) and vote.plan == plan }
 }
 
+pub spec fn has_reached(blocks: [Block], ballot: Ballot) -> Bool {
+  blocks.get(ballot.server) is some(own) and not own.ballot.is_below(ballot)
+}
+
 // The ballot's server will find it, or a higher one, on any majority. So it won't use it again.
 pub spec fn is_used_up(disks: [List<Block>], ballot: Ballot) -> Bool {
-  2 * disks.count(
-    blocks => blocks.get(ballot.server) is some(own) and not own.ballot.is_below(ballot)
-  ) > disks.size
+  2 * disks.count(blocks => has_reached(blocks, ballot)) > disks.size
 }
 
 pub spec fn can_resume(disks: [List<Block>], chosen: Vote?) -> Bool {
@@ -75,4 +77,97 @@ spec fn as_proposals(votes: [Vote], chosen: Vote?) -> Proposals {
 
   last = votes.last() else return SpecMap<Ballot, Proposal>()
   as_proposals(votes[..votes.size - 1], chosen).with_entry(last.ballot, as_proposal(last, chosen))
+}
+
+proof fn history_is_sound(disks: [List<Block>], reopened: [Disk], chosen: Vote?) {
+  require can_resume(disks, chosen), reopened.size == disks.size
+  require every at, disk in reopened {
+    disk.blocks == disks[at]
+      and disk.accepted
+        == if chosen is some(vote) and remembers(disks[at], vote.ballot) {
+          [vote.ballot]
+        } else {
+          []
+        }
+  }
+
+  spec proposals = as_proposals(kept_votes(disks, chosen), chosen)
+  claim are_backed(proposals, reopened)
+  claim every vote: Vote {
+    if is_kept(disks, chosen, vote) { is_proposed(proposals, vote) }
+  }
+
+  claim if chosen is some(first) { is_accepted(reopened, first.ballot) }
+
+  prove every ballot: Ballot {
+    if proposals.get(ballot) is some(proposal) { is_backed(reopened, ballot, proposal.inherited) }
+  } by {
+    if proposals.get(ballot) is some(proposal) {
+      prove is_kept(disks, chosen, Vote { ballot, plan: proposal.plan })
+      count_at_most(
+        disks,
+        reopened,
+        blocks => has_reached(blocks, ballot),
+        disk => backs(disk, ballot, proposal.inherited),
+      )
+    }
+  }
+
+  if chosen is some(first) {
+    count_at_most(
+      disks,
+      reopened,
+      blocks => remembers(blocks, first.ballot),
+      disk => disk.accepted.has(first.ballot),
+    )
+  }
+}
+
+// The vote that was chosen first, in this run or an earlier one.
+pub spec fn Door.chosen(self) -> Vote? {
+  if @earlier is some(vote) { vote } else { @decisions.first()?.vote }
+}
+
+// Wherever a run is cut off, another can resume it, and it leaves no vote for a plan of its own
+// making.
+pub proof fn can_always_resume(door: Door, disks: [List<Block>]) {
+  require disks == door.disks.map(disk => disk.blocks)
+  claim can_resume(disks, door.chosen())
+  claim every vote: Vote {
+    if is_kept(disks, door.chosen(), vote) { door.candidates.has(vote.plan) }
+  }
+
+  chosen = door.chosen()
+  prove every vote: Vote {
+    if is_kept(disks, chosen, vote) { is_proposed(door.proposals, vote) }
+  }
+
+  prove every vote: Vote {
+    if is_proposed(door.proposals, vote) { is_used_up(disks, vote.ballot) }
+  } by {
+    if door.proposals.get(vote.ballot) is some(proposal) {
+      count_at_most(
+        door.disks,
+        disks,
+        disk => backs(disk, vote.ballot, proposal.inherited),
+        blocks => has_reached(blocks, vote.ballot),
+      )
+    }
+  }
+
+  if chosen is some(first) {
+    count_at_most(
+      door.disks,
+      disks,
+      disk => disk.accepted.has(first.ballot),
+      blocks => remembers(blocks, first.ballot),
+    )
+    prove every vote: Vote {
+      if is_proposed(door.proposals, vote) and not vote.ballot.is_below(first.ballot) {
+        vote.plan == first.plan
+      }
+    } by {
+      later_votes_agree(door.proposals, door.disks, door.candidates, first, vote)
+    }
+  }
 }
