@@ -13,14 +13,21 @@ pub type Kept {
   pub readonly doors: Map<Text, KeptDoor>,
 }
   claim every _, door in @doors { door.is_sound(@servers.size, @disk_count) }
-  // No door is dropped, no choice is replaced, and no block goes back to an older ballot or vote.
-  claim every method {
-    every name, was in old @doors {
-      @doors.get(name) is some(now)
-        and (was.choice is none or now.choice == was.choice)
-        and have_moved_on(was.disks, now.disks)
-    }
+  claim every method { @carries_on(old self) }
+
+// No door is dropped, no choice is replaced, and no block goes back to an older ballot or vote.
+pub spec fn Kept.carries_on(self, before: Kept) -> Bool {
+  every name, was in before.doors {
+    @doors.get(name) is some(now)
+      and (was.choice is none or now.choice == was.choice)
+      and have_moved_on(was.disks, now.disks)
   }
+}
+
+// If the outcome has a plan, that's the one that's kept for this door.
+pub spec fn Kept.has_plan_of(self, name: Text, outcome: Outcome) -> Bool {
+  if outcome.choice() is some(first) { @doors.get(name)?.choice == first }
+}
 
 pub fn Kept.blank(night: Night) -> Kept {
   Kept { disk_count: night.disk_count, servers: Set.of(night.servers), doors: Map() }

@@ -65,8 +65,20 @@ fn run_doors(
       and night.doors.get(index) == door
   }
 
+  // The kept disks only move on, and end up with every plan that was described.
+  claim if old kept is some(was) {
+    kept is some(now)
+      and now.carries_on(was)
+      and every report.describe(_, door, outcome) returned _ { now.has_plan_of(door.name, outcome) }
+  }
+
   var is_complete = true
   for index, door in night.doors {
+    invariant if old kept is some(was) { kept is some(now) and now.carries_on(was) }
+    invariant if kept is some(now) {
+      every report.describe(_, shown, outcome) returned _ { now.has_plan_of(shown.name, outcome) }
+    }
+
     outcome = if edit kept is some(disks) {
       disks.run_door(night, index, settings)
     } else {
@@ -173,17 +185,62 @@ fn read_both(path: Path, contents: [u8]?, text: Str) -> (Kept, Night) {
 // What a run has to print, once its disks are saved.
 data Printout { text: List<u8> = [], is_complete: Bool = false }
 
+fn Printout.add(edit self, piece: [u8]) { @text.extend(piece) }
+
+// Simulates the night on the disks in `contents`, and returns the bytes that should replace them.
+fn carry_on(path: Path, contents: [u8]?, text: Str, settings: Settings) -> (List<u8>, Printout) {
+  // Only a missing file is taken for blank disks.
+  claim if succeeds and contents is some(saved) {
+    Kept.blank never called and any kept_file.decode(given) returned _ { given == saved }
+  }
+
+  // The new bytes are made from disks that carry on from the old, and have every described plan.
+  claim if succeeds {
+    last kept_file.encode(now) returned encoded
+      and encoded == result.0
+      and (every kept_file.decode(_) returned was { now.carries_on(was) })
+      and every report.describe(_, door, outcome) returned _ { now.has_plan_of(door.name, outcome) }
+  }
+
+  // It simulates the night that it read, and holds back just what a run without a file would print.
+  claim before run_doors(tonight, _, _, _) {
+    any night.parse(given, _) returned parsed { given == text and parsed == tonight }
+  }
+
+  claim if succeeds {
+    last run_doors returned is_complete and is_complete == result.1.is_complete
+  }
+
+  claim if succeeds {
+    after report.describe(_, _, _) returned described {
+      any Printout.add(_, data) returned _ { data == described.bytes }
+    }
+  }
+
+  claim before Printout.add(_, data) {
+    data == ['\n']
+      or (last report.describe(_, _, _) returned described and data == described.bytes)
+      or (last report.trace_line(_, _, _) returned line and data == line.bytes)
+  }
+
+  (start, tonight) = read_both(path, contents, text)
+  var kept: Kept? = start, printout = Printout {}
+  is_complete = run_doors(tonight, settings, edit kept, piece => printout.add(piece))
+  printout.is_complete = is_complete
+  (kept_file.encode(kept else panic("the disks are still kept")), printout)
+}
+
 data NotSaved { cause: io.Error }
 
 // Simulates the night on the file's disks and saves them, while other runs wait for their turn.
 fn run_and_save(path: Path, text: Str, settings: Settings) -> Printout {
+  claim if succeeds { last carry_on returned run and run.1 == result }
+
   var printout: Printout? = none
   io.update(path, contents => {
-    (start, tonight) = read_both(path, contents, text)
-    var kept: Kept? = start, output = List<u8>()
-    is_complete = run_doors(tonight, settings, edit kept, piece => output.extend(piece))
-    printout = Printout { text: output, is_complete }
-    kept_file.encode(kept else panic("the disks are still kept"))
+    (updated, held_back) = carry_on(path, contents, text, settings)
+    printout = held_back
+    updated
   }) catch io.Error(cause) {
     // If the run never got its turn, the file or the night may be at fault, and that comes first.
     if printout is none { _ = read_both(path, read_kept_file(path), text) }
@@ -194,6 +251,18 @@ fn run_and_save(path: Path, text: Str, settings: Settings) -> Printout {
 }
 
 fn run_on_kept_disks(path: Path, options: Options) -> u8 {
+  // Nothing is printed until the file is saved, and then it's what the saved run held back.
+  claim before Stdout.write(data) {
+    io.update returned _ and last run_and_save returned printout and data == printout.text
+  }
+
+  // The exit code says whether every door has a plan, unless something failed.
+  claim if result <= 1 {
+    last run_and_save returned printout and result == if printout.is_complete { 0 } else { 1 }
+  }
+
+  claim if result == 2 { Stdout.write never called }
+
   // The input is read first, so that a slow one doesn't hold up other runs.
   printout = run_and_save(path, read_input(options.file), options.settings()) catch e {
     return match e {
@@ -217,6 +286,10 @@ fn read_kept(path: Path) -> Kept {
 // A save replaces the whole file at once, so this doesn't have to wait for a turn.
 fn list_doors(path: Path) -> u8 {
   claim never uses files except [files.read]
+  claim if result <= 1 {
+    last read_kept returned kept
+      and (result == 0) == every _, door in kept.doors { door.choice is not none }
+  }
 
   kept = read_kept(path) catch e {
     return match e {
@@ -245,6 +318,24 @@ fn main() -> u8 {
   }
 
   claim never uses Console except [cli.read, cli.report, Stdout.write]
+  claim never uses files except [files.read, io.update]
+
+  // The claims of these functions are about the whole of the command's output and its exit code.
+  claim before run_on_blank_disks(given) { given.keep is none }
+  claim (every run_on_blank_disks(_) returned code { result == code })
+    and (every run_on_kept_disks(_, _) returned code { result == code })
+    and every list_doors(_) returned code { result == code }
+  claim if cli.read<Options> returned _ {
+    run_on_blank_disks.calls.size + run_on_kept_disks.calls.size + list_doors.calls.size == 1
+  }
+
+  claim never uses Stdout except [
+    cli.read,
+    cli.report,
+    run_on_blank_disks,
+    run_on_kept_disks,
+    list_doors,
+  ]
 
   options = cli.read<Options>("doorplans") catch e { return cli.report(e) }
   keep = options.keep else return run_on_blank_disks(options)
