@@ -31,8 +31,10 @@ A ballot is a round and a server. The plan is settled because on a majority of t
 | `--wipes N` | Wipes a random server's memory N times at each door. |
 | `--outages N` | Fails a random disk for a while N times at each door. |
 | `--trace` | Prints every disk operation, fault and ballot too. |
+| `--keep FILE` | Starts on the disks that are kept in FILE, and saves them there. |
+| `--list` | With `--keep`, only prints a line for each kept door. |
 
-It exits with 0 if every door got a plan, 1 if one didn't, 2 for bad input, and 3 if the output was lost. If its reader goes away, as with `| head`, it ends quietly with 141.
+It exits with 0 if every door got a plan, 1 if one didn't, 2 for bad input, and 3 if the output was lost or the disks couldn't be saved. If its reader goes away, as with `| head`, it ends quietly with 141.
 
 ## A door with no plan
 
@@ -47,6 +49,40 @@ The output says why the door has no plan, and then lists any votes that were on 
         3     alder     1.alder  "fish" in 1.alder
 
 The latest vote is the one cast in the highest ballot. It isn't a chosen plan, and the exit code is still 1. A server that came back could choose it, but a later ballot could miss it if few disks hold it.
+
+## Carrying a night on
+
+Without `--keep`, every run starts on blank disks, and another seed may give a door another plan. With it, the disks outlive the run. **Each night needs its own FILE,** since a door keeps its plan for as long as its FILE is used, whatever the new drafts say.
+
+Here two disks fail before the north door has a plan:
+
+    $ tmp/doorplans examples/cut-short.txt --keep tmp/monday.disks --max-delay 1 --seed 5
+    ...
+    $ tmp/doorplans --keep tmp/monday.disks --list
+    Door north has no plan. The latest vote on the disks is "fish" in 1.alder.
+    Door south: milk
+
+In the next run the disks are back, and only birch is running. It has drafted corn and cream, but finds alder's votes:
+
+    $ tmp/doorplans examples/carried-on.txt --keep tmp/monday.disks --max-delay 1 --seed 5
+    Door north: fish
+      Chosen by birch at 14 ms, in ballot 1.birch.
+      ...
+
+    Door south: milk
+      Chosen by alder at 11 ms of an earlier run, in ballot 1.alder.
+      ...
+      Confirmed by birch at 11 ms, in ballot 1.birch.
+
+A later run starts at 0 ms, with every server wiped and every disk responding. Operations that hung in an earlier run never happen.
+
+- A door that already has a plan prints its first choice again, and then this run's confirmations. It has its plan even if nobody confirms it.
+- A new door starts blank. A kept door that the night leaves out stays as it is, isn't printed, and doesn't affect the exit code.
+- The night must have the kept number of disks and exactly the kept servers, which keep their first run's order. A name that looks like a kept one is refused.
+- `--list` reads no night and changes nothing. It lists the doors in the order that they were first kept, and exits with 0 if they all have a plan, and else with 1.
+- A FILE that's empty, cut short, damaged or of another kind is refused. A refusal exits with 2, and leaves FILE as it was.
+- Nothing is printed until FILE is saved, so the output, with any trace, waits in memory. Runs that share a FILE take turns.
+- A run that's killed leaves FILE as it was, or fully saved. Saving makes hidden files in FILE's folder, and a kill may leave them for the next save to remove.
 
 ## Describing a night
 
@@ -70,7 +106,7 @@ The proofs are of the code that runs, for any number of servers and disks. They'
 
 In any order of delays, lost operations and wipes (`Door`, in src/door.stet):
 
-- A door never gets two different plans, and its plan is one of the servers' drafts.
+- A door never gets two different plans, and its plan is one of the servers' drafts, or was in a vote that an earlier run left.
 - A server chooses a plan only when, on more than half of all the disks, it has written its vote and then read every other block, and none had a higher ballot. The decision holds the blocks that it really wrote and read.
 - A block only changes to what its own server asked to write there, and no block goes back to an older ballot or vote.
 
@@ -85,13 +121,21 @@ Of every simulated run that ends (`run_door` and `Simulation`, in src/simulator.
 - The votes that it reports are exactly those on the door's disks when it ends, failed disks included, by disk and then in the servers' order.
 - A request or a reply that arrives while its disk is down changes no block and tells no server anything.
 
+From one run to the next (`Kept`, in src/kept.stet, and src/proofs/resume.stet):
+
+- A door's first choice is never replaced, and every later announcement has its plan. No kept block goes back to an older ballot or vote.
+- A run only adds a plan to a door's blocks or choice if it was drafted for that door in that run. Doors that it leaves out stay as they are.
+- Disks that are read from a file are checked, and all of the above holds on any that pass. The disks that a run leaves always pass.
+
 Of the command (src/night.stet, src/report.stet and src/main.stet):
 
 - No night that it accepts has two doors, or two servers, whose names are the same once they're put in a standard form. That this form ignores just case, invisible characters and how accents are typed is only tested.
-- It simulates each door of the night that it read, with the options that it was given, and prints a description of that door's own outcome. Apart from `--help`, all else on standard output is blank lines and the trace.
-- The plan in a door's heading is the plan of every announcement, so each "Confirmed by" line is for that plan. The table's rows are made from exactly the first announcement's blocks, each with its own disk and owner.
+- A night that's accepted for a kept file has its number of disks and its servers, in their order. No new door has a kept one's standard form.
+- It simulates each door of the night that it read, with the options that it was given, and prints a description of that door's own outcome. Apart from `--help` and `--list`, all else on standard output is blank lines and the trace. With `--keep`, that's proved of the pieces that it holds back, and joining them is only tested.
+- With `--keep`, it prints nothing until its save has succeeded, and the disks that it turns into bytes hold every plan that it describes. That FILE gets those bytes, and that they read back as the same disks, is only tested.
+- The plan in a door's heading is the plan of every announcement, so each "Confirmed by" line is for that plan. The table's rows are made from exactly the first choice's blocks, each with its own disk and owner.
 - For a door with no plan, the table is made with one row for each of those votes. The vote that's called the latest is one of them, and none is later. With no votes, the door has only its heading.
-- After simulating a night, it exits with 0 if every door got a plan and with 1 if one didn't, unless printing failed. That's for a run that isn't cut short by a crash or a closed pipe.
+- After simulating a night, it exits with 0 if every door got a plan and with 1 if one didn't, unless printing failed. That's for a run that isn't cut short by a crash or a closed pipe. With `--keep`, it's proved that an exit code of 0 or 1 is the right one of the two, and the same goes for `--list`.
 
 ### Only tested
 
@@ -101,6 +145,8 @@ Of the command (src/night.stet, src/report.stet and src/main.stet):
 - Turning the rows into text, with their order and the names of servers and ballots, the wording of the other lines, and the trace. Two tests check the printed choices, blocks and leftover votes against the trace.
 - That a server that comes back chooses the latest vote, if a majority of the disks hold it.
 - Exit codes 2, 3 and 141.
+- The kept file: that it reads back, that damage is caught, which is by a CRC-32, and that it doesn't grow with each run's history. Kills, power cuts, failing disks and two runs at once are simulated at each file operation, and test/keep.sh starts 40 real runs together.
+- The lines that `--list` prints.
 - How time and memory grow: test/growth.sh, and slow/memory.sh, which is run by hand.
 
 Faults at random times seldom lead to two different proposals, which is when agreement is at risk. So one test of the simulator and one of the door aim their faults at proposals, and count how often they get there. They fail if fewer than a fifth of the simulator's runs have two plans proposed, or fewer than half of the door's have two plans written to the disks.
@@ -111,6 +157,8 @@ Indexes and counters that aren't proved safe, such as that a server or a disk ne
 
 ## The code
 
-src/server.stet has the rules that each server follows, and src/door.stet joins servers and disks by a network. src/simulator.stet decides what happens when. Each file in src/proofs/ begins with its argument: door.stet for agreement, progress.stet for the lone server, and simulator.stet for why a run doesn't end early. proofs/found/ holds proofs that `stet prove` has saved.
+src/server.stet has the rules that each server follows, and src/door.stet joins servers and disks by a network. src/simulator.stet decides what happens when. src/kept.stet carries a night's disks between runs, and src/kept_file.stet turns them into bytes. Each file in src/proofs/ begins with its argument: door.stet for agreement, progress.stet for the lone server, resume.stet for later runs, and simulator.stet for why a run doesn't end early. proofs/found/ holds proofs that `stet prove` has saved, and saved/ records the kept file's layout, so that a later build can't stop reading it by mistake.
 
 A night of 10,000 doors, with five servers and five disks, takes about 2 seconds. So does one door with five servers and 20,000 disks. There's no limit on the servers. Time and memory grow in step with the disks, but with the square of the running servers, since each reads every other's block. One door on five disks takes about a second and 100 MB with 400 servers, and 30 seconds and 1.6 GB with 1,600.
+
+A run with `--keep` reads and writes all of FILE, even the doors that it leaves out. For those 10,000 doors, FILE is about 7 MB, and the run takes about 75 MB of memory and little extra time. FILE holds only the blocks and each door's first choice, so a hundredth run costs about as much as the second.

@@ -693,3 +693,23 @@ test "--list sees the file from before a run or after it" with scenarios {
     check_concurrent(list, keep, second_input: third_night)
   })
 }
+
+const cut_short: [u8] = embed "../examples/cut-short.txt"
+const carried_on: [u8] = embed "../examples/carried-on.txt"
+
+test "in the README's night that's carried on, birch finds both of alder's votes" with scenarios {
+  with_tool(() => {
+    _ = run_command(quick_keep, input: cut_short)
+    expect run_command(list).stdout
+      == "Door north has no plan. The latest vote on the disks is \"fish\" in 1.alder.\nDoor south: milk\n"
+
+    lines = run_command(quick_keep, input: carried_on).stdout.lines()
+    expect lines.filter(line => line.starts_with("Door ") or line.contains(" ms")) == [
+      "Door north: fish",
+      "  Chosen by birch at 14 ms, in ballot 1.birch.",
+      "Door south: milk",
+      "  Chosen by alder at 11 ms of an earlier run, in ballot 1.alder.",
+      "  Confirmed by birch at 11 ms, in ballot 1.birch.",
+    ]
+  })
+}
