@@ -172,6 +172,17 @@ fn read_kept_file(path: Path) -> List<u8>? {
 
 // Returns the disks that the night starts on, and the night.
 fn read_both(path: Path, contents: [u8]?, text: Str) -> (Kept, Night) {
+  // So what `parse` claims of the kept names holds of the disks that the night starts on.
+  claim if succeeds and contents is not none {
+    any night.parse(_, given) returned parsed {
+      parsed == result.1
+        and given is some(names)
+        and names.disk_count == result.0.disk_count
+        and names.servers.keys() == result.0.servers.keys()
+        and names.doors == result.0.doors.keys()
+    }
+  }
+
   saved = contents else {
     first = night.parse(text)
     return (Kept.blank(first), first)
