@@ -103,7 +103,6 @@ proof fn history_is_sound(disks: [List<Block>], reopened: [Disk], chosen: Vote?)
     if proposals.get(ballot) is some(proposal) { is_backed(reopened, ballot, proposal.inherited) }
   } by {
     if proposals.get(ballot) is some(proposal) {
-      prove is_kept(disks, chosen, Vote { ballot, plan: proposal.plan })
       count_at_most(
         disks,
         reopened,
@@ -111,15 +110,6 @@ proof fn history_is_sound(disks: [List<Block>], reopened: [Disk], chosen: Vote?)
         disk => backs(disk, ballot, proposal.inherited),
       )
     }
-  }
-
-  if chosen is some(first) {
-    count_at_most(
-      disks,
-      reopened,
-      blocks => remembers(blocks, first.ballot),
-      disk => disk.accepted.has(first.ballot),
-    )
   }
 }
 
