@@ -331,7 +331,8 @@ fn main() -> u8 {
   claim never uses Console except [cli.read, cli.report, Stdout.write]
   claim never uses files except [files.read, io.update]
 
-  // The claims of these functions are about the whole of the command's output and its exit code.
+  // One of three functions does the work, so its claims hold of the whole output and exit code.
+  claim if result <= 1 { run_doors returned _ or list_doors called }
   claim before run_on_blank_disks(given) { given.keep is none }
   claim (every run_on_blank_disks(_) returned code { result == code })
     and (every run_on_kept_disks(_, _) returned code { result == code })
