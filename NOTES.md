@@ -1,10 +1,10 @@
 # Notes
 
 ## Open questions
-None.
+- Should a swap that puts a door's plan at risk be refused? A blank disk that's used like any other can break rule 1. Say milk was chosen on disks 1 and 2 of 3, disk 2 is swapped, and disk 1 fails: a server then finds no vote, and would choose its own draft. Rule 1 comes first, and the old disk is gone either way, so the swap is accepted and the servers get the *handover* that's described below. That means they can learn of an earlier plan from the kept file, and not only from their disks.
 
 ## Rules that must always hold
-1. A door never gets two different chosen plans, whatever is delayed, fails or is wiped, in one run or across the runs that share a `--keep` file.
+1. A door never gets two different chosen plans, whatever is delayed, fails or is wiped, in one run or across the runs that share a `--keep` file, whichever disks are swapped.
 2. A chosen plan is one that a server drafted for that door, in that run or in an earlier one that shares its file.
 3. One running server is enough to get a plan, as long as a majority of the disks respond.
 4. A disk counts only after the server has written its own block there and then read all the others.
@@ -13,10 +13,16 @@ None.
 7. No accepted night has two doors, or two servers, whose names look alike, or a name that looks like a kept one.
 8. The votes shown for a door with no plan are exactly those on its disks when its run ends, and none is later than the one called latest.
 9. Every plan that a run with `--keep` prints is already in the file.
+10. A swap blanks the disks that it names at every kept door, and changes no other block and no choice.
+11. A swap is saved together with its run or not at all.
 
 ## Other rules
 - A server's operations on one disk never overtake each other, since an old block could then replace a vote. So a server has one operation at a time under way for each door on each disk, and a wiped server waits until its earlier operation has ended. An operation that's reported as failed may have happened, but can't happen later.
-- A failed disk keeps its blocks. It stops responding, for a while or for good, but never comes back blank or damaged, which could let a door get a second plan.
+- A failed disk keeps its blocks. It stops responding, for a while or for good, but never comes back blank or damaged. Only `--new-disk` blanks one, and only between runs.
+- Along with their drafts, a kept door's servers get a handover, which a wipe doesn't lose: the door's first choice, and the votes that are on its disks after any swap. It only matters when a swap would otherwise make a server propose a rival plan, in that run or a later one:
+  - If the door has a plan, the server proposes that plan, whatever it found on the disks.
+  - If a vote in the handover is for another plan, in the server's ballot or a higher one, the server is outbid by it and tries again. That may be its own forgotten vote, as in `alder is outbid by ballot 1.alder`.
+- A vote that no server chose can be lost with the disks that held it, and the door may then get another plan.
 - Plans come from the user's drafts, which a wipe doesn't lose.
 - There's no limit on the servers. README.md gives the cost.
 - `--wipes` and `--outages` come at random times, and don't aim at proposals.
@@ -38,6 +44,7 @@ None.
 - The number of disks, `--max-delay`, `--wipes` and `--outages` are 16-bit numbers, up to 65,535. A fault's time and length are 32-bit, up to about 49 days. Larger ones are refused.
 - A door's random numbers go by its place in this night, and not by its place in the kept file.
 - A kept file is judged before the night's lines. The night's disks and then its servers are compared with the file's after its `disks` and `plan` lines have been read, and before a missing draft or a mistake in a fault's line is reported. A new server is named ahead of a missing one.
+- The numbers of `--new-disk` are judged after the kept file and before the night's lines. The first that isn't one of the file's disks is named, even if it's 0 or negative.
 - A kept file that can't be read, or that's a folder, a pipe or a device, is refused with 2. One that can't be made or replaced gives 3, unless the run would have been refused anyway.
 - A run reads all of its night before it waits for its turn at the file, waits as long as it takes, and gives up its turn before it prints. `--list` doesn't wait, and shows what was last saved.
 - If the output is lost after the file was saved, the file stays saved.
