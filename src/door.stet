@@ -7,7 +7,7 @@ part proofs/door, proofs/progress, proofs/resume
 
 import ./blocks { Ballot, Block, Plan, Vote, reaches }
 import ./disk { Disk, Reply, Request, remembers }
-import ./server { Decision, Server, Sighting, Visit, rounds_ran_out }
+import ./server { Decision, Handover, Server, Sighting, Visit, rounds_ran_out }
 
 // The connection between one server and one disk, which carries one operation at a time.
 pub type Link = idle | request(Request) | reply(Reply)
@@ -20,8 +20,8 @@ pub type Door {
   pub readonly links: List<List<Link>>,
   // Every choice that a server has announced, even if it was wiped afterward.
   pub readonly decisions: List<Decision>,
-  // The vote that was chosen first, if that was in an earlier run.
-  pub readonly earlier: ProofOnly<Vote?> = proof_only(none),
+  // Like the drafts, this is fixed when the run starts, and a wipe doesn't lose it.
+  pub readonly handover: Handover = Handover {},
   // The drafts, and the plans of the votes that earlier runs left.
   pub readonly candidates: ProofOnly<List<Plan>>,
   proposals: ProofOnly<Proposals> = proof_only(SpecMap<Ballot, Proposal>()),
@@ -30,7 +30,7 @@ pub type Door {
   claim every one in @decisions {
     every other in @decisions { one.vote.plan == other.vote.plan }
   }
-  claim if @earlier is some(chosen) {
+  claim if @handover.chosen is some(chosen) {
     every decision in @decisions { decision.vote.plan == chosen.plan }
   }
   // A chosen plan is one of the drafts, or was already in a vote when the run began.
@@ -44,7 +44,7 @@ pub type Door {
   // No decision is withdrawn, and no block on a disk goes back to an older ballot or vote.
   claim every method {
     @drafts == old @drafts
-      and @earlier == old @earlier
+      and @handover == old @handover
       and @candidates == old @candidates
       and (old @decisions).is_prefix_of(@decisions)
       and have_advanced(old @disks, @disks)
@@ -84,7 +84,7 @@ pub type Door {
   claim are_backed(@proposals, @disks)
   claim every draft in @drafts { @candidates.has(draft) }
   claim are_inherited(@proposals, @candidates)
-  claim if @earlier is some(chosen) {
+  claim if @handover.chosen is some(chosen) {
     is_proposed(@proposals, chosen) and is_accepted(@disks, chosen.ballot)
   }
   claim every decision in @decisions {
@@ -153,7 +153,7 @@ pub spec fn Door.is_quiet(self, server: Size, disk: Int) -> Bool {
 // There's one server for each draft.
 pub fn Door.new(drafts: [Plan], disk_count: Size) -> Door {
   claim result.drafts == drafts and result.disks.size == disk_count and result.decisions.is_empty()
-  claim result.earlier is none and result.candidates == drafts
+  claim result.handover.chosen is none and result.candidates == drafts
 
   server_count = drafts.size
   Door {
@@ -173,16 +173,17 @@ pub fn Door.new(drafts: [Plan], disk_count: Size) -> Door {
 pub fn Door.resume(drafts: [Plan], disks: [List<Block>], chosen: Vote?) -> Door {
   proved require every blocks in disks { blocks.size == drafts.size }
   proved require can_resume(disks, chosen)
-  claim result.drafts == drafts and result.decisions.is_empty() and result.earlier == chosen
+  claim result.drafts == drafts and result.decisions.is_empty() and result.handover.chosen == chosen
   claim result.disks.map(disk => disk.blocks) == disks
   claim every plan in result.candidates { drafts.has(plan) or has_plan(disks, chosen, plan) }
 
   reopened = disks.map(blocks => Disk.reopen(blocks, chosen))
+  votes = disks.flat_map(blocks => blocks.filter_map(block => block.vote))
   proof history_is_sound(disks, reopened, chosen)
   Door {
     ..Door.new(drafts, disks.size),
     disks: reopened,
-    earlier: proof_only(chosen),
+    handover: Handover { chosen, votes },
     candidates: proof_only(drafts + kept_votes(disks, chosen).map(vote => vote.plan)),
     proposals: proof_only(as_proposals(kept_votes(disks, chosen), chosen)),
   }
@@ -249,13 +250,13 @@ pub fn Door.deliver(edit self, server: Size, disk: Size) {
 
   spec before = @servers[server]
   proof phase_ends(@proposals, before, @disks)
-  if @servers[server].advance() is some(decision) {
+  if @servers[server].advance(@handover) is some(decision) {
     prove every earlier in @decisions { earlier.vote.plan == decision.vote.plan } by {
       accepted_votes_agree(@proposals, @disks, @candidates, earlier.vote, decision.vote)
     }
 
-    prove if @earlier is some(chosen) { chosen.plan == decision.vote.plan } by {
-      if @earlier is some(chosen) {
+    prove if @handover.chosen is some(chosen) { chosen.plan == decision.vote.plan } by {
+      if @handover.chosen is some(chosen) {
         accepted_votes_agree(@proposals, @disks, @candidates, chosen, decision.vote)
       }
     }

@@ -26,9 +26,10 @@ fn Audit.new(server_count: Size, disk_count: Size) -> Audit {
 }
 
 // Ends the run wherever it has got to, and starts another on its disks, with new drafts.
-fn Audit.start_next_run(edit self) {
+fn Audit.start_next_run(edit self, new_disks: [Int] = []) {
   drafts = List.filled_by(@door.drafts.size, id => Frozen.of("draft {@drafts.size + id}"))
-  before = @door.disks.map(disk => disk.blocks)
+  var before = @door.disks.map(disk => disk.blocks)
+  for disk in new_disks { before[disk] = List.filled(drafts.size, Block.blank()) }
   @door = Door.resume(drafts, before, @chosen)
   expect @door.disks.map(disk => disk.blocks) == before
 
@@ -286,4 +287,80 @@ test "a write that hung in an earlier run never lands" {
   audit.start_next_run()
   audit.run_alone(0, [0])
   expect audit.chosen == Vote { ballot: Ballot { round: 2, server: 0 }, plan: Frozen.of("draft 1") }
+}
+
+fn Audit.choices(self) -> List<Text> {
+  @door.decisions.map(one => "{one.vote.plan} in {one.vote.ballot.round}.{one.vote.ballot.server}")
+}
+
+test "a plan outlives a swap that leaves it on none of the disks that respond" {
+  var audit = Audit.new(2, 3)
+  audit.run_alone(0, [0, 1])
+  audit.start_next_run(new_disks: [1])
+  audit.run_alone(1, [1, 2])
+  expect audit.choices() == ["draft 0 in 1.1"]
+}
+
+// The server's ballot reaches all of these disks, and its vote only the first.
+fn Audit.leave_one_vote(edit self, server: Size, disks: [Int]) {
+  @run_alone(server, disks, until: :proposing)
+  @finish_operation(server, disks[0])
+}
+
+test "a swap doesn't bring back a vote that lost to the chosen plan" {
+  var audit = Audit.new(2, 3)
+  audit.leave_one_vote(0, [2, 1])
+  audit.run_alone(1, [0, 1])
+  audit.start_next_run(new_disks: [1])
+  audit.run_alone(0, [1, 2])
+  expect audit.choices() == ["draft 1 in 2.0"]
+}
+
+test "a vote whose ballot a swap has hidden can't overturn a later choice" {
+  (voter, last_ballot) = each((0, "3.1"), (1, "2.1"))
+  var audit = Audit.new(2, 3)
+  audit.leave_one_vote(voter, [0, 1])
+  audit.start_next_run(new_disks: [1])
+  audit.run_alone(0, [1, 2])
+  audit.run_alone(1, [0, 1])
+  expect audit.choices() == ["draft 2 in 2.0", "draft 2 in {last_ballot}"]
+}
+
+test "a hidden vote outbids nobody who proposes its plan, or has a higher ballot" {
+  var audit = Audit.new(2, 3)
+  audit.leave_one_vote(0, [0, 1])
+  audit.start_next_run(new_disks: [1])
+  audit.run_alone(1, [1, 2])
+  expect audit.choices() == ["draft 3 in 1.1"]
+
+  audit = Audit.new(2, 3)
+  audit.run_alone(1, [0, 1])
+  audit.start_next_run(new_disks: [1])
+  audit.run_alone(0, [1, 2])
+  expect audit.choices() == ["draft 1 in 1.0"]
+}
+
+test "whichever disks are swapped between runs, each server alone gets the same plan" {
+  shapes: List<(Size, Size)> = [(2, 1), (2, 3), (3, 3), (4, 4), (3, 5)]
+  var contested = 0, chosen_early = 0
+  for seed in 0..500 {
+    (server_count, disk_count) = shapes[seed % shapes.size]
+    var rng = random.new(seed), audit = Audit.new(server_count, disk_count)
+    disks = List.filled_by(disk_count, disk => disk)
+    for _ in 0..3 {
+      audit.leave_proposals(edit rng)
+      audit.disturb(edit rng, rng.below(3))
+      audit.start_next_run(new_disks: rng.sample(disks, rng.between(0, disk_count)))
+    }
+
+    if audit.chosen is not none { chosen_early += 1 }
+    for server in 0..server_count {
+      audit.run_alone(server, audit.draw_majority(edit rng))
+      expect audit.door.servers[server].phase == :decided
+    }
+
+    if audit.written.size > 1 { contested += 1 }
+  }
+
+  expect contested >= 200 and 100 <= chosen_early <= 400
 }

@@ -29,6 +29,10 @@ pub data Visit {
 // A chosen plan, and what its server saw on each disk that counted.
 pub data Decision { vote: Vote, evidence: List<Sighting?> }
 
+// What a door's servers are told of earlier runs: the first choice, and the votes left on the
+// disks. Any majority of the disks would tell them enough, until one is swapped for a blank one.
+pub data Handover { chosen: Vote? = none, votes: List<Vote> = [] }
+
 pub type Server {
   pub readonly id: Size,
   pub readonly server_count: Size,
@@ -111,12 +115,12 @@ pub fn Server.receive(edit self, disk: Size, reply: Reply) {
 }
 
 // Ends the phase if a majority of the disks count. The host calls this after each reply.
-pub fn Server.advance(edit self) -> Decision? {
+pub fn Server.advance(edit self, handover: Handover) -> Decision? {
   require @phase is not :proposing or @block.vote is not none
 
   if not @is_in_ballot() or not @has_majority() { return none }
   if @phase is :preparing {
-    @propose()
+    @propose(handover)
     return none
   }
 
@@ -167,8 +171,21 @@ fn Server.begin(edit self, phase: Phase) {
 }
 
 // The latest vote may already have been chosen, so the server's draft is only used if there's none.
-fn Server.propose(edit self) {
-  plan = @block.vote?.plan else @draft
+// Unless a disk has been swapped, the first phase has already found any chosen plan, and has put
+// the ballot above all of the handover's votes.
+fn Server.propose(edit self, handover: Handover) {
+  plan = handover.chosen?.plan else @block.vote?.plan else @draft
+
+  // A later ballot could find such a vote, and prefer it even if this plan had been chosen.
+  rival = handover.votes.first_where(
+    vote => not vote.ballot.is_below(@block.ballot) and vote.plan != plan
+  )
+  if rival is some(missed) {
+    @block.ballot = missed.ballot
+    @phase = :idle
+    return
+  }
+
   @block.vote = Vote { ballot: @block.ballot, plan }
   @begin(:proposing)
 }

@@ -12,7 +12,7 @@ const blank = Block.blank()
 
 fn Server.hear(edit self, disk: Size, reply: Reply) -> Decision? {
   @receive(disk, reply)
-  @advance()
+  @advance(Handover {})
 }
 
 fn Server.expect_read(edit self, disk: Size, owner: Size, found: Block) -> ignorable Decision? {

@@ -132,7 +132,7 @@ type Simulation {
       and (old @door.decisions).is_prefix_of(@door.decisions)
       and have_advanced(old @door.disks, @door.disks)
   }
-  claim @door.earlier == @earlier?.decision.vote
+  claim @door.handover.chosen == @earlier?.decision.vote
   claim @hosts.size == @door.servers.size and @drives.size == @door.disks.size
   // A stopped server doesn't wake.
   claim every host in @hosts { host.faults == 0 or host.alarm is none }

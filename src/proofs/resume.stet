@@ -115,7 +115,7 @@ proof fn history_is_sound(disks: [List<Block>], reopened: [Disk], chosen: Vote?)
 
 // The vote that was chosen first, in this run or an earlier one.
 pub spec fn Door.chosen(self) -> Vote? {
-  if @earlier is some(vote) { vote } else { @decisions.first()?.vote }
+  if @handover.chosen is some(vote) { vote } else { @decisions.first()?.vote }
 }
 
 // Wherever a run is cut off, another can resume it, and it leaves no vote for a plan of its own
