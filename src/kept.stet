@@ -1,6 +1,5 @@
 // One night's disks, as they're carried from one run to the next.
 import ./blocks { Ballot, Block, Plan, Vote }
-import ./disk { remembers }
 import ./door { can_resume, is_justified, is_kept }
 import ./night { DiskCount, KeptNames, Night }
 import ./server { Decision }
@@ -46,6 +45,19 @@ pub fn Kept.of(
   }
 
   Kept { disk_count, servers, doors }
+}
+
+// Returns what a run starts on if these disks, counted from 0, are swapped for blank ones.
+pub fn with_new_disks(take before: Kept, new_disks: Set<Size>) -> Kept {
+  require every disk in new_disks { disk < before.disk_count }
+
+  Kept { disk_count, servers, doors } = take before
+  var swapped = doors
+  for _, edit door in swapped {
+    for disk in new_disks { door.disks[disk] = List.filled(servers.size, Block.blank()) }
+  }
+
+  Kept { disk_count, servers, doors: swapped }
 }
 
 pub fn Kept.names(self, file: Str) -> KeptNames {
@@ -120,12 +132,8 @@ spec fn is_noted(block: Block, plans: Map<Ballot, Plan>) -> Bool {
 fn are_consistent(disks: [List<Block>], chosen: Vote?) -> Bool {
   claim result == can_resume(disks, chosen)
 
-  // Many blocks hold the same vote, and each one that differs costs a look at every disk.
   var plans = Map<Ballot, Plan>()
-  if chosen is some(first) {
-    if 2 * disks.count(blocks => remembers(blocks, first.ballot)) <= disks.size { return false }
-    plans[first.ballot] = first.plan
-  }
+  if chosen is some(first) { plans[first.ballot] = first.plan }
 
   for at, blocks in disks {
     invariant every ballot, plan in plans { is_kept(disks, chosen, Vote { ballot, plan }) }
@@ -157,11 +165,6 @@ fn are_consistent(disks: [List<Block>], chosen: Vote?) -> Bool {
     if chosen is some(first) and not ballot.is_below(first.ballot) and plan != first.plan {
       return false
     }
-
-    holders = disks.count(
-      blocks => blocks.get(ballot.server) is some(own) and not own.ballot.is_below(ballot)
-    )
-    if 2 * holders <= disks.size { return false }
   }
 
   true

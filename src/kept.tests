@@ -33,6 +33,17 @@ fn expect_no_block_went_back(was: KeptDoor, now: KeptDoor) {
   }
 }
 
+// So without a swap, any majority of the disks tells a server as much as the handover does.
+fn expect_majorities(door: KeptDoor) {
+  for vote in door.disks.flat_map(blocks => blocks.filter_map(block => block.vote)) {
+    own = door.disks.map(blocks => blocks[vote.ballot.server])
+    expect own.count(block => rank(block.ballot) >= rank(vote.ballot)) >= 2
+  }
+
+  chosen = door.chosen()?.ballot else return
+  expect door.disks.count(blocks => rank(blocks[chosen.server].vote?.ballot) >= rank(chosen)) >= 2
+}
+
 test "over many runs, a door has one plan, which was drafted for it, and no block goes back" {
   var inherited = 0, confirmed = 0
   for seed in 0..300 {
@@ -43,7 +54,14 @@ test "over many runs, a door has one plan, which was drafted for it, and no bloc
       for index, door in tonight.doors {
         for draft in door.drafts { drafted.add((door.name, draft.value)) }
         before = copy kept.doors
-        outcome = kept.run_door(tonight, index, Settings { seed: rng.below(1000), max_delay: 2 })
+        settings = Settings { seed: rng.below(1000), max_delay: 2 }
+        outcome = kept.run_door(tonight, index, settings)
+        expect_majorities(kept.doors[door.name])
+
+        // The blocks alone lead the servers to the plan, without the kept choice.
+        untold = before.get(door.name).map(was => KeptDoor { disks: was.disks, choice: none })
+        expect simulator.run_door(tonight, index, settings, untold).announcements
+          == outcome.announcements
         expect outcome.has_plan() == (plans.has(door.name) or outcome.announcements.size > 0)
 
         for announcement in outcome.announcements {
@@ -70,6 +88,42 @@ test "over many runs, a door has one plan, which was drafted for it, and no bloc
 
   // The runs have to choose votes that earlier ones left, and to confirm earlier choices.
   expect inherited >= 100 and confirmed >= 100
+}
+
+test "over many runs and swaps, a door has one plan, and only the named disks are blanked" {
+  var confirmed_from_few = 0
+  for seed in 0..1000 {
+    var rng = random.new(seed), plans = Map<Text, Text>()
+    var kept = Kept.blank(night.parse(cut_short_night(edit rng, 0)))
+    for run in 0..8 {
+      disks: List<Size> = [0, 1, 2]
+      new_disks = Set.of(rng.sample(disks, rng.between(0, 3)))
+      before = copy kept.doors
+      kept = with_new_disks(kept, new_disks)
+      expect kept.doors.keys() == before.keys()
+      for name, was in before {
+        expect kept.doors[name].choice == was.choice
+        expect kept.doors[name].disks == disks.map(disk => {
+          if new_disks.has(disk) { List.filled(3, Block.blank()) } else { was.disks[disk] }
+        })
+      }
+
+      tonight = night.parse(cut_short_night(edit rng, run), kept.names("kept"))
+      for index, door in tonight.doors {
+        outcome = kept.run_door(tonight, index, Settings { seed: rng.below(1000), max_delay: 2 })
+        for announcement in outcome.announcements {
+          if plans.has(door.name) and new_disks.size >= 2 { confirmed_from_few += 1 }
+          plan = announcement.decision.vote.plan.value
+          expect plans.get_or_insert(door.name, plan) == plan and plan.starts_with(door.name)
+        }
+      }
+
+      expect Kept.of(3, kept.servers, kept.doors) == kept
+    }
+  }
+
+  // The runs have to confirm plans that most of the disks have lost.
+  expect confirmed_from_few >= 100
 }
 
 fn voted(round: Size, server: Size, plan: Str) -> Block {
@@ -103,9 +157,9 @@ test accepts_block {
   2, 1, voted(1, 1, "fish")                         => true
   2, 1, voted(1, 1, "peas")                         => false  // A later vote is for another plan.
   2, 0, voted(1, 0, "peas")                         => false  // One ballot has two plans.
-  2, 1, voted(2, 1, "fish")                         => false  // Its server could use the ballot again.
+  2, 1, voted(2, 1, "fish")                         => true  // A swap took its ballot's other copy.
   2, 1, Block { ..voted(1, 1, "fish"), ballot: Ballot { round: 1, server: 0 } } => false
-  1, 0, Block { ..voted(1, 0, "fish"), vote: none } => false  // Too few disks hold the choice.
+  1, 0, Block { ..voted(1, 0, "fish"), vote: none } => true  // A swap took a copy of the choice.
 }
 
 test "a door is refused if it lacks a disk, a block or evidence for its choice" {

@@ -79,7 +79,7 @@ test "a file with a true checksum is still refused if its parts don't fit togeth
     1 => saved.doors.push(saved.doors[0])
     2 => saved.doors[0].plans.clear()
     3 => saved.doors[0].disks[0][0].ballot.server = 1
-    else => saved.doors[0].disks[0][0].vote = none
+    else => saved.doors[0].disks[0][0].ballot.round = 0
   }
 
   expect decode(with_checksum(saved)) fails :damaged

@@ -26,6 +26,7 @@ pub spec fn is_used_up(disks: [List<Block>], ballot: Ballot) -> Bool {
   2 * disks.count(blocks => has_reached(blocks, ballot)) > disks.size
 }
 
+// This asks nothing of how many disks hold a vote, since a swap can leave it on few or none.
 pub spec fn can_resume(disks: [List<Block>], chosen: Vote?) -> Bool {
   (every blocks in disks {
     every block in blocks {
@@ -33,11 +34,8 @@ pub spec fn can_resume(disks: [List<Block>], chosen: Vote?) -> Bool {
     }
   })
     and (every vote: Vote {
-      if is_kept(disks, chosen, vote) {
-        is_used_up(disks, vote.ballot)
-          and if chosen is some(first) and not vote.ballot.is_below(first.ballot) {
-            vote.plan == first.plan
-          }
+      if is_kept(disks, chosen, vote) and chosen is some(first) {
+        vote.ballot.is_below(first.ballot) or vote.plan == first.plan
       }
     })
     and (every one: Vote {
@@ -49,9 +47,6 @@ pub spec fn can_resume(disks: [List<Block>], chosen: Vote?) -> Bool {
         }
       }
     })
-    and if chosen is some(first) {
-      2 * disks.count(blocks => remembers(blocks, first.ballot)) > disks.size
-    }
 }
 
 spec fn kept_votes(disks: [List<Block>], chosen: Vote?) -> [Vote] {
