@@ -1,4 +1,4 @@
-// doorplans [FILE] [--keep FILE]
+// doorplans [FILE] [--keep FILE [--new-disk N]...]
 // doorplans --keep FILE --list
 //
 // Reads a night from the file or from standard input, simulates each door, and prints its plan.
@@ -21,10 +21,13 @@ data Options {
   outages: u16 = 0,          // fail a random disk for a while N times at each door
   trace: Bool,               // also print every disk operation, fault and ballot
   keep: cli.File?,           // start on the disks that are kept in FILE, and save them there
+  new_disk: List<Int>,       // with --keep, first swap disk N for a blank one at every door
   list: Bool,                // only print the plan of each door that's kept
 }
   where not list or keep is not none, "--list needs --keep",
-    not list or file is none, "--list reads no night"
+    not list or file is none, "--list reads no night",
+    new_disk.is_empty() or keep is not none, "--new-disk needs --keep",
+    new_disk.is_empty() or not list, "--new-disk can't be used with --list"
 
 Options is cli.Cli { file as "FILE", keep as "--keep FILE" }
 
@@ -170,8 +173,22 @@ fn read_kept_file(path: Path) -> List<u8>? {
   io.read(path)
 }
 
-// Returns the disks that the night starts on, and the night.
-fn read_both(path: Path, contents: [u8]?, text: Str) -> (Kept, Night) {
+// Users number the disks from 1.
+fn find_disks(file: Str, disk_count: Size, numbers: [Int]) -> Set<Size> {
+  var disks = Set<Size>()
+  for number in numbers {
+    if not (1 <= number <= disk_count) {
+      fail night.Invalid { message: "{file} has no disk {number}" }
+    }
+
+    disks.add(number - 1)
+  }
+
+  disks
+}
+
+// Returns the disks that the night starts on, after any swap, and the night.
+fn read_both(path: Path, contents: [u8]?, new_disks: [Int], text: Str) -> (Kept, Night) {
   // So what `parse` claims of the kept names holds of the disks that the night starts on.
   claim if succeeds and contents is not none {
     any night.parse(_, given) returned parsed {
@@ -184,13 +201,19 @@ fn read_both(path: Path, contents: [u8]?, text: Str) -> (Kept, Night) {
   }
 
   saved = contents else {
+    if not new_disks.is_empty() {
+      fail night.Invalid { message: "{path.display()} doesn't exist, so it has no disk to swap" }
+    }
+
     first = night.parse(text)
     return (Kept.blank(first), first)
   }
 
-  kept = kept_file.decode(saved)
-  tonight = night.parse(text, kept.names(path.display()))
-  (kept, tonight)
+  was = kept_file.decode(saved)
+  swapped = find_disks(path.display(), was.disk_count, new_disks)
+  start = kept.with_new_disks(was, swapped)
+  tonight = night.parse(text, start.names(path.display()))
+  (start, tonight)
 }
 
 // What a run has to print, once its disks are saved.
@@ -199,7 +222,13 @@ data Printout { text: List<u8> = [], is_complete: Bool = false }
 fn Printout.add(edit self, piece: [u8]) { @text.extend(piece) }
 
 // Simulates the night on the disks in `contents`, and returns the bytes that should replace them.
-fn carry_on(path: Path, contents: [u8]?, text: Str, settings: Settings) -> (List<u8>, Printout) {
+fn carry_on(
+  path: Path,
+  contents: [u8]?,
+  new_disks: [Int],
+  text: Str,
+  settings: Settings,
+) -> (List<u8>, Printout) {
   // Only a missing file is taken for blank disks.
   claim if succeeds and contents is some(saved) {
     Kept.blank never called and any kept_file.decode(given) returned _ { given == saved }
@@ -234,7 +263,7 @@ fn carry_on(path: Path, contents: [u8]?, text: Str, settings: Settings) -> (List
       or (last report.trace_line(_, _, _) returned line and data == line.bytes)
   }
 
-  (start, tonight) = read_both(path, contents, text)
+  (start, tonight) = read_both(path, contents, new_disks, text)
   var kept: Kept? = start, printout = Printout {}
   is_complete = run_doors(tonight, settings, edit kept, piece => printout.add(piece))
   printout.is_complete = is_complete
@@ -244,17 +273,17 @@ fn carry_on(path: Path, contents: [u8]?, text: Str, settings: Settings) -> (List
 data NotSaved { cause: io.Error }
 
 // Simulates the night on the file's disks and saves them, while other runs wait for their turn.
-fn run_and_save(path: Path, text: Str, settings: Settings) -> Printout {
+fn run_and_save(path: Path, new_disks: [Int], text: Str, settings: Settings) -> Printout {
   claim if succeeds { last carry_on returned run and run.1 == result }
 
   var printout: Printout? = none
   io.update(path, contents => {
-    (updated, held_back) = carry_on(path, contents, text, settings)
+    (updated, held_back) = carry_on(path, contents, new_disks, text, settings)
     printout = held_back
     updated
   }) catch io.Error(cause) {
     // If the run never got its turn, the file or the night may be at fault, and that comes first.
-    if printout is none { _ = read_both(path, read_kept_file(path), text) }
+    if printout is none { _ = read_both(path, read_kept_file(path), new_disks, text) }
     fail NotSaved { cause }
   }
 
@@ -275,7 +304,12 @@ fn run_on_kept_disks(path: Path, options: Options) -> u8 {
   claim if result == 2 { Stdout.write never called }
 
   // The input is read first, so that a slow one doesn't hold up other runs.
-  printout = run_and_save(path, read_input(options.file), options.settings()) catch e {
+  printout = run_and_save(
+    path,
+    options.new_disk,
+    read_input(options.file),
+    options.settings(),
+  ) catch e {
     return match e {
       io.Error(error) => report_error(2, "{error}")
       night.Invalid(invalid) => report_error(2, invalid.message)

@@ -713,3 +713,173 @@ test "in the README's night that's carried on, birch finds both of alder's votes
     ]
   })
 }
+
+const five_disks = """
+  disks 5
+  plan north alder fish
+  plan north birch peas
+  plan south alder milk
+  plan south birch eggs
+  stop birch at 0
+  stop alder at 12
+
+  """
+
+const south_again = """
+  disks 5
+  plan south alder butter
+  plan south birch cream
+  stop alder at 0
+  fail 1 at 0
+  fail 5 at 0
+
+  """
+
+const keep_five = "--keep night.disks --max-delay 1 --seed 20"
+
+test "new disks are blank and used like any other, and an earlier choice keeps its blocks"
+    with scenarios {
+  first = """
+    Door north has no plan: every server has stopped.
+      The latest vote on the disks is "fish" in 1.alder. No server chose it.
+      These blocks hold a vote:
+        disk  block of  ballot   vote
+        1     alder     1.alder  "fish" in 1.alder
+        2     alder     1.alder  "fish" in 1.alder
+        3     alder     1.alder  "fish" in 1.alder
+        4     alder     1.alder  "fish" in 1.alder
+        5     alder     1.alder  "fish" in 1.alder
+
+    Door south: milk
+      Chosen by alder at 11 ms, in ballot 1.alder.
+      On each disk that counted, alder wrote its block and then read the others:
+        disk  step   block of  ballot   vote
+        1     wrote  alder     1.alder  "milk" in 1.alder
+              read   birch     -        -
+        2     wrote  alder     1.alder  "milk" in 1.alder
+              read   birch     -        -
+        3     wrote  alder     1.alder  "milk" in 1.alder
+              read   birch     -        -
+
+    """
+  second = """
+    south     0 ms  alder stops, and loses its memory
+    south     0 ms  disk 1 stops responding
+    south     0 ms  disk 5 stops responding
+    south     1 ms  birch reads birch's block on disk 2: blank
+    south     1 ms  birch reads birch's block on disk 3: blank
+    south     1 ms  birch reads birch's block on disk 4: blank
+    south     2 ms  birch starts ballot 1.birch
+    south     3 ms  birch writes on disk 2: ballot 1.birch, no vote
+    south     3 ms  birch writes on disk 3: ballot 1.birch, no vote
+    south     3 ms  birch writes on disk 4: ballot 1.birch, no vote
+    south     5 ms  birch reads alder's block on disk 2: blank
+    south     5 ms  birch reads alder's block on disk 3: ballot 1.alder, vote "milk" in 1.alder
+    south     5 ms  birch reads alder's block on disk 4: blank
+    south     6 ms  birch proposes "milk" in 1.birch
+    south     7 ms  birch writes on disk 2: ballot 1.birch, vote "milk" in 1.birch
+    south     7 ms  birch writes on disk 3: ballot 1.birch, vote "milk" in 1.birch
+    south     7 ms  birch writes on disk 4: ballot 1.birch, vote "milk" in 1.birch
+    south     9 ms  birch reads alder's block on disk 2: blank
+    south     9 ms  birch reads alder's block on disk 3: ballot 1.alder, vote "milk" in 1.alder
+    south     9 ms  birch reads alder's block on disk 4: blank
+    south    10 ms  birch chooses "milk" in 1.birch
+    Door south: milk
+      Chosen by alder at 11 ms of an earlier run, in ballot 1.alder.
+      On each disk that counted, alder wrote its block and then read the others:
+        disk  step   block of  ballot   vote
+        1     wrote  alder     1.alder  "milk" in 1.alder
+              read   birch     -        -
+        2     wrote  alder     1.alder  "milk" in 1.alder
+              read   birch     -        -
+        3     wrote  alder     1.alder  "milk" in 1.alder
+              read   birch     -        -
+      Confirmed by birch at 10 ms, in ballot 1.birch.
+
+    """
+  swap = "--new-disk 2 --new-disk 4 --new-disk 2"
+  with_tool(() => {
+    expect run_command(keep_five, input: five_disks)
+      == CommandResult { exit_code: 1, stdout: first }
+    expect run_command("{keep_five} {swap} --trace", input: south_again)
+      == CommandResult { stdout: second }
+  })
+}
+
+test "a swap is saved, even for a door that its night leaves out" with scenarios {
+  north = "disks 5\nplan north alder beans\nplan north birch corn\nstop alder at 0\n"
+  stopped = """
+    Door north has no plan: every server has stopped.
+      The latest vote on the disks is "fish" in 1.alder. No server chose it.
+      These blocks hold a vote:
+        disk  block of  ballot   vote
+        1     alder     1.alder  "fish" in 1.alder
+        3     alder     1.alder  "fish" in 1.alder
+        5     alder     1.alder  "fish" in 1.alder
+
+    """
+  finished = """
+    Door north: fish
+      Chosen by birch at 10 ms, in ballot 1.birch.
+      On each disk that counted, birch wrote its block and then read the others:
+        disk  step   block of  ballot   vote
+        2     wrote  birch     1.birch  "fish" in 1.birch
+              read   alder     -        -
+        4     wrote  birch     1.birch  "fish" in 1.birch
+              read   alder     -        -
+        5     wrote  birch     1.birch  "fish" in 1.birch
+              read   alder     1.alder  "fish" in 1.alder
+
+    """
+  with_tool(() => {
+    _ = run_command(keep_five, input: five_disks)
+    _ = run_command("{keep_five} --new-disk 2 --new-disk 4", input: south_again)
+    expect run_command(keep_five, input: north + "stop birch at 0")
+      == CommandResult { exit_code: 1, stdout: stopped }
+    expect run_command(keep_five, input: north + "fail 1 at 0\nfail 3 at 0")
+      == CommandResult { stdout: finished }
+  })
+}
+
+test "with every disk swapped, a vote is gone, but a plan is kept and confirmed" with scenarios {
+  swap = "--new-disk 1 --new-disk 2 --new-disk 3"
+  with_tool(() => {
+    _ = run_command(quick_keep, input: first_night)
+    _ = run_command("{keep} {swap}", input: third_night)
+    expect run_command(list).stdout
+      == "Door north has no plan.\nDoor south: milk\nDoor west has no plan.\n"
+
+    later = run_command("{quick_keep} --trace", input: second_night).stdout
+    expect later.contains("birch chooses \"milk\"") and not later.contains("cream")
+    expect run_command(list).stdout.starts_with("Door north: corn\nDoor south: milk\n")
+  })
+}
+
+test "a refused swap leaves the file as it was" with scenarios {
+  (options, input, message) = each(
+    ("--new-disk 1 --new-disk 6", south_again, "night.disks has no disk 6"),
+    ("--new-disk 0 --new-disk 6", south_again, "night.disks has no disk 0"),
+    ("--new-disk -1", south_again, "night.disks has no disk -1"),
+    ("--new-disk 65537", "disks", "night.disks has no disk 65537"),
+    ("--new-disk 5", "disks", "line 1: expected `disks COUNT`"),
+    ("--new-disk 5", two_doors, "night.disks has 5 disks, not 3"),
+    ("--list --new-disk 3", "", "--new-disk can't be used with --list (see --help)"),
+  )
+  with_tool(() => {
+    _ = run_command(keep_five, input: five_disks)
+    before = scenarios.read_file_bytes("night.disks")
+    expect run_command("{keep} {options}", input: input) == refused(message)
+    expect scenarios.read_file_bytes("night.disks") == before
+  })
+}
+
+test "--new-disk is refused without a kept file" with scenarios {
+  with_tool(() => {
+    expect run_command("night --new-disk 2") == refused("--new-disk needs --keep (see --help)")
+    for file in ["night.disks", "nowhere/disks"] {
+      expect run_command("night --keep {file} --new-disk 2")
+        == refused("{file} doesn't exist, so it has no disk to swap")
+      expect scenarios.read_file_bytes(file) is none
+    }
+  })
+}
