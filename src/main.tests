@@ -883,3 +883,25 @@ test "--new-disk is refused without a kept file" with scenarios {
     }
   })
 }
+
+test "a kill, a power cut or a failing disk saves a swap with its run, or neither" with scenarios {
+  set_time_limit(120s)
+  swap = "--new-disk 1 --new-disk 2 --new-disk 3"
+  with_tool(() => {
+    // The list shows the swap at the north door, and the run at the west one.
+    _ = run_command(quick_keep, input: first_night)
+    check_all_or_nothing("{keep} {swap}", input: third_night, reads: [list])
+  })
+}
+
+test "a swap and another run on its file take turns" with scenarios {
+  swap = "{keep} --new-disk 2 --new-disk 3"
+  with_tool(() => {
+    _ = run_command(quick_keep, input: first_night)
+    if each(true, false) {
+      check_concurrent(swap, keep, first_input: third_night, second_input: second_night)
+    } else {
+      check_concurrent(keep, swap, first_input: second_night, second_input: third_night)
+    }
+  })
+}

@@ -15,10 +15,10 @@ expect_quick() {
     status=1
   fi
 
-  # The same goes for saving the night's disks, carrying on from them, and listing them.
+  # The same goes for saving the night's disks, carrying on from them, swapping one, and listing them.
   rm -f kept
-  for last in night night --list; do
-    if ! (ulimit -t 20 && exec "$PROGRAM" --keep kept "$last" "$@" > out); then
+  for last in night night --new-disk=1 --list; do
+    if ! (ulimit -t 20 && exec "$PROGRAM" --keep kept "$last" "$@" < night > out); then
       echo "$name: expected --keep kept $last to show every plan within 20 seconds of CPU time"
       status=1
     fi

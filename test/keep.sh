@@ -28,6 +28,7 @@ mkfifo pipe
 for file in folder pipe /dev/null /dev/zero; do
   expect_failure 2 "$file"
   expect_failure 2 "$file" --list
+  expect_failure 2 "$file" --new-disk 1
 done
 expect_failure 3 nowhere/disks
 
