@@ -31,19 +31,12 @@ pub fn Disk.new(server_count: Size) -> Disk {
 }
 
 // Whether a disk's blocks hold this proposal or a later vote, in its proposer's place.
-pub fn remembers(blocks: [Block], proposal: Ballot) -> Bool {
+pub spec fn remembers(blocks: [Block], proposal: Ballot) -> Bool {
   blocks.get(proposal.server)?.vote is some(vote) and not vote.ballot.is_below(proposal)
 }
 
-// A disk as a later run finds it. Of the ballots that it accepted, only the chosen one matters.
-pub fn Disk.reopen(blocks: [Block], chosen: Vote?) -> Disk {
-  Disk {
-    blocks,
-    accepted: proof_only(
-      if chosen is some(vote) and remembers(blocks, vote.ballot) { [vote.ballot] } else { [] },
-    ),
-  }
-}
+// A disk as a later run finds it.
+pub fn Disk.reopen(blocks: [Block]) -> Disk { Disk { blocks } }
 
 pub fn Disk.perform(edit self, sender: Size, request: Request) -> Reply {
   require sender < @blocks.size

@@ -66,14 +66,14 @@ pub type Door {
       and server.server_count == @drafts.size
       and server.visits.size == @disks.size
       and server.draft == @drafts[id]
-      and is_sound_server(@proposals, server)
+      and is_sound_server(@proposals, @handover.votes, server)
   }
   claim every disk in @disks {
-    disk.blocks.size == @drafts.size and is_sound_disk(@proposals, disk)
+    disk.blocks.size == @drafts.size and is_sound_disk(@proposals, @handover.votes, disk)
   }
   claim every id, server in @servers {
     every at, disk in @disks {
-      is_sound_link(@proposals, server, server.visits[at], @links[id][at], disk)
+      is_sound_link(@proposals, @handover.votes, server, server.visits[at], @links[id][at], disk)
     }
   }
   claim every id, server in @servers {
@@ -83,10 +83,9 @@ pub type Door {
   }
   claim are_backed(@proposals, @disks)
   claim every draft in @drafts { @candidates.has(draft) }
-  claim are_inherited(@proposals, @candidates)
-  claim if @handover.chosen is some(chosen) {
-    is_proposed(@proposals, chosen) and is_accepted(@disks, chosen.ballot)
-  }
+  claim are_among(@proposals, @candidates)
+  claim are_inherited(@proposals, @handover)
+  claim is_sound_handover(@handover, @candidates)
   claim every decision in @decisions {
     is_proposed(@proposals, decision.vote) and is_accepted(@disks, decision.vote.ballot)
   }
@@ -177,15 +176,12 @@ pub fn Door.resume(drafts: [Plan], disks: [List<Block>], chosen: Vote?) -> Door 
   claim result.disks.map(disk => disk.blocks) == disks
   claim every plan in result.candidates { drafts.has(plan) or has_plan(disks, chosen, plan) }
 
-  reopened = disks.map(blocks => Disk.reopen(blocks, chosen))
   votes = disks.flat_map(blocks => blocks.filter_map(block => block.vote))
-  proof history_is_sound(disks, reopened, chosen)
   Door {
     ..Door.new(drafts, disks.size),
-    disks: reopened,
+    disks: disks.map(blocks => Disk.reopen(blocks)),
     handover: Handover { chosen, votes },
     candidates: proof_only(drafts + kept_votes(disks, chosen).map(vote => vote.plan)),
-    proposals: proof_only(as_proposals(kept_votes(disks, chosen), chosen)),
   }
 }
 
@@ -241,6 +237,7 @@ pub fn Door.deliver(edit self, server: Size, disk: Size) {
   prove every at, target in @disks {
     is_sound_link(
       @proposals,
+      @handover.votes,
       @servers[server],
       @servers[server].visits[at],
       @links[server][at],
@@ -249,16 +246,10 @@ pub fn Door.deliver(edit self, server: Size, disk: Size) {
   }
 
   spec before = @servers[server]
-  proof phase_ends(@proposals, before, @disks)
+  proof phase_ends(@proposals, @handover.votes, before, @disks)
   if @servers[server].advance(@handover) is some(decision) {
     prove every earlier in @decisions { earlier.vote.plan == decision.vote.plan } by {
-      accepted_votes_agree(@proposals, @disks, @candidates, earlier.vote, decision.vote)
-    }
-
-    prove if @handover.chosen is some(chosen) { chosen.plan == decision.vote.plan } by {
-      if @handover.chosen is some(chosen) {
-        accepted_votes_agree(@proposals, @disks, @candidates, chosen, decision.vote)
-      }
+      accepted_votes_agree(@proposals, @disks, @handover, earlier.vote, decision.vote)
     }
 
     @decisions.push(decision)

@@ -47,17 +47,40 @@ pub fn Kept.of(
   Kept { disk_count, servers, doors }
 }
 
+// The named disks are blank, and the door's other blocks and its choice are as they were.
+spec fn is_swapped(was: KeptDoor, now: KeptDoor, new_disks: Set<Size>) -> Bool {
+  now.choice == was.choice and now.disks.size == was.disks.size and every at, blocks in was.disks {
+    if new_disks.has(at) {
+      now.disks[at].size == blocks.size and every block in now.disks[at] { block == Block.blank() }
+    } else {
+      now.disks[at] == blocks
+    }
+  }
+}
+
 // Returns what a run starts on if these disks, counted from 0, are swapped for blank ones.
 pub fn with_new_disks(take before: Kept, new_disks: Set<Size>) -> Kept {
   require every disk in new_disks { disk < before.disk_count }
 
-  Kept { disk_count, servers, doors } = take before
-  var swapped = doors
-  for _, edit door in swapped {
-    for disk in new_disks { door.disks[disk] = List.filled(servers.size, Block.blank()) }
+  // Every door has the swap, and nothing else changes.
+  claim result.disk_count == before.disk_count and identical(result.servers, before.servers)
+  claim result.doors.keys() == before.doors.keys()
+  claim every name, was in before.doors {
+    result.doors.get(name) is some(now) and is_swapped(was, now, new_disks)
   }
 
+  Kept { disk_count, servers, doors } = take before
+  var swapped = doors
+  for _, edit door in swapped { swap_disks(edit door, new_disks) }
   Kept { disk_count, servers, doors: swapped }
+}
+
+fn swap_disks(edit door: KeptDoor, new_disks: Set<Size>) {
+  claim is_swapped(old door, door, new_disks)
+
+  for disk in new_disks {
+    door.disks[disk] = List.filled(door.disks[disk].size, Block.blank())
+  }
 }
 
 pub fn Kept.names(self, file: Str) -> KeptNames {

@@ -6,7 +6,7 @@
 import cli
 import io
 import system
-import ./kept { Kept }
+import ./kept { Kept, with_new_disks }
 import ./kept_file { Unusable }
 import ./night { Night }
 import ./report
@@ -175,6 +175,11 @@ fn read_kept_file(path: Path) -> List<u8>? {
 
 // Users number the disks from 1.
 fn find_disks(file: Str, disk_count: Size, numbers: [Int]) -> Set<Size> {
+  claim succeeds == every number in numbers { 1 <= number <= disk_count }
+  claim if succeeds {
+    every disk: Size { result.has(disk) == numbers.has(disk + 1) }
+  }
+
   var disks = Set<Size>()
   for number in numbers {
     if not (1 <= number <= disk_count) {
@@ -200,6 +205,9 @@ fn read_both(path: Path, contents: [u8]?, new_disks: [Int], text: Str) -> (Kept,
     }
   }
 
+  // A swap needs a file.
+  claim if succeeds and contents is none { new_disks.is_empty() }
+
   saved = contents else {
     if not new_disks.is_empty() {
       fail night.Invalid { message: "{path.display()} doesn't exist, so it has no disk to swap" }
@@ -211,7 +219,7 @@ fn read_both(path: Path, contents: [u8]?, new_disks: [Int], text: Str) -> (Kept,
 
   was = kept_file.decode(saved)
   swapped = find_disks(path.display(), was.disk_count, new_disks)
-  start = kept.with_new_disks(was, swapped)
+  start = with_new_disks(was, swapped)
   tonight = night.parse(text, start.names(path.display()))
   (start, tonight)
 }
@@ -234,11 +242,23 @@ fn carry_on(
     Kept.blank never called and any kept_file.decode(given) returned _ { given == saved }
   }
 
-  // The new bytes are made from disks that carry on from the old, and have every described plan.
+  // The file's disks get just the swap that was asked for.
+  claim if succeeds {
+    after kept_file.decode(_) returned was {
+      any with_new_disks(given, swapped) returned _ {
+        given == was and every disk: Size { swapped.has(disk) == new_disks.has(disk + 1) }
+      }
+    }
+  }
+
+  // The new bytes are made from disks that carry on from those, and have every described plan.
   claim if succeeds {
     last kept_file.encode(now) returned encoded
       and encoded == result.0
-      and (every kept_file.decode(_) returned was { now.carries_on(was) })
+      and (every with_new_disks(_, _) returned start { now.carries_on(start) })
+      and (every kept_file.decode(_) returned was {
+        not new_disks.is_empty() or now.carries_on(was)
+      })
       and every report.describe(_, door, outcome) returned _ { now.has_plan_of(door.name, outcome) }
   }
 
@@ -360,6 +380,10 @@ fn main() -> u8 {
         and settings.outages == options.outages
         and settings.keeps_trace == options.trace
     }
+  }
+
+  claim before carry_on(_, _, new_disks, _, _) {
+    any cli.read<Options>(_, _, _, _, _) returned options { new_disks == options.new_disk }
   }
 
   claim never uses Console except [cli.read, cli.report, Stdout.write]

@@ -10,12 +10,16 @@
 //
 // Two majorities share a disk. So a proposal that's above a decision inherits a vote that isn't
 // below that decision, and by induction that vote has the same plan.
+//
+// That's only about this run's proposals, since a swap may have taken the majority from an earlier
+// one. The handover covers those: no proposal differs from an earlier choice, or from a kept vote
+// that isn't below it.
 part of door
 
 // `inherited` is the latest vote that the proposer knew of when its first phase ended.
 data Proposal { plan: Plan, inherited: Vote? }
 
-// Every proposal that has been made, even if no disk or server has it any more.
+// Every proposal that this run has made, even if no disk or server has it any more.
 type Proposals = SpecMap<Ballot, Proposal>
 
 spec fn noting_proposal(proposals: Proposals, before: Server, after: Server) -> Proposals {
@@ -30,29 +34,32 @@ spec fn is_proposed(proposals: Proposals, vote: Vote) -> Bool {
   proposals.get(vote.ballot) is some(proposal) and proposal.plan == vote.plan
 }
 
-// Every vote comes from a proposal.
-spec fn is_sound_block(proposals: Proposals, block: Block) -> Bool {
+// Every vote comes from a proposal, or was kept from an earlier run.
+spec fn is_sound_block(proposals: Proposals, kept: [Vote], block: Block) -> Bool {
   if block.vote is some(vote) {
-    is_proposed(proposals, vote) and not block.ballot.is_below(vote.ballot)
+    (is_proposed(proposals, vote) or kept.has(vote)) and not block.ballot.is_below(vote.ballot)
   }
 }
 
 // An accepted ballot can still be found, in its server's block.
-spec fn is_sound_disk(proposals: Proposals, disk: Disk) -> Bool {
-  (every block in disk.blocks { is_sound_block(proposals, block) })
+spec fn is_sound_disk(proposals: Proposals, kept: [Vote], disk: Disk) -> Bool {
+  (every block in disk.blocks { is_sound_block(proposals, kept, block) })
     and every ballot in disk.accepted {
       ballot.server < disk.blocks.size and reaches(disk.blocks[ballot.server].vote, ballot)
     }
 }
 
 // A server only uses its own ballots, and never proposes twice in one, even across a wipe.
-spec fn is_sound_server(proposals: Proposals, server: Server) -> Bool {
+spec fn is_sound_server(proposals: Proposals, kept: [Vote], server: Server) -> Bool {
   ballot = server.block.ballot
-  is_sound_block(proposals, server.block) and match server.phase {
+  is_sound_block(proposals, kept, server.block) and match server.phase {
     :preparing => ballot.server == server.id and every used: Ballot {
       if proposals.has(used) and used.server == server.id { used.is_below(ballot) }
     }
-    :proposing => ballot.server == server.id and reaches(server.block.vote, ballot)
+    :proposing => ballot.server == server.id
+      and server.block.vote is some(vote)
+      and vote.ballot == ballot
+      and is_proposed(proposals, vote)
     :idle | :decided => true
   }
 }
@@ -108,6 +115,7 @@ spec fn is_sound_visit(server: Server, visit: Visit, disk: Disk) -> Bool {
 // back even if its server has been wiped since.
 spec fn is_sound_link(
   proposals: Proposals,
+  kept: [Vote],
   server: Server,
   visit: Visit,
   link: Link,
@@ -115,7 +123,7 @@ spec fn is_sound_link(
 ) -> Bool {
   server.id < disk.blocks.size and is_sound_visit(server, visit, disk) and match link {
     :idle | :reply(:failed) => true
-    :request(:write(block)) => is_sound_block(proposals, block)
+    :request(:write(block)) => is_sound_block(proposals, kept, block)
       and block.covers(disk.blocks[server.id])
       and (if visit.is_recalled { server.block.covers(block) })
       and if visit.is_waiting {
@@ -132,7 +140,7 @@ spec fn is_sound_link(
     :reply(:written(block)) => if visit.is_waiting {
       visit.is_recalled and if is_active(server) { has_visited(server, disk, block, 0, none) }
     }
-    :reply(:read(block)) => is_sound_block(proposals, block)
+    :reply(:read(block)) => is_sound_block(proposals, kept, block)
       and if visit.is_waiting {
         match visit.sighting {
           some(sighting) => if is_active(server)
@@ -185,15 +193,25 @@ spec fn are_backed(proposals: Proposals, disks: [Disk]) -> Bool {
   }
 }
 
-// A proposal has one of these plans, and if it inherited a vote, it has that vote's plan.
-spec fn are_inherited(proposals: Proposals, candidates: [Plan]) -> Bool {
+spec fn are_among(proposals: Proposals, candidates: [Plan]) -> Bool {
+  every ballot: Ballot {
+    if proposals.get(ballot) is some(proposal) { candidates.has(proposal.plan) }
+  }
+}
+
+// A proposal has the plan of an earlier run's choice, or else of any vote that it inherited. And
+// it's above each kept vote for another plan.
+spec fn are_inherited(proposals: Proposals, handover: Handover) -> Bool {
   every ballot: Ballot {
     if proposals.get(ballot) is some(proposal) {
-      candidates.has(proposal.plan)
-        and if proposal.inherited is some(vote) {
-          is_proposed(proposals, vote)
-            and vote.plan == proposal.plan
-            and vote.ballot.is_below(ballot)
+      (every kept in handover.votes { kept.ballot.is_below(ballot) or kept.plan == proposal.plan })
+        and match handover.chosen {
+          some(chosen) => chosen.plan == proposal.plan
+          none => if proposal.inherited is some(vote) {
+            vote.plan == proposal.plan
+              and (handover.votes.has(vote)
+                or (is_proposed(proposals, vote) and vote.ballot.is_below(ballot)))
+          }
         }
     }
   }
@@ -221,9 +239,10 @@ spec fn has_counted_majority(server: Server) -> Bool {
 }
 
 // A disk that counts backs the ballot in the first phase, and has accepted it in the second.
-proof fn phase_ends(proposals: Proposals, server: Server, disks: [Disk]) {
-  require is_sound_server(proposals, server)
-  require are_sound_visits(server, disks), every disk in disks { is_sound_disk(proposals, disk) }
+proof fn phase_ends(proposals: Proposals, kept: [Vote], server: Server, disks: [Disk]) {
+  require is_sound_server(proposals, kept, server)
+  require are_sound_visits(server, disks),
+    every disk in disks { is_sound_disk(proposals, kept, disk) }
   claim if has_counted_majority(server) and server.phase is :preparing {
     is_backed(disks, server.block.ballot, server.block.vote)
   }
@@ -263,11 +282,11 @@ proof fn recalls_its_ballots(proposals: Proposals, server: Server, disks: [Disk]
 proof fn later_votes_agree(
   proposals: Proposals,
   disks: [Disk],
-  candidates: [Plan],
+  handover: Handover,
   chosen: Vote,
   later: Vote,
 ) {
-  require are_backed(proposals, disks), are_inherited(proposals, candidates)
+  require are_backed(proposals, disks), are_inherited(proposals, handover)
   require is_proposed(proposals, chosen), is_accepted(disks, chosen.ballot)
   require is_proposed(proposals, later), not later.ballot.is_below(chosen.ballot)
   claim later.plan == chosen.plan
@@ -277,8 +296,10 @@ proof fn later_votes_agree(
     // The disk that they share accepted the chosen ballot, so the proposer knew of it or a later
     // one.
     prove reaches(proposal.inherited, chosen.ballot)
-    if proposal.inherited is some(vote) {
-      later_votes_agree(proposals, disks, candidates, chosen, vote)
+    if handover.chosen is none
+        and proposal.inherited is some(vote)
+        and not handover.votes.has(vote) {
+      later_votes_agree(proposals, disks, handover, chosen, vote)
     }
   }
 }
@@ -286,18 +307,18 @@ proof fn later_votes_agree(
 proof fn accepted_votes_agree(
   proposals: Proposals,
   disks: [Disk],
-  candidates: [Plan],
+  handover: Handover,
   a: Vote,
   b: Vote,
 ) {
-  require are_backed(proposals, disks), are_inherited(proposals, candidates)
+  require are_backed(proposals, disks), are_inherited(proposals, handover)
   require is_proposed(proposals, a), is_accepted(disks, a.ballot)
   require is_proposed(proposals, b), is_accepted(disks, b.ballot)
   claim a.plan == b.plan
 
   if a.ballot.is_below(b.ballot) {
-    later_votes_agree(proposals, disks, candidates, a, b)
+    later_votes_agree(proposals, disks, handover, a, b)
   } else {
-    later_votes_agree(proposals, disks, candidates, b, a)
+    later_votes_agree(proposals, disks, handover, b, a)
   }
 }

@@ -165,6 +165,7 @@ spec fn is_capped(door: Door, id: Size, top: Int) -> Bool {
   server = door.servers[id]
   (server.block.ballot.round <= top
       or (server.block.ballot.round == top + 1 and server.phase is not :idle))
+    and (every vote in door.handover.votes { vote.ballot.round <= top })
     and (every link in door.links[id] { cannot_outbid(carried(link), server, top) })
     and every disk in door.disks {
       every block in disk.blocks { cannot_outbid(block, server, top) }
@@ -262,5 +263,7 @@ spec fn highest(rounds: [Size]) -> Size {
 spec fn top_round(door: Door, id: Size) -> Size {
   on_disks = door.disks.map(disk => highest(disk.blocks.map(block => block.ballot.round)))
   on_links = door.links[id].map(link => carried(link).ballot.round)
-  max(door.servers[id].block.ballot.round, max(highest(on_disks), highest(on_links)))
+  handed_over = door.handover.votes.map(vote => vote.ballot.round)
+  known = max(door.servers[id].block.ballot.round, highest(handed_over))
+  max(known, max(highest(on_disks), highest(on_links)))
 }

@@ -1,9 +1,9 @@
 // Why a door keeps its plan from one run to the next.
 //
-// The argument in proofs/door.stet needs a history of proposals and of the ballots that each disk
-// accepted, and that isn't saved. But a much shorter history will do, and the blocks give it: each
-// vote on them was proposed, only the chosen ballot was accepted, and each proposal above that
-// inherited its vote. `can_resume` says when that history is sound, and every run ends that way.
+// A swap can take away any of the majorities that earlier runs relied on, so the argument in
+// proofs/door.stet starts afresh in each run, from the handover. That only needs the kept votes to
+// agree with each other and with the choice. `can_resume` says so, every run ends that way, and
+// losing votes can't spoil it.
 part of door
 
 // The vote is on one of these disks, or is the one that was chosen.
@@ -56,56 +56,16 @@ spec fn kept_votes(disks: [List<Block>], chosen: Vote?) -> [Vote] {
   if chosen is some(vote) { on_disks + [vote] } else { on_disks }
 }
 
-spec fn as_proposal(vote: Vote, chosen: Vote?) -> Proposal {
-  is_later = chosen is some(first) and first.ballot.is_below(vote.ballot)
-  Proposal { plan: vote.plan, inherited: if is_later { chosen } else { none } }
-}
-
-spec fn as_proposals(votes: [Vote], chosen: Vote?) -> Proposals {
-  claim every vote in votes { result.has(vote.ballot) }
-  claim every ballot: Ballot {
-    if result.get(ballot) is some(proposal) {
-      vote = Vote { ballot, plan: proposal.plan }
-      votes.has(vote) and proposal == as_proposal(vote, chosen)
+spec fn is_sound_handover(handover: Handover, candidates: [Plan]) -> Bool {
+  (every one in handover.votes {
+    candidates.has(one.plan)
+      and every other in handover.votes { one.ballot != other.ballot or one.plan == other.plan }
+  })
+    and if handover.chosen is some(first) {
+      candidates.has(first.plan) and every vote in handover.votes {
+        vote.ballot.is_below(first.ballot) or vote.plan == first.plan
+      }
     }
-  }
-
-  last = votes.last() else return SpecMap<Ballot, Proposal>()
-  as_proposals(votes[..votes.size - 1], chosen).with_entry(last.ballot, as_proposal(last, chosen))
-}
-
-proof fn history_is_sound(disks: [List<Block>], reopened: [Disk], chosen: Vote?) {
-  require can_resume(disks, chosen), reopened.size == disks.size
-  require every at, disk in reopened {
-    disk.blocks == disks[at]
-      and disk.accepted
-        == if chosen is some(vote) and remembers(disks[at], vote.ballot) {
-          [vote.ballot]
-        } else {
-          []
-        }
-  }
-
-  spec proposals = as_proposals(kept_votes(disks, chosen), chosen)
-  claim are_backed(proposals, reopened)
-  claim every vote: Vote {
-    if is_kept(disks, chosen, vote) { is_proposed(proposals, vote) }
-  }
-
-  claim if chosen is some(first) { is_accepted(reopened, first.ballot) }
-
-  prove every ballot: Ballot {
-    if proposals.get(ballot) is some(proposal) { is_backed(reopened, ballot, proposal.inherited) }
-  } by {
-    if proposals.get(ballot) is some(proposal) {
-      count_at_most(
-        disks,
-        reopened,
-        blocks => has_reached(blocks, ballot),
-        disk => backs(disk, ballot, proposal.inherited),
-      )
-    }
-  }
 }
 
 // The vote that was chosen first, in this run or an earlier one.
@@ -122,9 +82,22 @@ pub proof fn can_always_resume(door: Door, disks: [List<Block>]) {
     if is_kept(disks, door.chosen(), vote) { door.candidates.has(vote.plan) }
   }
 
-  chosen = door.chosen()
+  // Until a swap, a majority of the disks hold each ballot that it voted in, and any choice it
+  // made.
+  claim every vote: Vote {
+    if is_kept(disks, none, vote) {
+      door.handover.votes.has(vote) or is_used_up(disks, vote.ballot)
+    }
+  }
+
+  claim if door.handover.chosen is none and door.chosen() is some(first) {
+    2 * disks.count(blocks => remembers(blocks, first.ballot)) > disks.size
+  }
+
   prove every vote: Vote {
-    if is_kept(disks, chosen, vote) { is_proposed(door.proposals, vote) }
+    if is_kept(disks, none, vote) {
+      is_proposed(door.proposals, vote) or door.handover.votes.has(vote)
+    }
   }
 
   prove every vote: Vote {
@@ -140,7 +113,7 @@ pub proof fn can_always_resume(door: Door, disks: [List<Block>]) {
     }
   }
 
-  if chosen is some(first) {
+  if door.handover.chosen is none and door.chosen() is some(first) {
     count_at_most(
       door.disks,
       disks,
@@ -152,7 +125,7 @@ pub proof fn can_always_resume(door: Door, disks: [List<Block>]) {
         vote.plan == first.plan
       }
     } by {
-      later_votes_agree(door.proposals, door.disks, door.candidates, first, vote)
+      later_votes_agree(door.proposals, door.disks, door.handover, first, vote)
     }
   }
 }
