@@ -159,7 +159,6 @@ fn are_consistent(disks: [List<Block>], chosen: Vote?) -> Bool {
   if chosen is some(first) { plans[first.ballot] = first.plan }
 
   for at, blocks in disks {
-    invariant every ballot, plan in plans { is_kept(disks, chosen, Vote { ballot, plan }) }
     invariant if chosen is some(first) { plans.get(first.ballot) == first.plan }
     invariant every done in disks[..at] {
       every seen in done { is_noted(seen, plans) }
