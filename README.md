@@ -32,6 +32,7 @@ A ballot is a round and a server. The plan is settled because on a majority of t
 | `--outages N` | Fails a random disk for a while N times at each door. |
 | `--trace` | Prints every disk operation, fault and ballot too. |
 | `--keep FILE` | Starts on the disks that are kept in FILE, and saves them there. |
+| `--new-disk N` | With `--keep`, first swaps disk N for a blank one. It can be repeated. |
 | `--list` | With `--keep`, only prints a line for each kept door. |
 
 It exits with 0 if every door got a plan, 1 if one didn't, 2 for bad input, and 3 if the output was lost or the disks couldn't be saved. If its reader goes away, as with `| head`, it ends quietly with 141.
@@ -84,6 +85,22 @@ A later run starts at 0 ms, with every server wiped and every disk responding. O
 - Nothing is printed until FILE is saved, so the output, with any trace, waits in memory. Runs that share a FILE take turns.
 - A run that's killed leaves FILE as it was, or fully saved. Saving makes hidden files in FILE's folder, and a kill may leave them for the next save to remove.
 
+## Swapping a dead disk
+
+`--new-disk N` swaps disk N for a blank one before the run starts. If the two disks that failed above were replaced by spares, the second run would be:
+
+    $ tmp/doorplans examples/carried-on.txt --keep tmp/monday.disks --new-disk 2 --new-disk 3
+
+- The swap is for every door in FILE, even those that the night leaves out. Naming a disk twice is the same as naming it once.
+- The new disk takes the old one's number, and responds from 0 ms until the night's faults say otherwise. The swap prints nothing, even with `--trace`.
+- It's saved together with its run, or not at all. Later runs don't need the option, and giving it again would blank the disk again.
+- A door with no plan no longer shows the old disk's votes. An earlier choice is still printed with the blocks that its server saw then.
+- It's refused without `--keep`, with `--list`, if FILE doesn't exist, or if N isn't one of its disks.
+
+**A door keeps its plan, even if you swap every disk.** Disk Paxos alone can't promise that, since a majority that includes a blank disk may have no trace of the plan. So along with their drafts, the servers get a *handover* from FILE: the door's first choice, and the votes that are still on its disks. A server that would propose another plan than the chosen one proposes the chosen one. A server that has missed a vote for another plan, in its own ballot or a higher one, is outbid by it and tries again. Neither happens unless a disk has been swapped.
+
+So after a swap, "Confirmed by" means that a server has put the plan on a majority of the disks, but it may have had the plan from FILE. A vote that no server chose can be lost with its disks.
+
 ## Describing a night
 
 The night comes from the file, or from standard input. Times are in milliseconds, and a line that starts with `#` is a comment.
@@ -100,7 +117,7 @@ A night is refused if two doors, or two servers, have names that look alike, as 
 
 ## What's proved, and what's tested
 
-The proofs are of the code that runs, for any number of servers and disks. They're about the network described in src/door.stet and NOTES.md, where a disk keeps its blocks and a server's operations on it never overtake each other.
+The proofs are of the code that runs, for any number of servers and disks. They're about the network described in src/door.stet and NOTES.md, where a disk keeps its blocks during a run and a server's operations on it never overtake each other.
 
 ### Proved
 
@@ -123,14 +140,16 @@ Of every simulated run that ends (`run_door` and `Simulation`, in src/simulator.
 
 From one run to the next (`Kept`, in src/kept.stet, and src/proofs/resume.stet):
 
-- A door's first choice is never replaced, and every later announcement has its plan. No kept block goes back to an older ballot or vote.
+- A door's first choice is never replaced, and every later announcement has its plan, whichever disks are swapped. No kept block goes back to an older ballot or vote, except by a swap.
+- A swap blanks the disks that it names at every door, and changes no other block and no choice.
 - A run only adds a plan to a door's blocks or choice if it was drafted for that door in that run. Doors that it leaves out stay as they are.
-- Disks that are read from a file are checked, and all of the above holds on any that pass. The disks that a run leaves always pass.
+- Disks that are read from a file are checked, and all of the above holds on any that pass. The disks that a run or a swap leaves always pass.
 
 Of the command (src/night.stet, src/report.stet and src/main.stet):
 
 - No night that it accepts has two doors, or two servers, whose names are the same once they're put in a standard form. That this form ignores just case, invisible characters and how accents are typed is only tested.
 - A night that's accepted for a kept file has its number of disks and its servers, in their order. No new door has a kept one's standard form.
+- With `--new-disk`, it swaps just the disks that were named, and only if the file has them all. The disks that it turns into bytes carry on from the swapped ones.
 - It simulates each door of the night that it read, with the options that it was given, and prints a description of that door's own outcome. Apart from `--help` and `--list`, all else on standard output is blank lines and the trace. With `--keep`, that's proved of the pieces that it holds back, and joining them is only tested.
 - With `--keep`, it prints nothing until its save has succeeded, and the disks that it turns into bytes hold every plan that it describes. That FILE gets those bytes, and that they read back as the same disks, is only tested.
 - The plan in a door's heading is the plan of every announcement, so each "Confirmed by" line is for that plan. The table's rows are made from exactly the first choice's blocks, each with its own disk and owner.
@@ -144,8 +163,9 @@ Of the command (src/night.stet, src/report.stet and src/main.stet):
 - The simulator's timing: that faults come when they should, that a stop wipes a server and silences it, how long delays take, and that half of the hung operations are lost.
 - Turning the rows into text, with their order and the names of servers and ballots, the wording of the other lines, and the trace. Two tests check the printed choices, blocks and leftover votes against the trace.
 - That a server that comes back chooses the latest vote, if a majority of the disks hold it.
+- That the handover changes nothing until a disk is swapped.
 - Exit codes 2, 3 and 141.
-- The kept file: that it reads back, that damage is caught, which is by a CRC-32, and that it doesn't grow with each run's history. Kills, power cuts, failing disks and two runs at once are simulated at each file operation, and test/keep.sh starts 40 real runs together.
+- The kept file: that it reads back, that damage is caught, which is by a CRC-32, and that it doesn't grow with each run's history. Kills, power cuts, failing disks and two runs at once are simulated at each file operation, with and without a swap, and test/keep.sh starts 40 real runs together.
 - The lines that `--list` prints.
 - How time and memory grow: test/growth.sh, and slow/memory.sh, which is run by hand.
 

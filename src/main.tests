@@ -855,6 +855,14 @@ test "with every disk swapped, a vote is gone, but a plan is kept and confirmed"
   })
 }
 
+test "in the README's swap, birch finds both of alder's votes on the one old disk" with scenarios {
+  with_tool(() => {
+    _ = run_command(quick_keep, input: cut_short)
+    expect run_command("{keep} --new-disk 2 --new-disk 3", input: carried_on).exit_code == 0
+    expect run_command(list).stdout == "Door north: fish\nDoor south: milk\n"
+  })
+}
+
 test "a refused swap leaves the file as it was" with scenarios {
   (options, input, message) = each(
     ("--new-disk 1 --new-disk 6", south_again, "night.disks has no disk 6"),
