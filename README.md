@@ -133,28 +133,31 @@ One running server is enough (`run_alone`, in src/proofs/progress.stet):
 
 Of every simulated run that ends (`run_door` and `Simulation`, in src/simulator.stet):
 
-- It announces exactly the door's decisions, in order, for that door's drafts and the night's number of disks.
+- The choices that it announces are exactly the ones that the door's servers made, in order, with that door's drafts and the night's number of disks.
 - If a majority of the disks never fail for good, each server that never stops for good has announced the plan. So a door only has no plan if every server stops, or half of the disks or more fail.
 - The votes that it reports are exactly those on the door's disks when it ends, failed disks included, by disk and then in the servers' order.
 - A request or a reply that arrives while its disk is down changes no block and tells no server anything.
 
 From one run to the next (`Kept`, in src/kept.stet, and src/proofs/resume.stet):
 
-- A door's first choice is never replaced, and every later announcement has its plan, whichever disks are swapped. No kept block goes back to an older ballot or vote, except by a swap.
+- A door's first choice is never replaced, and every later confirmation is for that plan, whichever disks are swapped.
+- No kept block goes back to an older ballot or vote, except by a swap.
 - A swap blanks the disks that it names at every door, and changes no other block and no choice.
 - A run only adds a plan to a door's blocks or choice if it was drafted for that door in that run. Doors that it leaves out stay as they are.
-- Disks that are read from a file are checked, and all of the above holds on any that pass. The disks that a run or a swap leaves always pass.
+- Disks that are read from a file are checked, and these rules hold on any that pass. The disks that a run or a swap leaves always pass.
+
+**What's proved of `--keep` and `--new-disk`, here and below, is about the disks in memory.** Three steps are only tested: that a run starts from what's in FILE, that it goes on with the blank disks after a swap, and that FILE ends up holding the disks that the run left.
 
 Of the command (src/night.stet, src/report.stet and src/main.stet):
 
-- No night that it accepts has two doors, or two servers, whose names are the same once they're put in a standard form. That this form ignores just case, invisible characters and how accents are typed is only tested.
-- A night that's accepted for a kept file has its number of disks and its servers, in their order. No new door has a kept one's standard form.
-- With `--new-disk`, it swaps just the disks that were named, and only if the file has them all. The disks that it turns into bytes carry on from the swapped ones.
-- It simulates each door of the night that it read, with the options that it was given, and prints a description of that door's own outcome. Apart from `--help` and `--list`, all else on standard output is blank lines and the trace. With `--keep`, that's proved of the pieces that it holds back, and joining them is only tested.
-- With `--keep`, it prints nothing until its save has succeeded, and the disks that it turns into bytes hold every plan that it describes. That FILE gets those bytes, and that they read back as the same disks, is only tested.
-- The plan in a door's heading is the plan of every announcement, so each "Confirmed by" line is for that plan. The table's rows are made from exactly the first choice's blocks, each with its own disk and owner.
-- For a door with no plan, the table is made with one row for each of those votes. The vote that's called the latest is one of them, and none is later. With no votes, the door has only its heading.
-- After simulating a night, it exits with 0 if every door got a plan and with 1 if one didn't, unless printing failed. That's for a run that isn't cut short by a crash or a closed pipe. With `--keep`, it's proved that an exit code of 0 or 1 is the right one of the two, and the same goes for `--list`.
+- No accepted night has two doors, or two servers, whose names look alike, and no new door looks like a kept one. Which names count as alike is only tested.
+- A night that's accepted for kept disks has their number of disks, and their servers in the same order.
+- `--new-disk` picks just the disks that you named, and the run only goes ahead if they're all among the kept ones.
+- It simulates each door of the night that it read, with the options that it was given, and prints that door's own outcome. Apart from `--help` and `--list`, all else on standard output is blank lines and the trace. With `--keep`, the output is collected before it's printed, and that it comes through unchanged is only tested.
+- With `--keep`, it prints no output until its save has succeeded, and the disks that it prepares for saving hold every plan that it reports.
+- Each "Confirmed by" line is for the plan in its door's heading. The table's rows are made from exactly the first choice's blocks, each with its own disk and owner.
+- For a door with no plan, the table is made with one row for each vote on its disks. The vote that's called the latest is one of them, and none is later. With no votes, the door has only its heading.
+- An exit code of 0 means that every door has a plan, and 1 means that one doesn't. That goes for `--list` too. Without `--keep`, a night that's been simulated always gets one of the two, unless printing fails, the pipe is closed or the run crashes.
 
 ### Only tested
 
@@ -165,7 +168,7 @@ Of the command (src/night.stet, src/report.stet and src/main.stet):
 - That a server that comes back chooses the latest vote, if a majority of the disks hold it.
 - That the handover changes nothing until a disk is swapped.
 - Exit codes 2, 3 and 141.
-- The kept file: that it reads back, that damage is caught, which is by a CRC-32, and that it doesn't grow with each run's history. Kills, power cuts, failing disks and two runs at once are simulated at each file operation, with and without a swap, and test/keep.sh starts 40 real runs together.
+- The kept file: the three steps named above, that damage is caught, which is by a CRC-32, and that it doesn't grow with each run's history. Kills, power cuts, failing disks and two runs at once are simulated at each file operation, with and without a swap, and test/keep.sh starts 40 real runs together.
 - The lines that `--list` prints.
 - How time and memory grow: test/growth.sh, and slow/memory.sh, which is run by hand.
 
