@@ -23,3 +23,23 @@ None of these is counted as a bug, but each could hurt a user. In the first two,
 In a scratch copy, each of these slips in src/main.stet left all 204 claims proved. README.md now says that both jobs are only tested.
 - `read_both` returns the disks from before the swap, so `--new-disk` does nothing. Two of the swap tests fail.
 - `run_and_save` ignores what's in the kept file, so a night starts on blank disks.
+
+## 2027-01-07, at 38afc94
+
+**No bug found.** This review looked where the one above didn't.
+
+### What was tried
+- Older builds: 9,000 kept runs without a swap gave the same trace, output, exit code and file, byte for byte, as the build from before `--new-disk` (fba50b3). The 1,500 first runs also matched a run without `--keep`, in this build and in the one from before that option (8ba2c62).
+- The timing of faults: 40,000 nights with overlapping faults, ties, and times and lengths of 0 and of the most allowed. A separate checker compared each trace with the night's lines. Faults came when they should, no stopped server or failed disk acted, and each reason for having no plan was right.
+- Unicode: every character inside a plan, and 16,754 pairs of names that differ by case or by how an accent is typed, checked against Python's tables. No accepted plan was changed, except that a tab became a space.
+- Sharing: 3,000 runs, 24 at a time, that swapped, added doors or listed, on four kept files with similar names in one folder. Of those, 47 were killed. Every printed plan was in its file at the end, and no hidden file was left.
+- Paths and options: names of 255 bytes, with a line break or not in UTF-8, `..` after a link, a night from a pipe, the night's file as FILE, the file's permissions, and repeated or misspelled options.
+- Size: up to 1,600 servers that start or are wiped one after another, which took at most 36 seconds, and many wipes with many servers or disks. A hundredth run, with a swap in each, took as long as the second.
+
+### For the owner to decide
+None of these is counted as a bug, but each could hurt a user. The five above are still open.
+
+1. **Door names of two words can merge two doors, without warning.** With `disks 3`, `plan door 1 alder fish` and `plan door 2 alder peas`, it prints only `Door door: alder fish`, as chosen by a server called `2`, and exits with 0. Only NOTES.md says that a name is one word.
+2. **If `--keep` is given twice, the first is ignored without warning.** Take `disks 3`, `plan north alder fish` and `plan north birch peas`. After `--keep mon` has chosen fish, `--keep mon --keep tue --seed 3` prints peas and exits with 0. Likewise, `--keep mon --keep tue --new-disk 1` leaves the dead disk in mon.
+3. **A placeholder can be chosen as a door's plan.** `plan north alder # to do` prints `Door north: # to do`, since only a whole line can be a comment. A draft that's just a no-break or zero-width space prints as an empty plan. With `--keep`, the door would have that plan for good.
+4. **Wipes multiply the memory, and README.md's costs leave them out.** One door with five servers and 1,000 disks takes under a second and about 13 MB. With `--wipes 5000` it takes 6 seconds and 580 MB, and with `--wipes 65535` it takes 94 seconds and 7.6 GB, for 1 MB of output.
