@@ -1,7 +1,7 @@
 # Notes
 
 ## Open questions
-- Should a swap that puts a door's plan at risk be refused? A blank disk that's used like any other can break rule 1. Say milk was chosen on disks 1 and 2 of 3, disk 2 is swapped, and disk 1 fails: a server then finds no vote, and would choose its own draft. Rule 1 comes first, and the old disk is gone either way, so the swap is accepted and the servers get the *handover* that's described below. That means they can learn of an earlier plan from the kept file, and not only from their disks.
+None.
 
 ## Rules that must always hold
 1. A door never gets two different chosen plans, whatever is delayed, fails or is wiped, in one run or across the runs that share a `--keep` file, whichever disks are swapped.
@@ -19,6 +19,7 @@
 ## Other rules
 - A server's operations on one disk never overtake each other, since an old block could then replace a vote. So a server has one operation at a time under way for each door on each disk, and a wiped server waits until its earlier operation has ended. An operation that's reported as failed may have happened, but can't happen later.
 - A failed disk keeps its blocks. It stops responding, for a while or for good, but never comes back blank or damaged. Only `--new-disk` blanks one, and only between runs.
+- A swap is accepted even if it puts a door's plan at risk, by leaving a majority of the disks with no trace of it. The *handover* then keeps rule 1.
 - Along with their drafts, a kept door's servers get a handover, which a wipe doesn't lose: the door's first choice, and the votes that are on its disks after any swap. It only matters when a swap would otherwise make a server propose a rival plan, in that run or a later one:
   - If the door has a plan, the server proposes that plan, whatever it found on the disks.
   - If a vote in the handover is for another plan, in the server's ballot or a higher one, the server is outbid by it and tries again. That may be its own forgotten vote, as in `alder is outbid by ballot 1.alder`.
