@@ -913,3 +913,24 @@ test "a swap and another run on its file take turns" with scenarios {
     }
   })
 }
+
+const rivals = "disks 3\nplan north alder fish\nplan north birch peas\n"
+
+test "a second --keep is refused, and neither file is saved" with scenarios {
+  with_tool(() => {
+    _ = run_command("--keep mon", input: rivals)
+    before = scenarios.read_file_bytes("mon")
+    expect run_command("--keep mon --keep tue --seed 3", input: rivals)
+      == refused("--keep was given twice (see --help)")
+    expect scenarios.read_file_bytes("mon") == before and scenarios.read_file_bytes("tue") is none
+  })
+}
+
+test "a repeated option is refused by name, even with the same value" with scenarios {
+  option = each("--seed", "--max-delay", "--wipes", "--outages", "--keep")
+  again = each(" 2", "=2", " 3")
+  with_tool(() => {
+    expect run_command("{option} 2 night {option}{again}")
+      == refused("{option} was given twice (see --help)")
+  })
+}
