@@ -32,8 +32,10 @@ A ballot is a round and a server. The plan is settled because on a majority of t
 | `--outages N` | Fails a random disk for a while N times at each door. |
 | `--trace` | Prints every disk operation, fault and ballot too. |
 | `--keep FILE` | Starts on the disks that are kept in FILE, and saves them there. |
-| `--new-disk N` | With `--keep`, first swaps disk N for a blank one. It can be repeated. |
+| `--new-disk N` | With `--keep`, first swaps disk N for a blank one. |
 | `--list` | With `--keep`, only prints a line for each kept door. |
+
+Only `--new-disk` can be repeated. Any other option that's given twice is refused, even with the same value.
 
 It exits with 0 if every door got a plan, 1 if one didn't, 2 for bad input, and 3 if the output was lost or the disks couldn't be saved. If its reader goes away, as with `| head`, it ends quietly with 141.
 

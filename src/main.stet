@@ -407,7 +407,7 @@ fn main() -> u8 {
     list_doors,
   ]
 
-  options = cli.read<Options>("doorplans") catch e { return cli.report(e) }
+  options = cli.read<Options>("doorplans", reject_repeats: true) catch e { return cli.report(e) }
   keep = options.keep else return run_on_blank_disks(options)
   if options.list { list_doors(keep.path()) } else { run_on_kept_disks(keep.path(), options) }
 }
