@@ -1,4 +1,5 @@
 // These tests run the real main on a simulated machine.
+import file_details
 import random
 import server/scenarios {
   CommandResult, check_all_or_nothing, check_concurrent, run_command, start_command,
@@ -932,5 +933,21 @@ test "a repeated option is refused by name, even with the same value" with scena
   with_tool(() => {
     expect run_command("{option} 2 night {option}{again}")
       == refused("{option} was given twice (see --help)")
+  })
+}
+
+test "a file with another hard link is refused by both names, and can still be listed"
+    with scenarios {
+  south = "disks 3\nplan south alder milk\nplan south birch eggs"
+  with_tool(() => {
+    _ = run_command("--keep k", input: rivals)
+    before = scenarios.read_file_bytes("k")
+    file_details.make_hard_link("k", "h")
+    for file in ["k", "h"] {
+      expect run_command("--keep {file}", input: south) == refused("{file} has another hard link")
+      expect run_command("--keep {file} --list") == CommandResult { stdout: "Door north: fish\n" }
+    }
+
+    expect scenarios.read_file_bytes("k") == before
   })
 }
