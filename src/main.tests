@@ -1,5 +1,6 @@
 // These tests run the real main on a simulated machine.
 import file_details
+import io
 import random
 import server/scenarios {
   CommandResult, check_all_or_nothing, check_concurrent, run_command, start_command,
@@ -949,5 +950,36 @@ test "a file with another hard link is refused by both names, and can still be l
     }
 
     expect scenarios.read_file_bytes("k") == before
+  })
+}
+
+test "however a file is linked and unlinked, all of its names show the same disks" (seed: Int)
+    with scenarios {
+  var rng = random.new(seed), hard_links = List<Text>(), symbolic_links = List<Text>()
+  with_tool(() => {
+    _ = run_command("--keep k", input: rivals)
+    for step in 0..8 {
+      link = "link{step}"
+      match rng.below(4) {
+        0 => {
+          file_details.make_hard_link("k", "./{link}")
+          hard_links.push(link)
+        }
+        1 => {
+          file_details.make_symlink("./{symbolic_links.last() else "k"}", "./{link}")
+          symbolic_links.push(link)
+        }
+        else => if hard_links.pop() is some(gone) { io.remove("./{gone}") }
+      }
+
+      names = hard_links + symbolic_links + ["k"]
+      input = "disks 3\nplan door{step} alder milk\nplan door{step} birch eggs"
+      result = run_command("--keep {names[rng.below(names.size)]}", input: input)
+      for name in names {
+        expect run_command("--keep {name} --list") == run_command("--keep k --list")
+      }
+
+      expect result.exit_code == if hard_links.is_empty() { 0 } else { 2 }
+    }
   })
 }
