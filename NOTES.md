@@ -45,6 +45,7 @@ None.
 - The number of disks, `--max-delay`, `--wipes` and `--outages` are 16-bit numbers, up to 65,535. A fault's time and length are 32-bit, up to about 49 days. Larger ones are refused.
 - A door's random numbers go by its place in this night, and not by its place in the kept file.
 - A kept file is judged before the night's lines. The night's disks and then its servers are compared with the file's after its `disks` and `plan` lines have been read, and before a missing draft or a mistake in a fault's line is reported. A new server is named ahead of a missing one.
+- Another hard link is the last of a kept file's problems to be reported.
 - The numbers of `--new-disk` are judged after the kept file and before the night's lines. The first that isn't one of the file's disks is named, even if it's 0 or negative.
 - A kept file that can't be read, or that's a folder, a pipe or a device, is refused with 2. One that can't be made or replaced gives 3, unless the run would have been refused anyway.
 - A run reads all of its night before it waits for its turn at the file, waits as long as it takes, and gives up its turn before it prints. `--list` doesn't wait, and shows what was last saved.

@@ -84,6 +84,7 @@ A later run starts at 0 ms, with every server wiped and every disk responding. O
 - The night must have the kept number of disks and exactly the kept servers, which keep their first run's order. A name that looks like a kept one is refused.
 - `--list` reads no night and changes nothing. It lists the doors in the order that they were first kept, and exits with 0 if they all have a plan, and else with 1.
 - A FILE that's empty, cut short, damaged or of another kind is refused. A refusal exits with 2, and leaves FILE as it was.
+- A run is refused if FILE has another hard link, even if you name it by a symbolic link, since a save would leave the other name with the old disks. `--list` still reads it. **A copy of FILE, or a link that's made during a run, isn't caught,** and the two files can then give a door different plans.
 - Nothing is printed until FILE is saved, so the output, with any trace, waits in memory. Runs that share a FILE take turns.
 - A run that's killed leaves FILE as it was, or fully saved. Saving makes hidden files in FILE's folder, and a kill may leave them for the next save to remove.
 

@@ -14,6 +14,7 @@ pub table Unusable | problem: Str {
   empty            | "is empty"
   another_kind     | "isn't a file of kept disks"
   damaged          | "is damaged or cut short"
+  hard_linked      | "has another hard link"
 }
 
 data SavedNight { disk_count: DiskCount, servers: Set<Text>, doors: List<SavedDoor> }

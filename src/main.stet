@@ -4,6 +4,7 @@
 // Reads a night from the file or from standard input, simulates each door, and prints its plan.
 // With --keep, the doors carry on from the disks that earlier runs left.
 import cli
+import file_details
 import io
 import system
 import ./kept { Kept, with_new_disks }
@@ -173,6 +174,11 @@ fn read_kept_file(path: Path) -> List<u8>? {
   io.read(path)
 }
 
+// A save replaces the file, so another link would go on with the old disks and get its own plans.
+fn has_another_hard_link(path: Path) -> Bool {
+  file_details.metadata(path, follow: true) is some(file) and file.links > 1
+}
+
 // Users number the disks from 1.
 fn find_disks(file: Str, disk_count: Size, numbers: [Int]) -> Set<Size> {
   claim succeeds == every number in numbers { 1 <= number <= disk_count }
@@ -218,6 +224,8 @@ fn read_both(path: Path, contents: [u8]?, new_disks: [Int], text: Str) -> (Kept,
   }
 
   was = kept_file.decode(saved)
+  if has_another_hard_link(path) { fail Unusable.hard_linked }
+
   swapped = find_disks(path.display(), was.disk_count, new_disks)
   start = with_new_disks(was, swapped)
   tonight = night.parse(text, start.names(path.display()))

@@ -966,7 +966,8 @@ test "however a file is linked and unlinked, all of its names show the same disk
           hard_links.push(link)
         }
         1 => {
-          file_details.make_symlink("./{symbolic_links.last() else "k"}", "./{link}")
+          target = symbolic_links.last() else "k"
+          file_details.make_symlink_below(io.Folder.open_to_edit("."), link, target)
           symbolic_links.push(link)
         }
         else => if hard_links.pop() is some(gone) { io.remove("./{gone}") }
@@ -981,5 +982,34 @@ test "however a file is linked and unlinked, all of its names show the same disk
 
       expect result.exit_code == if hard_links.is_empty() { 0 } else { 2 }
     }
+  })
+}
+
+test "a hard link is reported after damage, and before a swap's or the night's mistake"
+    with scenarios {
+  with_tool(() => {
+    scenarios.write_file("cut", "doorplans kept disks\n")
+    file_details.make_hard_link("cut", "cut-too")
+    expect run_command("night --keep cut") == refused("cut is damaged or cut short")
+
+    _ = run_command("night --keep k")
+    file_details.make_hard_link("k", "h")
+    file_details.make_symlink("k", "s")
+    for file in ["k", "s"] {
+      expect run_command("--keep {file} --new-disk 9", input: "disks")
+        == refused("{file} has another hard link")
+    }
+  })
+}
+
+test "a hard link is reported ahead of a file that can't be replaced" with scenarios {
+  with_tool(() => {
+    io.make_folders("store")
+    _ = run_command("night --keep store/k")
+    file_details.chmod("store", 0o555)
+    expect run_command("night --keep store/k").exit_code == 3
+
+    file_details.make_hard_link("store/k", "h")
+    expect run_command("night --keep store/k") == refused("store/k has another hard link")
   })
 }

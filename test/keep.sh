@@ -32,6 +32,18 @@ for file in folder pipe /dev/null /dev/zero; do
 done
 expect_failure 3 nowhere/disks
 
+# A file with two hard links is refused by any name, until one of them is removed.
+night 0 | "$PROGRAM" --keep first > out
+ln first second
+ln -s first symbolic
+for file in first second symbolic; do
+  expect_failure 2 "$file"
+  grep -qF "$file has another hard link" err || fail "--keep $file: $(cat err)"
+  "$PROGRAM" --keep "$file" --list > out
+done
+rm second
+night 0 | "$PROGRAM" --keep symbolic > out
+
 # Forty runs start together on a file that doesn't exist, and half of them name it by a link.
 mkdir store
 ln -s store/disks link
