@@ -1013,3 +1013,18 @@ test "a hard link is reported ahead of a file that can't be replaced" with scena
     expect run_command("night --keep store/k") == refused("store/k has another hard link")
   })
 }
+
+test "a blank draft is refused, and isn't saved" with scenarios {
+  input = each(
+    "disks 3\nplan north alder fish\nplan north birch \u{a0} \u{200b}\u{3000}\n",
+    "disks 3\n# south is new\nplan south alder # to do\n",
+  )
+  with_tool(() => {
+    expect run_command("", input: input) == refused("line 3: the plan is blank")
+
+    _ = run_command(keep, input: rivals)
+    before = scenarios.read_file_bytes("night.disks")
+    expect run_command(keep, input: input) == refused("line 3: the plan is blank")
+    expect scenarios.read_file_bytes("night.disks") == before
+  })
+}
