@@ -41,6 +41,12 @@ pub fn appearance(name: Str) -> Text {
   unicode.nfd(unicode.fold_full(unicode.nfd(visible)))
 }
 
+// Whether a draft shows nothing, or only what was meant as a comment.
+fn is_blank(draft: Str) -> Bool {
+  draft.cut(' ').0 == "#"
+    or draft.chars.all(char => char.is_space() or unicode.is_default_ignorable(char))
+}
+
 pub data Invalid { message: Text }
 
 // What a night has to agree with, to carry on from the disks that are kept in this file.
@@ -65,6 +71,13 @@ pub fn parse(text: Str, kept: read KeptNames? = none) -> Night {
   claim if succeeds {
     every at, server in result.servers {
       every earlier in 0..at { appearance(result.servers[earlier]) != appearance(server) }
+    }
+  }
+
+  // No draft is blank.
+  claim if succeeds {
+    every door in result.doors {
+      every draft in door.drafts { not is_blank(draft.value) }
     }
   }
 

@@ -253,3 +253,20 @@ test "one kept disk is named in the singular" {
     disk_count: 1,
   }) fails Invalid { message: "kept has 1 disk, not 2" }
 }
+
+// Unicode's white space, but for the control characters and line breaks.
+const spaces = " \t\u{a0}\u{1680}\u{2000}\u{2001}\u{2002}\u{2003}\u{2004}\u{2005}\u{2006}\u{2007}"
+  + "\u{2008}\u{2009}\u{200a}\u{202f}\u{205f}\u{3000}"
+
+test "a draft is accepted exactly when there's something in it to see" (seed: Int) {
+  var rng = random.new(seed), pieces = List<Text>()
+  unseen = spaces.char_list().map(char => "{char}") + invisibles
+  for _ in 0..rng.between(1, 6) { pieces.push(unseen[rng.below(unseen.size)]) }
+
+  has_word = pieces.any(piece => piece != " " and piece != "\t")
+  expect problem_with("plan south alder {pieces.join("")}")
+    == if has_word { "the plan is blank" } else { "expected `plan DOOR SERVER TEXT`" }
+
+  pieces.insert(rng.between(0, pieces.size), each("x", "-", "#4", "\u{301}", "\u{1f41f}"))
+  expect problem_with("plan south alder {pieces.join("")}") == "accepted"
+}
