@@ -15,6 +15,7 @@ None.
 9. Every plan that a run with `--keep` prints is already in the file.
 10. A swap blanks the disks that it names at every kept door, and changes no other block and no choice.
 11. A swap is saved together with its run or not at all.
+12. No accepted night has a blank draft.
 
 ## Other rules
 - A server's operations on one disk never overtake each other, since an old block could then replace a vote. So a server has one operation at a time under way for each door on each disk, and a wiped server waits until its earlier operation has ended. An operation that's reported as failed may have happened, but can't happen later.
@@ -38,9 +39,10 @@ None.
 - A run ends when nothing more can happen. "Has no plan" means that no server announced one, in this run or a kept one, even if most disks hold the same vote. The reason given is how the night ended, and if every server has stopped, failed disks aren't mentioned.
 - A door with no plan lists every block that holds a vote, by disk and then in the servers' order, even on a failed disk. The latest vote is the one cast in the highest ballot, however few blocks hold it. A vote that never reached a disk isn't shown, and with no vote on any disk, the door has just its one line.
 - Door and server names are single words. Runs of spaces and tabs in a plan become one space.
+- Only spaces and tabs end a word. So a draft that begins with `#` and a no-break space isn't blank.
 - Case is ignored by Unicode's full default folding, so `Straße` looks like `STRASSE`, but Turkish `ı` doesn't look like `I`.
 - A no-break space is visible, so a name with one at its end is another name.
-- Of several mistakes, a name that looks like an earlier or a kept one is reported in its line's turn, like any other mistake in a `plan` line. If a line's door and server both do, the door is named.
+- Of several mistakes, a name that looks like an earlier or a kept one is reported in its line's turn, like any other mistake in a `plan` line. If a line's door and server both do, the door is named. A blank draft is reported in its line's turn too, unless that line has another mistake.
 - A line ends with LF or CR LF. Inside a line, even a comment, any control character but a tab is refused, and so is a Unicode line separator or direction mark.
 - The number of disks, `--max-delay`, `--wipes` and `--outages` are 16-bit numbers, up to 65,535. A fault's time and length are 32-bit, up to about 49 days. Larger ones are refused.
 - A door's random numbers go by its place in this night, and not by its place in the kept file.

@@ -116,6 +116,8 @@ The night comes from the file, or from standard input. Times are in milliseconds
 | `stop alder at 40` | It stops for good. With `for 100` at the end, it starts again 100 ms later, wiped. |
 | `fail 2 at 40` | Disk 2 stops responding for good, or with `for 100`, for that long. |
 
+A blank draft is refused, as in `line 2: the plan is blank`. That's one whose first word is exactly `#`, or that has only Unicode white space and invisible characters. No other placeholder is caught, and a `#` doesn't start a comment inside a line, so `#4 pallet first` and `fish # then peas` are plans, whole. A blank plan or vote that's already in a kept file stays as it is.
+
 A night is refused if two doors, or two servers, have names that look alike, as in `line 3: North looks like north`. Names look alike if they differ, but are the same once you ignore case, invisible characters (Unicode's default ignorable ones), and whether an accented letter is one character or two. Accents still count, so `cote` and `côte` are two doors. Similar letters of different alphabets, such as a Latin and a Cyrillic `o`, aren't caught, and nor are full-width letters or a no-break space. A `wipe` or `stop` line has to spell its server exactly.
 
 ## What's proved, and what's tested

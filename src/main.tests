@@ -1028,3 +1028,16 @@ test "a blank draft is refused, and isn't saved" with scenarios {
     expect scenarios.read_file_bytes("night.disks") == before
   })
 }
+
+test "a blank plan that's already kept stays the door's plan" with scenarios {
+  var earlier = night.parse("disks 1\nplan north alder fish")
+  earlier.doors[0].drafts[0] = Frozen.of("# to do")
+  var kept = Kept.blank(earlier)
+  _ = kept.run_door(earlier, 0, Settings {})
+  with_tool(() => {
+    scenarios.write_file("night.disks", kept_file.encode(kept))
+    later = run_command(keep, input: "disks 1\nplan north alder fish").stdout
+    expect later.starts_with("Door north: # to do\n") and later.contains("Confirmed by alder")
+    expect run_command(list) == CommandResult { stdout: "Door north: # to do\n" }
+  })
+}

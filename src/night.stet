@@ -103,6 +103,9 @@ pub fn parse(text: Str, kept: read KeptNames? = none) -> Night {
     invariant every door, _ in drafts_by_door { door_spellings.get(appearance(door)) == door }
     invariant every server in servers { server_spellings.get(appearance(server)) == server }
     invariant if kept is some(names) { are_spelled(names.doors, door_spellings) }
+    invariant every _, by_server in drafts_by_door {
+      every _, plan in by_server { not is_blank(plan.value) }
+    }
 
     match line.words {
       ["disks", count] => {
@@ -114,7 +117,10 @@ pub fn parse(text: Str, kept: read KeptNames? = none) -> Night {
         if servers.add(server) { line.add_spelling(server, edit server_spellings) }
         edit drafts = drafts_by_door.get_or_insert(door, Map())
         if drafts.has(server) { fail line.invalid("{server} already has a plan for {door}") }
-        drafts[server] = Frozen.of(line.words[3..].join(" "))
+
+        draft = line.words[3..].join(" ")
+        if is_blank(draft) { fail line.invalid("the plan is blank") }
+        drafts[server] = Frozen.of(draft)
       }
       ["wipe" | "stop" | "fail", ..] => fault_lines.push(line)
       ["disks", ..] => fail line.invalid("expected `disks COUNT`")
@@ -134,6 +140,9 @@ pub fn parse(text: Str, kept: read KeptNames? = none) -> Night {
   for at in 0..drafts_by_door.size {
     invariant night.doors.size == at
     invariant every done, door in night.doors { door.name == drafts_by_door.key_at(done) }
+    invariant every door in night.doors {
+      every draft in door.drafts { not is_blank(draft.value) }
+    }
 
     night.doors.push(door_drafts(drafts_by_door.key_at(at), drafts_by_door.value_at(at), servers))
   }
@@ -198,6 +207,11 @@ fn read_lines(text: Str) -> List<Line> {
 // Any server may be the only one left, so each needs a draft for every door.
 fn door_drafts(name: Str, by_server: Map<Text, Plan>, servers: Set<Text>) -> DoorDrafts {
   claim if succeeds { result.name == name }
+  claim if succeeds {
+    every draft in result.drafts {
+      any _, plan in by_server { plan == draft }
+    }
+  }
 
   var drafts = List<Plan>()
   for server in servers {

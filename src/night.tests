@@ -81,6 +81,14 @@ test problem_with {
   "plan south alder \u{1b}[2J" => "it has a control character"
   "plan North Alder peas"      => "North looks like north"
   "plan Alder alder peas"      => "accepted"
+  "plan south alder #"         => "the plan is blank"
+  "plan south alder #\tto do"  => "the plan is blank"
+  "plan south alder #\nmelt"   => "the plan is blank"
+  "plan south alder ## to do"  => "accepted"
+  "plan south alder a # b"     => "accepted"
+  "plan north alder # to do"   => "alder already has a plan for north"
+  "plan south Alder # to do"   => "Alder looks like alder"
+  "plan south alder \u{200e}"  => "it has a control character"
   "wipe Alder at 1"            => "no `plan` line names the server Alder"
   "stop al\u{200b}der at 1"    => "no `plan` line names the server al\u{200b}der"
   "melt 1"                     => "expected `disks`, `plan`, `wipe`, `stop` or `fail`"
