@@ -1041,3 +1041,48 @@ test "a blank plan that's already kept stays the door's plan" with scenarios {
     expect run_command(list) == CommandResult { stdout: "Door north: # to do\n" }
   })
 }
+
+const kept_plan_line =
+  "  A server had this plan from the kept file, and would otherwise have proposed another.\n"
+
+test "a door's report says when a server only had its plan from the kept file" with scenarios {
+  first = """
+    Door north: fish
+      Chosen by alder at 11 ms, in ballot 1.alder.
+      On each disk that counted, alder wrote its block and then read the others:
+        disk  step   block of  ballot   vote
+        1     wrote  alder     1.alder  "fish" in 1.alder
+              read   birch     -        -
+        2     wrote  alder     1.alder  "fish" in 1.alder
+              read   birch     -        -
+
+    """
+  earlier = first.replace("11 ms", "11 ms of an earlier run")
+  options = "{keep} --max-delay 1"
+  swap_all = "{options} --new-disk 1 --new-disk 2 --new-disk 3"
+  with_tool(() => {
+    expect run_command(options, input: rivals + "stop birch at 0\nfail 3 at 0")
+      == CommandResult { stdout: first }
+
+    // Birch reads only blank blocks.
+    expect run_command("{options} --new-disk 2", input: rivals + "stop alder at 0\nfail 1 at 0")
+      == CommandResult {
+        stdout: "{earlier}  Confirmed by birch at 11 ms, in ballot 1.birch.\n{kept_plan_line}",
+      }
+
+    // Now it finds the plan on the disks.
+    hashes = "disks 3\nplan north alder fish # then peas\nplan north birch #4 pallet first\n"
+    expect run_command(options, input: hashes + "stop alder at 0\nfail 1 at 0")
+      == CommandResult { stdout: "{earlier}  Confirmed by birch at 11 ms, in ballot 2.birch.\n" }
+
+    // Its own draft is the plan.
+    alone = "disks 3\nplan north alder beans\nstop alder at 0\n"
+    expect run_command(swap_all, input: alone + "plan north birch fish")
+      == CommandResult { stdout: "{earlier}  Confirmed by birch at 10 ms, in ballot 1.birch.\n" }
+
+    // It stops between its proposal and its choice.
+    expect run_command(swap_all, input: alone + "plan north birch corn\nstop birch at 9")
+      == CommandResult { stdout: earlier + kept_plan_line }
+    expect run_command(list) == CommandResult { stdout: "Door north: fish\n" }
+  })
+}
