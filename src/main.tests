@@ -1086,3 +1086,53 @@ test "a door's report says when a server only had its plan from the kept file" w
     expect run_command(list) == CommandResult { stdout: "Door north: fish\n" }
   })
 }
+
+// What a lone server would propose by Disk Paxos: the latest vote that it has read, or its draft.
+fn plan_by_the_disks(trace: Str, draft: Str) -> Text {
+  var votes = List<(Text, Text)>()
+  for line in trace.lines() {
+    (_, some(vote)) = line.cut_text(", vote ") else continue
+    [plan, "in", ballot] = vote.words().list() else panic("a vote has a plan and a ballot")
+    votes.push((plan.trim_chars("\""), ballot))
+  }
+
+  votes.max_by(((_, ballot)) => ballot_rank(ballot))?.0 else draft
+}
+
+test "a report warns exactly when the trace has a proposal that its reads don't explain"
+    with scenarios {
+  with_tool(() => {
+    var warned = 0, explained = 0, rng = random.new(1)
+    for run in 0..400 {
+      // One server runs on just a majority, so it has had every reply by the time it proposes.
+      survivor = trees[rng.below(3)]
+      draft = "draft{rng.below(4)}"
+      var input = "disks 3\nfail {rng.between(1, 3)} at 0\n"
+      for server in trees {
+        stop = if server == survivor { rng.between(15, 90) } else { 0 }
+        input.add("plan north {server} {draft}\nstop {server} at {stop}\n")
+      }
+
+      var options = "--keep night{run / 10} --trace --max-delay 1 --seed {run}"
+      for disk in 1..=3 {
+        if run % 10 > 0 and rng.chance(0.4) { options.add(" --new-disk {disk}") }
+      }
+
+      output = run_command(options, input: input).stdout
+      (reads, proposal) = output.cut_text(" proposes ")
+      is_unexplained =
+        proposal is some(rest) and not rest.starts_with("\"{plan_by_the_disks(reads, draft)}\"")
+      expect output.count(kept_plan_line) == Int(is_unexplained)
+      expect output.ends_with(kept_plan_line) == is_unexplained
+
+      if is_unexplained {
+        warned += 1
+      } else if proposal is not none and options.contains("--new-disk") {
+        explained += 1
+      }
+    }
+
+    // Swaps have to lead to both answers.
+    expect warned >= 50 and explained >= 50
+  })
+}
