@@ -22,8 +22,8 @@ None.
 - A failed disk keeps its blocks. It stops responding, for a while or for good, but never comes back blank or damaged. Only `--new-disk` blanks one, and only between runs.
 - A swap is accepted even if it puts a door's plan at risk, by leaving a majority of the disks with no trace of it. The *handover* then keeps rule 1.
 - Along with their drafts, a kept door's servers get a handover, which a wipe doesn't lose: the door's first choice, and the votes that are on its disks after any swap. It only matters when a swap would otherwise make a server propose a rival plan, in that run or a later one:
-  - If the door has a plan, the server proposes that plan, whatever it found on the disks.
-  - If a vote in the handover is for another plan, in the server's ballot or a higher one, the server is outbid by it and tries again. That may be its own forgotten vote, as in `alder is outbid by ballot 1.alder`.
+  - If the door has a plan, the server proposes that plan, whatever it found on the disks. If its latest vote, or else its draft, has another text, the door's report ends with a warning.
+  - If a vote in the handover is for another plan, in the server's ballot or a higher one, the server is outbid by it and tries again. That may be its own forgotten vote, as in `alder is outbid by ballot 1.alder`. It hasn't proposed anything, so that gives no warning.
 - A vote that no server chose can be lost with the disks that held it, and the door may then get another plan.
 - Plans come from the user's drafts, which a wipe doesn't lose.
 - There's no limit on the servers. README.md gives the cost.

@@ -102,7 +102,11 @@ A later run starts at 0 ms, with every server wiped and every disk responding. O
 
 **A door keeps its plan, even if you swap every disk.** Disk Paxos alone can't promise that, since a majority that includes a blank disk may have no trace of the plan. So along with their drafts, the servers get a *handover* from FILE: the door's first choice, and the votes that are still on its disks. A server that would propose another plan than the chosen one proposes the chosen one. A server that has missed a vote for another plan, in its own ballot or a higher one, is outbid by it and tries again. Neither happens unless a disk has been swapped.
 
-So after a swap, "Confirmed by" means that a server has put the plan on a majority of the disks, but it may have had the plan from FILE. A vote that no server chose can be lost with its disks.
+Real servers have no handover. So if a server proposes the kept plan, where its votes or its draft would have made it propose another, the door's report ends with this line:
+
+      A server had this plan from the kept file, and would otherwise have proposed another.
+
+It's printed once, after any confirmations, even if that server is then outbid, wiped or stopped. It's only about that run: it isn't saved, and doesn't change the trace, `--list` or the exit code. A server that's only outbid by the handover doesn't cause it. A vote that no server chose can be lost with its disks.
 
 ## Describing a night
 

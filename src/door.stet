@@ -22,6 +22,9 @@ pub type Door {
   pub readonly decisions: List<Decision>,
   // Like the drafts, this is fixed when the run starts, and a wipe doesn't lose it.
   pub readonly handover: Handover = Handover {},
+  // Whether a server has proposed the handover's plan in place of another, even if it was wiped
+  // afterward.
+  pub readonly needed_kept_plan: Bool = false,
   // The drafts, and the plans of the votes that earlier runs left.
   pub readonly candidates: ProofOnly<List<Plan>>,
   proposals: ProofOnly<Proposals> = proof_only(SpecMap<Ballot, Proposal>()),
@@ -255,6 +258,7 @@ pub fn Door.deliver(edit self, server: Size, disk: Size) {
     @decisions.push(decision)
   }
 
+  if @servers[server].needed_kept_plan { @needed_kept_plan = true }
   @proposals = proof_only(noting_proposal(@proposals, before, @servers[server]))
 }
 

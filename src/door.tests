@@ -364,3 +364,44 @@ test "whichever disks are swapped between runs, each server alone gets the same 
 
   expect contested >= 200 and 100 <= chosen_early <= 400
 }
+
+test "a door notes that a server needed the kept plan, even if it's then outbid or wiped" {
+  var audit = Audit.new(2, 3)
+  audit.run_alone(0, [0, 1])
+  audit.start_next_run(new_disks: [1])
+  audit.run_alone(0, [1, 2], until: :preparing)
+  expect not audit.door.needed_kept_plan
+
+  audit.run_alone(0, [1, 2], until: :proposing)
+  expect audit.door.needed_kept_plan
+
+  // From here on, both servers find the plan on the old disk.
+  audit.run_alone(1, [0, 1])
+  if each(true, false) { audit.door.wipe(0) }
+  audit.run_alone(0, [0, 1])
+  expect audit.choices() == ["draft 0 in 1.1", "draft 0 in 2.0"] and audit.door.needed_kept_plan
+}
+
+test "a server that's outbid by the handover before it proposes hasn't needed the kept plan" {
+  var audit = Audit.new(2, 3)
+  audit.leave_one_vote(0, [0, 1])
+  audit.run_alone(1, [1, 2])
+  audit.start_next_run(new_disks: [1, 2])
+  audit.run_alone(0, [1, 2], until: :preparing)
+  audit.run_alone(0, [1, 2], until: :idle)
+  expect audit.door.servers[0].phase == :idle and not audit.door.needed_kept_plan
+
+  audit.run_alone(0, [1, 2])
+  expect audit.choices() == ["draft 1 in 2.0"] and audit.door.needed_kept_plan
+}
+
+test "a server needs the kept plan if it finds a vote for another, even if it drafted that plan" {
+  var audit = Audit.new(2, 3)
+  audit.leave_one_vote(0, [2, 1])
+  audit.run_alone(1, [0, 1])
+  audit.start_next_run(new_disks: [1])
+  audit.door =
+    Door.resume(audit.drafts[..2], audit.door.disks.map(disk => disk.blocks), audit.chosen)
+  audit.run_alone(1, [1, 2])
+  expect audit.choices() == ["draft 1 in 1.1"] and audit.door.needed_kept_plan
+}

@@ -25,12 +25,13 @@ pub fn describe(night: Night, door: DoorDrafts, outcome: Outcome) -> Text {
         + leftover_votes(night, outcome.votes).bytes
   }
 
-  // The rest is the first announcement with its blocks, and then a line for each later one.
+  // The rest is the first announcement with its blocks, a line for each later one, and any warning.
   claim if outcome.earlier is none and outcome.announcements.first() is some(first) {
     result
       == "Door {door.name}: {first.decision.vote.plan}\n".bytes
         + justification(night, first, false).bytes
         + outcome.announcements[1..].flat_map(later => confirmation(night, later).bytes)
+        + kept_plan_warning(outcome).bytes
   }
 
   // After an earlier run's choice, every announcement of this run gets such a line.
@@ -39,6 +40,7 @@ pub fn describe(night: Night, door: DoorDrafts, outcome: Outcome) -> Text {
       == "Door {door.name}: {first.decision.vote.plan}\n".bytes
         + justification(night, first, true).bytes
         + outcome.announcements.flat_map(later => confirmation(night, later).bytes)
+        + kept_plan_warning(outcome).bytes
   }
 
   first = outcome.choice() else {
@@ -49,6 +51,7 @@ pub fn describe(night: Night, door: DoorDrafts, outcome: Outcome) -> Text {
   var text = "Door {door.name}: {first.decision.vote.plan}\n"
   text.add(justification(night, first, outcome.earlier is not none))
   text.add(confirmations(night, outcome.confirmations()))
+  text.add(kept_plan_warning(outcome))
   text
 }
 
@@ -77,6 +80,12 @@ fn confirmation(night: Night, later: Announcement) -> Text {
   ballot = later.decision.vote.ballot
   server = night.servers[ballot.server]
   "  Confirmed by {server} at {later.at} ms, in ballot {ballot_name(night.servers, ballot)}.\n"
+}
+
+// Real servers have only their disks, so they could have given this door a second plan.
+fn kept_plan_warning(outcome: Outcome) -> Text {
+  if not outcome.needed_kept_plan { return "" }
+  "  A server had this plan from the kept file, and would otherwise have proposed another.\n"
 }
 
 fn obstacle(night: Night, outcome: Outcome) -> Text {

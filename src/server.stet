@@ -40,6 +40,8 @@ pub type Server {
   pub readonly block: Block,
   pub readonly phase: Phase,
   pub readonly visits: List<Visit>,
+  // Whether it has proposed the handover's plan in place of another.
+  pub readonly needed_kept_plan: Bool = false,
   // These are kept up to date, so that a reply from one disk doesn't cost a look at all the others.
   recalled_disks: Size = 0,
   counted_disks: Size = 0,
@@ -171,10 +173,12 @@ fn Server.begin(edit self, phase: Phase) {
 }
 
 // The latest vote may already have been chosen, so the server's draft is only used if there's none.
+pub fn Server.own_plan(self) -> Plan { @block.vote?.plan else @draft }
+
 // Unless a disk has been swapped, the first phase has already found any chosen plan, and has put
 // the ballot above all of the handover's votes.
 fn Server.propose(edit self, handover: Handover) {
-  plan = handover.chosen?.plan else @block.vote?.plan else @draft
+  plan = handover.chosen?.plan else @own_plan()
 
   // A later ballot could find such a vote, and prefer it even if this plan had been chosen.
   rival = handover.votes.first_where(
@@ -186,6 +190,7 @@ fn Server.propose(edit self, handover: Handover) {
     return
   }
 
+  if plan != @own_plan() { @needed_kept_plan = true }
   @block.vote = Vote { ballot: @block.ballot, plan }
   @begin(:proposing)
 }

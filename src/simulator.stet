@@ -70,7 +70,8 @@ pub data Outcome {
   announcements: List<Announcement>,
   running_servers: Size,
   working_disks: Size,
-  votes: List<HeldVote> = [],  // These include the ones on failed disks.
+  needed_kept_plan: Bool = false,  // A server proposed the earlier plan in place of another.
+  votes: List<HeldVote> = [],      // These include the ones on failed disks.
   disks: List<List<Block>> = [],
   trace: List<TraceEntry> = [],
 }
@@ -332,6 +333,7 @@ fn Simulation.run(edit self) -> Outcome {
   proved require @neglects_nothing()
   claim are_announced(result.announcements, @door.decisions)
   claim are_votes_on(result.votes, @door.disks)
+  claim result.needed_kept_plan == @door.needed_kept_plan
   claim result.earlier == @earlier and result.disks == @door.disks.map(disk => disk.blocks)
   claim every server, host in @hosts { host.faults == (old self).lasting(:server(server)) }
   claim every disk, drive in @drives { drive.faults == (old self).lasting(:disk(disk)) }
@@ -363,6 +365,7 @@ fn Simulation.run(edit self) -> Outcome {
     announcements: @announcements,
     running_servers: @hosts.count(host => host.faults == 0),
     working_disks: @drives.count(drive => drive.faults == 0),
+    needed_kept_plan: @door.needed_kept_plan,
     votes: held_votes(@door.disks),
     disks: @door.disks.map(disk => disk.blocks),
     trace: @trace,
