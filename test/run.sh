@@ -31,6 +31,19 @@ expect_text out 'Door north: peas'
 if [ -w /dev/full ]; then
   expect_exit 3 sh -c '"$PROGRAM" night > /dev/full'
   expect_text err 'the output is incomplete'
+
+  # A script has to know that the swap was saved, or it would blank the disk again.
+  expect_exit 0 "$PROGRAM" night --keep kept
+  cp kept before
+  expect_exit 4 sh -c '"$PROGRAM" night --keep kept --new-disk 1 > /dev/full'
+  expect_text err 'the disks were saved, but the output is incomplete: '
+  expect_text err 'the disk is full'
+  expect_exit 1 cmp kept before
+
+  expect_exit 3 sh -c '"$PROGRAM" --keep kept --list > /dev/full'
+  expect_text err 'doorplans: the output is incomplete'
+  expect_exit 3 sh -c '"$PROGRAM" night --keep nowhere/kept > /dev/full'
+  expect_text err "the disks couldn't be saved"
 fi
 
 echo 'fail 3 at 0' >> night
