@@ -331,6 +331,10 @@ fn run_on_kept_disks(path: Path, options: Options) -> u8 {
 
   claim if result == 2 { Stdout.write never called }
 
+  // The exit code also says whether the save succeeded, and if so, whether the output was lost.
+  claim if io.update returned _ { result is 0 | 1 | 4 } else { result is 2 | 3 }
+  claim (result == 4) == (io.with_stdout failed _)
+
   // The input is read first, so that a slow one doesn't hold up other runs.
   printout = run_and_save(
     path,
