@@ -51,5 +51,4 @@ None.
 - The numbers of `--new-disk` are judged after the kept file and before the night's lines. The first that isn't one of the file's disks is named, even if it's 0 or negative.
 - A kept file that can't be read, or that's a folder, a pipe or a device, is refused with 2. One that can't be made or replaced gives 3, unless the run would have been refused anyway.
 - A run reads all of its night before it waits for its turn at the file, waits as long as it takes, and gives up its turn before it prints. `--list` doesn't wait, and shows what was last saved.
-- If the output is lost after the file was saved, the file stays saved.
 - `--list` ignores `--seed`, `--max-delay`, `--wipes`, `--outages` and `--trace`.

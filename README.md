@@ -37,7 +37,16 @@ A ballot is a round and a server. The plan is settled because on a majority of t
 
 Only `--new-disk` can be repeated. Any other option that's given twice is refused, even with the same value.
 
-It exits with 0 if every door got a plan, 1 if one didn't, 2 for bad input, and 3 if the output was lost or the disks couldn't be saved. If its reader goes away, as with `| head`, it ends quietly with 141.
+| Exit code | What it means |
+|-|-|
+| 0 | Every door has a plan. |
+| 1 | A door has no plan. |
+| 2 | The input was refused, and nothing was printed on standard output or saved. |
+| 3 | The disks couldn't be saved. With `--list` or without `--keep`, the output was lost. |
+| 4 | The disks were saved, but the output is incomplete. |
+| 141 | Its reader went away, as with `| head`. |
+
+**Other codes than 4 can follow a save,** so take care before you retry a swap. A run with `--keep` has also saved if it ends with 0, 1 or 141. It may have saved if it's ended by a signal (such as 130, 137 or 143), crashes (101) or runs out of memory (102). And if the storage fails while the save is being made durable, the run exits with 3 although FILE has been replaced, and a power cut could still bring the old one back.
 
 ## A door with no plan
 

@@ -118,10 +118,18 @@ fn report_error(exit_code: u8, message: Str) -> u8 {
 }
 
 // Returns the exit code for a run that has nothing left to do but print.
-fn print_all(fill: fn(fn([u8]) fails io.Error) -> Bool fails io.Error) -> u8 {
+fn print_all(
+  has_saved: Bool = false,
+  fill: fn(fn([u8]) fails io.Error) -> Bool fails io.Error,
+) -> u8 {
   var is_complete = false
   io.with_stdout(print => is_complete = fill(print)) catch e {
-    return report_error(3, "the output is incomplete: {e.text()}")
+    problem = "the output is incomplete: {e.text()}"
+    if has_saved {
+      return report_error(4, "the disks were saved, but {problem}")
+    }
+
+    return report_error(3, problem)
   }
 
   if is_complete { 0 } else { 1 }
@@ -350,7 +358,7 @@ fn run_on_kept_disks(path: Path, options: Options) -> u8 {
     }
   }
 
-  print_all(print => {
+  print_all(has_saved: true, print => {
     print(printout.text)
     printout.is_complete
   })

@@ -1136,3 +1136,17 @@ test "a report warns exactly when the trace has a proposal that its reads don't 
     expect warned >= 50 and explained >= 50
   })
 }
+
+test "a save that fails at its last sync exits with 3, though the file has been replaced"
+    with scenarios {
+  (good_syncs, is_replaced) = each((0, false), (1, true))
+  with_tool(() => {
+    _ = run_command("night {keep}")
+    before = scenarios.read_file_bytes("night.disks")
+    scenarios.main_host().edit_disk(disk => disk.syncs_before_failure = good_syncs)
+
+    result = run_command("night {keep} --new-disk 1")
+    expect result.exit_code == 3 and result.stdout == ""
+    expect (scenarios.read_file_bytes("night.disks") != before) == is_replaced
+  })
+}
