@@ -16,6 +16,7 @@ None.
 10. A swap blanks the disks that it names at every kept door, and changes no other block and no choice.
 11. A swap is saved together with its run or not at all.
 12. No accepted night has a blank draft.
+13. A door whose disks were never swapped never needs the handover.
 
 ## Other rules
 - A server's operations on one disk never overtake each other, since an old block could then replace a vote. So a server has one operation at a time under way for each door on each disk, and a wiped server waits until its earlier operation has ended. An operation that's reported as failed may have happened, but can't happen later.

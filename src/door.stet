@@ -3,7 +3,7 @@
 // Each method is one thing that can happen, and does nothing if it can't happen yet. The caller
 // chooses their order, so a delay, a failed disk or a stopped server is just a call that it puts
 // off or never makes. Servers have no links to each other.
-part proofs/door, proofs/progress, proofs/resume
+part proofs/door, proofs/progress, proofs/resume, proofs/unswapped
 
 import ./blocks { Ballot, Block, Plan, Vote, reaches }
 import ./disk { Disk, Reply, Request, remembers }
@@ -27,6 +27,8 @@ pub type Door {
   pub readonly needed_kept_plan: Bool = false,
   // The drafts, and the plans of the votes that earlier runs left.
   pub readonly candidates: ProofOnly<List<Plan>>,
+  // Each disk's blocks, as the run found them.
+  pub readonly first_blocks: ProofOnly<List<List<Block>>>,
   proposals: ProofOnly<Proposals> = proof_only(SpecMap<Ballot, Proposal>()),
 }
   // A door never gets two different plans.
@@ -36,6 +38,8 @@ pub type Door {
   claim if @handover.chosen is some(chosen) {
     every decision in @decisions { decision.vote.plan == chosen.plan }
   }
+  // Until a swap, no server needs the handover's plan.
+  claim if @began_intact() { not @needed_kept_plan }
   // A chosen plan is one of the drafts, or was already in a vote when the run began.
   claim every decision in @decisions { @candidates.has(decision.vote.plan) }
   // Every decision comes with the blocks that justify it.
@@ -49,6 +53,7 @@ pub type Door {
     @drafts == old @drafts
       and @handover == old @handover
       and @candidates == old @candidates
+      and @first_blocks == old @first_blocks
       and (old @decisions).is_prefix_of(@decisions)
       and have_advanced(old @disks, @disks)
   }
@@ -97,6 +102,13 @@ pub type Door {
   claim every id, server in @servers {
     every at, visit in server.visits { is_useful(visit, @links[id][at], @drafts.size) }
   }
+  // And this is for the proof that only a swap calls for the handover, in proofs/unswapped.stet.
+  claim are_no_older(@disks, @first_blocks)
+  claim every vote in @handover.votes { is_kept(@first_blocks, none, vote) }
+  claim every server in @servers {
+    if server.phase is :preparing { not is_used_up(@first_blocks, server.block.ballot) }
+  }
+  claim every server in @servers { @needed_kept_plan or not server.needed_kept_plan }
 
 // On more than half of the disks, the server's own block holds the vote, and it has a block for
 // every other server, none of which has a higher ballot.
@@ -156,6 +168,7 @@ pub spec fn Door.is_quiet(self, server: Size, disk: Int) -> Bool {
 pub fn Door.new(drafts: [Plan], disk_count: Size) -> Door {
   claim result.drafts == drafts and result.disks.size == disk_count and result.decisions.is_empty()
   claim result.handover.chosen is none and result.candidates == drafts
+  claim result.began_intact()
 
   server_count = drafts.size
   Door {
@@ -168,6 +181,7 @@ pub fn Door.new(drafts: [Plan], disk_count: Size) -> Door {
     links: List.filled(server_count, List.filled(disk_count, Link.idle)),
     decisions: [],
     candidates: proof_only(drafts),
+    first_blocks: proof_only(range_list(0, disk_count).map(_ => drafts.map(_ => Block.blank()))),
   }
 }
 
@@ -176,15 +190,17 @@ pub fn Door.resume(drafts: [Plan], disks: [List<Block>], chosen: Vote?) -> Door 
   proved require every blocks in disks { blocks.size == drafts.size }
   proved require can_resume(disks, chosen)
   claim result.drafts == drafts and result.decisions.is_empty() and result.handover.chosen == chosen
-  claim result.disks.map(disk => disk.blocks) == disks
+  claim result.disks.map(disk => disk.blocks) == disks and result.first_blocks == disks
   claim every plan in result.candidates { drafts.has(plan) or has_plan(disks, chosen, plan) }
 
   votes = disks.flat_map(blocks => blocks.filter_map(block => block.vote))
+  prove every vote in votes { kept_votes(disks, chosen).has(vote) }
   Door {
     ..Door.new(drafts, disks.size),
     disks: disks.map(blocks => Disk.reopen(blocks)),
     handover: Handover { chosen, votes },
     candidates: proof_only(drafts + kept_votes(disks, chosen).map(vote => vote.plan)),
+    first_blocks: proof_only(disks),
   }
 }
 
@@ -199,6 +215,14 @@ pub fn Door.start_ballot(edit self, server: Size) {
   } by {
     // So the new ballot is above all that the server has proposed in, even before a wipe.
     recalls_its_ballots(@proposals, before, @disks, used)
+  }
+
+  prove every used: Ballot {
+    if before.can_start_ballot() and is_used_up(@first_blocks, used) and used.server == server {
+      not before.block.ballot.is_below(used)
+    }
+  } by {
+    recalls_kept_ballot(before, @disks, @first_blocks, used)
   }
 
   @servers[server].start_ballot()
@@ -232,6 +256,11 @@ pub fn Door.lose(edit self, server: Size, disk: Size) {
 pub fn Door.deliver(edit self, server: Size, disk: Size) {
   require server < @servers.size, disk < @disks.size
 
+  // Until a swap, the server does just what it would without the handover. No other step uses that.
+  claim if @began_intact() and old @links[server][disk] is :reply(heard) {
+    @servers[server] == unaided(old @servers[server], disk, heard)
+  }
+
   :reply(reply) = copy @links[server][disk] else return
   @links[server][disk] = :idle
   @servers[server].receive(disk, reply)
@@ -250,6 +279,12 @@ pub fn Door.deliver(edit self, server: Size, disk: Size) {
 
   spec before = @servers[server]
   proof phase_ends(@proposals, @handover.votes, before, @disks)
+  prove if @began_intact() and before.phase is :preparing and has_counted_majority(before) {
+    can_do_without(before, @handover)
+  } by {
+    first_phase_is_enough(before, @links[server], @disks, @first_blocks, @handover)
+  }
+
   if @servers[server].advance(@handover) is some(decision) {
     prove every earlier in @decisions { earlier.vote.plan == decision.vote.plan } by {
       accepted_votes_agree(@proposals, @disks, @handover, earlier.vote, decision.vote)

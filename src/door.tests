@@ -9,7 +9,8 @@ type DiskCount = Int where 1 <= it <= 5
 // An operation that a disk carried out, with the block that it wrote or read.
 data Operation { is_write: Bool, owner: Size, block: Block }
 
-// The auditor's checks come from the spec's words, and call none of the servers' rules.
+// The auditor's checks come from the spec's words. They call none of the servers' rules, except to
+// see what a server would do without the handover.
 type Audit {
   door: Door,
   // Those of every run so far, and the first vote that any of those runs chose.
@@ -18,6 +19,7 @@ type Audit {
   history: Map<(Size, Size), List<Operation>>,
   // Every plan that has been on a disk.
   written: Set<Plan> = Set(),
+  has_swapped: Bool = false,
 }
 
 fn Audit.new(server_count: Size, disk_count: Size) -> Audit {
@@ -33,6 +35,7 @@ fn Audit.start_next_run(edit self, new_disks: [Int] = []) {
   @door = Door.resume(drafts, before, @chosen)
   expect @door.disks.map(disk => disk.blocks) == before
 
+  if not new_disks.is_empty() { @has_swapped = true }
   @drafts += drafts
   @history = Map()
 }
@@ -59,7 +62,14 @@ fn Audit.perform(edit self, server: Size, disk: Size) {
 
 fn Audit.deliver(edit self, server: Size, disk: Size) {
   earlier = @door.decisions.size
+  expected = if @door.links[server][disk] is :reply(reply) {
+    unaided(@door.servers[server], disk, reply)
+  } else {
+    @door.servers[server]
+  }
+
   @door.deliver(server, disk)
+  expect @has_swapped or @door.servers[server] == expected
   decision = @door.decisions.get(earlier) else return
 
   if @chosen is none { @chosen = decision.vote }

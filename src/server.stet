@@ -48,6 +48,12 @@ pub type Server {
 }
   claim @recalled_disks == @visits.count(visit => visit.is_recalled)
   claim @counted_disks == @visits.count(visit => visit.counts(@server_count))
+  // It has learned from each block that it has read in this phase.
+  claim every visit in @visits {
+    if visit.sighting is some(sighting) {
+      every other in sighting.others { @block.covers(other) }
+    }
+  }
 
 pub fn is_majority(count: Size, disk_count: Size) -> Bool { count * 2 > disk_count }
 
@@ -173,7 +179,7 @@ fn Server.begin(edit self, phase: Phase) {
 }
 
 // The latest vote may already have been chosen, so the server's draft is only used if there's none.
-pub fn Server.own_plan(self) -> Plan { @block.vote?.plan else @draft }
+fn Server.own_plan(self) -> Plan { @block.vote?.plan else @draft }
 
 // Unless a disk has been swapped, the first phase has already found any chosen plan, and has put
 // the ballot above all of the handover's votes.
@@ -191,8 +197,8 @@ fn Server.propose(edit self, handover: Handover) {
   }
 
   if plan != @own_plan() { @needed_kept_plan = true }
-  @block.vote = Vote { ballot: @block.ballot, plan }
   @begin(:proposing)
+  @block.vote = Vote { ballot: @block.ballot, plan }
 }
 
 fn Server.decide(edit self) -> Decision {

@@ -479,6 +479,18 @@ fn Simulation.reply_arrives(edit self, server: Size, disk: Size) {
     @announcements.push(Announcement { at: @now, decision })
   }
 
+  prove every event: Event {
+    if @neglects(event) and event != :boot(server) {
+      (old self).neglects(event) and event != :reply_arrives(server, disk)
+    }
+  }
+
+  prove if @door.servers[server].phase == phase {
+    every other in 0..@drives.size {
+      other == disk or @can_send(server, other) == (old self).can_send(server, other)
+    }
+  }
+
   // Within a phase, a reply only gives the server more to send to the disk that it came from.
   if @door.servers[server].phase == phase { return @act_on(server, disk, disk + 1) }
 

@@ -26,6 +26,11 @@ pub spec fn is_used_up(disks: [List<Block>], ballot: Ballot) -> Bool {
   2 * disks.count(blocks => has_reached(blocks, ballot)) > disks.size
 }
 
+// Any majority of the disks has this proposal, or a later vote.
+pub spec fn is_remembered(disks: [List<Block>], ballot: Ballot) -> Bool {
+  2 * disks.count(blocks => remembers(blocks, ballot)) > disks.size
+}
+
 // This asks nothing of how many disks hold a vote, since a swap can leave it on few or none.
 pub spec fn can_resume(disks: [List<Block>], chosen: Vote?) -> Bool {
   (every blocks in disks {
@@ -91,7 +96,7 @@ pub proof fn can_always_resume(door: Door, disks: [List<Block>]) {
   }
 
   claim if door.handover.chosen is none and door.chosen() is some(first) {
-    2 * disks.count(blocks => remembers(blocks, first.ballot)) > disks.size
+    is_remembered(disks, first.ballot)
   }
 
   prove every vote: Vote {
