@@ -3,7 +3,7 @@ import ./blocks { Ballot, Block, Plan, Vote }
 import ./door { can_resume, is_justified, is_kept }
 import ./night { DiskCount, KeptNames, Night }
 import ./server { Decision }
-import ./simulator { KeptDoor, Outcome, Settings, have_moved_on, is_on_offer }
+import ./simulator { KeptDoor, Outcome, Settings, have_moved_on, is_intact, is_on_offer }
 
 // The servers and the doors are in the order that they were first kept.
 pub type Kept {
@@ -13,6 +13,12 @@ pub type Kept {
 }
   claim every _, door in @doors { door.is_sound(@servers.size, @disk_count) }
   claim every method { @carries_on(old self) }
+  // No run makes a door need the handover.
+  claim every method {
+    every name: Text {
+      if is_intact((old @doors).get(name)) { is_intact(@doors.get(name)) }
+    }
+  }
 
 // No door is dropped, no choice is replaced, and no block goes back to an older ballot or vote.
 pub spec fn Kept.carries_on(self, before: Kept) -> Bool {
@@ -29,6 +35,8 @@ pub spec fn Kept.has_plan_of(self, name: Text, outcome: Outcome) -> Bool {
 }
 
 pub fn Kept.blank(night: Night) -> Kept {
+  claim every name: Text { is_intact(result.doors.get(name)) }
+
   Kept { disk_count: night.disk_count, servers: Set.of(night.servers), doors: Map() }
 }
 
@@ -69,6 +77,10 @@ pub fn with_new_disks(take before: Kept, new_disks: Set<Size>) -> Kept {
     result.doors.get(name) is some(now) and is_swapped(was, now, new_disks)
   }
 
+  claim if new_disks.is_empty() {
+    every name: Text { result.doors.get(name) == before.doors.get(name) }
+  }
+
   Kept { disk_count, servers, doors } = take before
   var swapped = doors
   for _, edit door in swapped { swap_disks(edit door, new_disks) }
@@ -99,6 +111,8 @@ pub fn Kept.run_door(edit self, night: Night, index: Size, settings: Settings) -
   claim every one in result.announcements {
     @doors.get(tonight.name)?.chosen()?.plan == one.decision.vote.plan
   }
+
+  claim if is_intact((old @doors).get(tonight.name)) { not result.needed_kept_plan }
 
   // It only comes to hold a plan if that was drafted for it.
   claim every plan: Plan {

@@ -57,6 +57,7 @@ test "over many runs, a door has one plan, which was drafted for it, and no bloc
         settings = Settings { seed: rng.below(1000), max_delay: 2 }
         outcome = kept.run_door(tonight, index, settings)
         expect_majorities(kept.doors[door.name])
+        expect not outcome.needed_kept_plan
 
         // The blocks alone lead the servers to the plan, without the kept choice.
         untold = before.get(door.name).map(was => KeptDoor { disks: was.disks, choice: none })

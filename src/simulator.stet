@@ -6,8 +6,8 @@ import random
 import ./blocks { Block, Plan, Vote }
 import ./disk { HeldVote, are_votes_on, held_votes }
 import ./door {
-  Door, can_always_resume, can_resume, has_announced, has_plan, have_advanced, is_justified,
-  is_never_stuck,
+  Door, are_intact, can_always_resume, can_resume, has_announced, has_plan, have_advanced,
+  is_justified, is_never_stuck, stays_intact,
 }
 import ./night { Night, Target }
 import ./server { Decision, Phase }
@@ -36,6 +36,11 @@ pub spec fn KeptDoor.is_sound(self, server_count: Int, disk_count: Int) -> Bool 
     and (every blocks in @disks { blocks.size == server_count })
     and can_resume(@disks, @chosen())
     and if @choice is some(first) { is_justified(first.decision, server_count, disk_count) }
+}
+
+// A door starts out intact, and only a swap can change that. Until then, it needs no handover.
+pub spec fn is_intact(kept: KeptDoor?) -> Bool {
+  if kept is some(door) { are_intact(door.disks, door.chosen()) }
 }
 
 // The plan is in the door's choice, or in a vote on its disks.
@@ -129,6 +134,7 @@ type Simulation {
   claim every method {
     @door.drafts == old @door.drafts
       and @door.candidates == old @door.candidates
+      and @door.first_blocks == old @door.first_blocks
       and @earlier == old @earlier
       and (old @door.decisions).is_prefix_of(@door.decisions)
       and have_advanced(old @door.disks, @door.disks)
@@ -178,6 +184,7 @@ pub fn run_door(
     if result.kept().holds(plan) { is_on_offer(plan, night.doors[door_index].drafts, kept) }
   }
 
+  claim if is_intact(kept) { is_intact(result.kept()) and not result.needed_kept_plan }
   claim any Simulation.run(_) returned outcome { outcome == result }
 
   // A server or a disk is only down at the end if the night has it stop or fail for good.
@@ -200,6 +207,7 @@ pub fn run_door(
   var simulation = Simulation.of_night(night, door_index, settings, kept)
   outcome = simulation.run()
   proof can_always_resume(simulation.door, outcome.disks)
+  proof stays_intact(simulation.door, outcome.disks)
   prove simulation.hosts.map(host => host.faults == 0)
     == servers.map(server => night.spares(:server(server)))
   prove simulation.drives.map(drive => drive.faults == 0)
@@ -221,6 +229,7 @@ fn Simulation.of_night(
 
   claim result.earlier == kept?.choice
   claim if kept is some(was) { result.door.disks.map(disk => disk.blocks) == was.disks }
+  claim result.door.began_intact() == is_intact(kept)
   claim every plan in result.door.candidates {
     is_on_offer(plan, night.doors[door_index].drafts, kept)
   }
