@@ -38,7 +38,9 @@ pub type Door {
   claim if @handover.chosen is some(chosen) {
     every decision in @decisions { decision.vote.plan == chosen.plan }
   }
-  // Until a swap, no server needs the handover's plan.
+  // It notes exactly whether a server has proposed a plan that its votes or its draft didn't call
+  // for. Until a swap, none does.
+  claim @needed_kept_plan == has_unexplained(@proposals, @drafts)
   claim if @began_intact() { not @needed_kept_plan }
   // A chosen plan is one of the drafts, or was already in a vote when the run began.
   claim every decision in @decisions { @candidates.has(decision.vote.plan) }
@@ -290,11 +292,18 @@ pub fn Door.deliver(edit self, server: Size, disk: Size) {
       accepted_votes_agree(@proposals, @disks, @handover, earlier.vote, decision.vote)
     }
 
+    // These take a much longer search once the decision is in the list.
+    prove is_justified(decision, @drafts.size, @disks.size) and is_witnessed(decision, @disks)
     @decisions.push(decision)
   }
 
   if @servers[server].needed_kept_plan { @needed_kept_plan = true }
+  proof notes_unexplained(@proposals, @drafts, before, @servers[server])
   @proposals = proof_only(noting_proposal(@proposals, before, @servers[server]))
+
+  // This is quicker to prove of the one server that changed than of them all.
+  prove @servers[server].visits.size == @disks.size
+    and is_sound_server(@proposals, @handover.votes, @servers[server])
 }
 
 // The server forgets everything but its draft. What it has already sent is still on its way.

@@ -84,6 +84,8 @@ fn confirmation(night: Night, later: Announcement) -> Text {
 
 // Real servers have only their disks, so they could have given this door a second plan.
 fn kept_plan_warning(outcome: Outcome) -> Text {
+  claim result.is_empty() == not outcome.needed_kept_plan
+
   if not outcome.needed_kept_plan { return "" }
   "  A server had this plan from the kept file, and would otherwise have proposed another.\n"
 }

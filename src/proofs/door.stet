@@ -34,6 +34,32 @@ spec fn is_proposed(proposals: Proposals, vote: Vote) -> Bool {
   proposals.get(vote.ballot) is some(proposal) and proposal.plan == vote.plan
 }
 
+// Some proposal isn't for its server's latest vote, or for its draft if it had no vote.
+spec fn has_unexplained(proposals: Proposals, drafts: [Plan]) -> Bool {
+  opaque
+
+  any ballot: Ballot {
+    proposals.get(ballot) is some(proposal) and match proposal.inherited {
+      some(vote) => vote.plan != proposal.plan
+      none => drafts.get(ballot.server) != proposal.plan
+    }
+  }
+}
+
+proof fn notes_unexplained(proposals: Proposals, drafts: [Plan], before: Server, after: Server) {
+  spec is_new = before.phase is :preparing and after.phase is :proposing
+
+  require if is_new {
+    after.block.vote is some(vote)
+      and not proposals.has(vote.ballot)
+      and drafts.get(vote.ballot.server) == before.draft
+  }
+
+  claim has_unexplained(noting_proposal(proposals, before, after), drafts)
+    == (has_unexplained(proposals, drafts)
+      or (is_new and after.block.vote?.plan != (before.block.vote?.plan else before.draft)))
+}
+
 // Every vote comes from a proposal, or was kept from an earlier run.
 spec fn is_sound_block(proposals: Proposals, kept: [Vote], block: Block) -> Bool {
   if block.vote is some(vote) {
