@@ -219,12 +219,11 @@ pub fn Door.start_ballot(edit self, server: Size) {
     recalls_its_ballots(@proposals, before, @disks, used)
   }
 
+  // It's also above any of its ballots that a majority of the disks began with.
   prove every used: Ballot {
     if before.can_start_ballot() and is_used_up(@first_blocks, used) and used.server == server {
       not before.block.ballot.is_below(used)
     }
-  } by {
-    recalls_kept_ballot(before, @disks, @first_blocks, used)
   }
 
   @servers[server].start_ballot()
@@ -301,9 +300,12 @@ pub fn Door.deliver(edit self, server: Size, disk: Size) {
   proof notes_unexplained(@proposals, @drafts, before, @servers[server])
   @proposals = proof_only(noting_proposal(@proposals, before, @servers[server]))
 
-  // This is quicker to prove of the one server that changed than of them all.
+  // These are quicker to prove of the one server that changed than of them all.
   prove @servers[server].visits.size == @disks.size
     and is_sound_server(@proposals, @handover.votes, @servers[server])
+    and every at, target in @disks {
+      is_true_to_disk(@servers[server], @servers[server].visits[at], @links[server][at], target)
+    }
 }
 
 // The server forgets everything but its draft. What it has already sent is still on its way.

@@ -44,19 +44,6 @@ spec fn are_no_older(disks: [Disk], first_blocks: [List<Block>]) -> Bool {
     and every at, disk in disks { is_no_older(disk, first_blocks[at]) }
 }
 
-// One of the disks that the server recalled its block from began with this ballot or a higher one.
-proof fn recalls_kept_ballot(
-  server: Server,
-  disks: [Disk],
-  first_blocks: [List<Block>],
-  used: Ballot,
-) {
-  require are_sound_visits(server, disks), are_no_older(disks, first_blocks)
-  require is_used_up(first_blocks, used), used.server == server.id
-  require 2 * server.visits.count(visit => visit.is_recalled) > server.visits.size
-  claim not server.block.ballot.is_below(used)
-}
-
 // The server has learned all that each disk that counts began with.
 spec fn knows_counted_disks(server: Server, first_blocks: [List<Block>]) -> Bool {
   first_blocks.size == server.visits.size and every at, visit in server.visits {
