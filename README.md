@@ -144,6 +144,7 @@ In any order of delays, lost operations and wipes (`Door`, in src/door.stet):
 - A door never gets two different plans, and its plan is one of the servers' drafts, or was in a vote that an earlier run left.
 - A server chooses a plan only when, on more than half of all the disks, it has written its vote and then read every other block, and none had a higher ballot. The decision holds the blocks that it really wrote and read.
 - A block only changes to what its own server asked to write there, and no block goes back to an older ballot or vote.
+- A door notes that a server needed the kept plan exactly when one has proposed a plan that isn't its latest vote's, or its draft if it had no vote. A wipe or a later ballot doesn't undo that.
 
 One running server is enough (`run_alone`, in src/proofs/progress.stet):
 
@@ -164,18 +165,26 @@ From one run to the next (`Kept`, in src/kept.stet, and src/proofs/resume.stet):
 - A run only adds a plan to a door's blocks or choice if it was drafted for that door in that run. Doors that it leaves out stay as they are.
 - Disks that are read from a file are checked, and these rules hold on any that pass. The disks that a run or a swap leaves always pass.
 
+For a door whose disks were never swapped (src/proofs/unswapped.stet):
+
+- It never needs the handover. In every run, each server does just what it would do without one, so the disks alone keep the door's plan, and its report never has the warning.
+- That holds on any disks where a majority have reached each vote's ballot, and a majority hold the choice or a later vote. A new door starts that way, even after other doors' disks were swapped, and every run leaves it that way. Since a swap may spoil those majorities, they aren't checked when FILE is read.
+
 **What's proved of `--keep` and `--new-disk`, here and below, is about the disks in memory.** Three steps are only tested: that a run starts from what's in FILE, that it goes on with the blank disks after a swap, and that FILE ends up holding the disks that the run left.
 
 Of the command (src/night.stet, src/report.stet and src/main.stet):
 
 - No accepted night has two doors, or two servers, whose names look alike, and no new door looks like a kept one. Which names count as alike is only tested.
+- No accepted night has a blank draft. Which drafts count as blank is only tested.
 - A night that's accepted for kept disks has their number of disks, and their servers in the same order.
 - `--new-disk` picks just the disks that you named, and the run only goes ahead if they're all among the kept ones.
 - It simulates each door of the night that it read, with the options that it was given, and prints that door's own outcome. Apart from `--help` and `--list`, all else on standard output is blank lines and the trace. With `--keep`, the output is collected before it's printed, and that it comes through unchanged is only tested.
 - With `--keep`, it prints no output until its save has succeeded, and the disks that it prepares for saving hold every plan that it reports.
 - Each "Confirmed by" line is for the plan in its door's heading. The table's rows are made from exactly the first choice's blocks, each with its own disk and owner.
+- A plan's report ends with a warning exactly when its run noted that a server needed the kept plan.
 - For a door with no plan, the table is made with one row for each vote on its disks. The vote that's called the latest is one of them, and none is later. With no votes, the door has only its heading.
 - An exit code of 0 means that every door has a plan, and 1 means that one doesn't. That goes for `--list` too. Without `--keep`, a night that's been simulated always gets one of the two, unless printing fails, the pipe is closed or the run crashes.
+- A run with `--keep` whose save has succeeded exits with 4 if printing fails, and otherwise with 0 or 1, unless the pipe is closed or the run crashes or is killed. One whose save hasn't succeeded gets none of those three.
 
 ### Only tested
 
@@ -184,7 +193,7 @@ Of the command (src/night.stet, src/report.stet and src/main.stet):
 - The simulator's timing: that faults come when they should, that a stop wipes a server and silences it, how long delays take, and that half of the hung operations are lost.
 - Turning the rows into text, with their order and the names of servers and ballots, the wording of the other lines, and the trace. Two tests check the printed choices, blocks and leftover votes against the trace.
 - That a server that comes back chooses the latest vote, if a majority of the disks hold it.
-- That the handover changes nothing until a disk is swapped.
+- Refusing a repeated option, and a FILE that has another hard link.
 - Exit codes 2, 3 and 141.
 - The kept file: the three steps named above, that damage is caught, which is by a CRC-32, and that it doesn't grow with each run's history. Kills, power cuts, failing disks and two runs at once are simulated at each file operation, with and without a swap, and test/keep.sh starts 40 real runs together.
 - The lines that `--list` prints.
@@ -198,7 +207,7 @@ Indexes and counters that aren't proved safe, such as that a server or a disk ne
 
 ## The code
 
-src/server.stet has the rules that each server follows, and src/door.stet joins servers and disks by a network. src/simulator.stet decides what happens when. src/kept.stet carries a night's disks between runs, and src/kept_file.stet turns them into bytes. Each file in src/proofs/ begins with its argument: door.stet for agreement, progress.stet for the lone server, resume.stet for later runs, and simulator.stet for why a run doesn't end early. proofs/found/ holds proofs that `stet prove` has saved, and saved/ records the kept file's layout, so that a later build can't stop reading it by mistake.
+src/server.stet has the rules that each server follows, and src/door.stet joins servers and disks by a network. src/simulator.stet decides what happens when. src/kept.stet carries a night's disks between runs, and src/kept_file.stet turns them into bytes. Each file in src/proofs/ begins with its argument: door.stet for agreement, progress.stet for the lone server, resume.stet for later runs, unswapped.stet for why only a swap calls for the handover, and simulator.stet for why a run doesn't end early. proofs/found/ holds proofs that `stet prove` has saved, and saved/ records the kept file's layout, so that a later build can't stop reading it by mistake.
 
 A night of 10,000 doors, with five servers and five disks, takes about 2 seconds. So does one door with five servers and 20,000 disks. There's no limit on the servers. Time and memory grow in step with the disks, but with the square of the running servers, since each reads every other's block. One door on five disks takes about a second and 100 MB with 400 servers, and 30 seconds and 1.6 GB with 1,600.
 
