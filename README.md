@@ -44,9 +44,9 @@ Only `--new-disk` can be repeated. Any other option that's given twice is refuse
 | 2 | The input was refused, and nothing was printed on standard output or saved. |
 | 3 | The disks couldn't be saved. With `--list` or without `--keep`, the output was lost. |
 | 4 | The disks were saved, but the output is incomplete. |
-| 141 | Its reader went away, as with `| head`. |
+| 141 | Its reader went away, as when it's piped to `head`. |
 
-**Other codes than 4 can follow a save,** so take care before you retry a swap. A run with `--keep` has also saved if it ends with 0, 1 or 141. It may have saved if it's ended by a signal (such as 130, 137 or 143), crashes (101) or runs out of memory (102). And if the storage fails while the save is being made durable, the run exits with 3 although FILE has been replaced, and a power cut could still bring the old one back.
+**4 isn't the only code that can follow a save,** so take care before you retry a swap. A run with `--keep` has also saved if it ends with 0, 1 or 141. It may have saved if it's ended by a signal (such as 130, 137 or 143), crashes (101) or runs out of memory (102). And if the storage fails while the save is being made durable, the run exits with 3 although FILE has been replaced, and a power cut could still bring the old one back.
 
 ## A door with no plan
 
@@ -168,7 +168,7 @@ From one run to the next (`Kept`, in src/kept.stet, and src/proofs/resume.stet):
 For a door whose disks were never swapped (src/proofs/unswapped.stet):
 
 - It never needs the handover. In every run, each server does just what it would do without one, so the disks alone keep the door's plan, and its report never has the warning.
-- That holds on any disks where a majority have reached each vote's ballot, and a majority hold the choice or a later vote. A new door starts that way, even after other doors' disks were swapped, and every run leaves it that way. Since a swap may spoil those majorities, they aren't checked when FILE is read.
+- That holds on any disks where a majority have reached each vote's ballot, and a majority hold the choice or a later vote. A new door starts that way, even after other doors' disks were swapped, and stays that way through every run without a swap. Since a swap may spoil those majorities, they aren't checked when FILE is read.
 
 **What's proved of `--keep` and `--new-disk`, here and below, is about the disks in memory.** Three steps are only tested: that a run starts from what's in FILE, that it goes on with the blank disks after a swap, and that FILE ends up holding the disks that the run left.
 
