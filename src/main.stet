@@ -10,6 +10,7 @@ import system
 import ./kept { Kept, with_new_disks }
 import ./kept_file { Unusable }
 import ./night { Night }
+import ./night_run { has_described_plans, run_blank_doors, run_kept_doors }
 import ./report
 import ./simulator { MaxDelay, Settings }
 
@@ -40,62 +41,6 @@ fn Options.settings(self) -> Settings {
     outages: @outages,
     keeps_trace: @trace,
   }
-}
-
-// Returns whether every door got a plan.
-fn run_doors(
-  night: Night,
-  settings: Settings,
-  edit kept: Kept?,
-  print: fn([u8]) fails io.Error,
-) -> Bool {
-  claim if succeeds {
-    result == every simulator.run_door(_, _, _, _) returned outcome {
-      outcome.earlier is not none or outcome.announcements.size > 0
-    }
-  }
-
-  // Each door is simulated once, in order, and is described with its own outcome.
-  claim if succeeds { report.describe.calls.size == night.doors.size }
-  claim before simulator.run_door(played, index, given, _) {
-    played == night and given == settings and index == report.describe.calls.size
-  }
-
-  claim before report.describe(shown, door, outcome) {
-    shown == night
-      and last simulator.run_door(_, index, _, _) returned found
-      and index == report.describe.calls.size
-      and found == outcome
-      and night.doors.get(index) == door
-  }
-
-  // The kept disks only move on, and end up with every plan that was described.
-  claim if old kept is some(was) {
-    kept is some(now)
-      and now.carries_on(was)
-      and every report.describe(_, door, outcome) returned _ { now.has_plan_of(door.name, outcome) }
-  }
-
-  var is_complete = true
-  for index, door in night.doors {
-    invariant if old kept is some(was) { kept is some(now) and now.carries_on(was) }
-    invariant if kept is some(now) {
-      every report.describe(_, shown, outcome) returned _ { now.has_plan_of(shown.name, outcome) }
-    }
-
-    outcome = if edit kept is some(disks) {
-      disks.run_door(night, index, settings)
-    } else {
-      simulator.run_door(night, index, settings)
-    }
-
-    if not outcome.has_plan() { is_complete = false }
-    if index > 0 { print("\n") }
-    for entry in outcome.trace { print(report.trace_line(night, door, entry)) }
-    print(report.describe(night, door, outcome))
-  }
-
-  is_complete
 }
 
 fn read_input(file: cli.File?) -> Text {
@@ -137,18 +82,18 @@ fn print_all(
 
 fn run_on_blank_disks(options: Options) -> u8 {
   // The exit code says whether every door got a plan, unless the output was lost.
-  claim if result <= 1 { run_doors returned _ }
-  claim every run_doors(_, _, _, _) returned is_complete {
+  claim if result <= 1 { run_blank_doors returned _ }
+  claim every run_blank_doors(_, _, _) returned is_complete {
     result == 3 or result == if is_complete { 0 } else { 1 }
   }
 
   // It refuses no night that it has read, and only reports lost output if printing failed.
-  claim after read_night(_) returned _ { run_doors called }
+  claim after read_night(_) returned _ { run_blank_doors called }
   claim if result == 3 { io.with_stdout failed _ }
 
   // It simulates the night that it read.
-  claim before run_doors(tonight, _, kept, _) {
-    kept is none and any read_night(_) returned given { given == tonight }
+  claim before run_blank_doors(tonight, _, _) {
+    any read_night(_) returned given { given == tonight }
   }
 
   // It prints each door's description, and between them only blank lines and traces.
@@ -171,8 +116,7 @@ fn run_on_blank_disks(options: Options) -> u8 {
     }
   }
 
-  var kept: Kept? = none
-  print_all(print => run_doors(tonight, options.settings(), edit kept, print))
+  print_all(print => run_blank_doors(tonight, options.settings(), print))
 }
 
 // Returns none if the file doesn't exist.
@@ -275,16 +219,16 @@ fn carry_on(
       and (every kept_file.decode(_) returned was {
         not new_disks.is_empty() or now.carries_on(was)
       })
-      and every report.describe(_, door, outcome) returned _ { now.has_plan_of(door.name, outcome) }
+      and has_described_plans(now)
   }
 
   // It simulates the night that it read, and holds back just what a run without a file would print.
-  claim before run_doors(tonight, _, _, _) {
+  claim before run_kept_doors(tonight, _, _, _) {
     any night.parse(given, _) returned parsed { given == text and parsed == tonight }
   }
 
   claim if succeeds {
-    last run_doors returned is_complete and is_complete == result.1.is_complete
+    last run_kept_doors returned is_complete and is_complete == result.1.is_complete
   }
 
   claim if succeeds {
@@ -300,10 +244,10 @@ fn carry_on(
   }
 
   (start, tonight) = read_both(path, contents, new_disks, text)
-  var kept: Kept? = start, printout = Printout {}
-  is_complete = run_doors(tonight, settings, edit kept, piece => printout.add(piece))
+  var kept = start, printout = Printout {}
+  is_complete = run_kept_doors(tonight, settings, edit kept, piece => printout.add(piece))
   printout.is_complete = is_complete
-  (kept_file.encode(kept else panic("the disks are still kept")), printout)
+  (kept_file.encode(kept), printout)
 }
 
 data NotSaved { cause: io.Error }
@@ -392,7 +336,7 @@ fn list_doors(path: Path) -> u8 {
 
 fn main() -> u8 {
   // It simulates with the options that it was given.
-  claim before run_doors(_, settings, _, _) {
+  claim before simulator.run_door(_, _, settings, _) {
     any cli.read<Options>(_, _, _, _, _) returned options {
       settings.seed == options.seed
         and settings.max_delay == options.max_delay
@@ -410,7 +354,10 @@ fn main() -> u8 {
   claim never uses files except [files.read, io.update]
 
   // One of three functions does the work, so its claims hold of the whole output and exit code.
-  claim if result <= 1 { run_doors returned _ or list_doors called }
+  claim if result <= 1 {
+    run_blank_doors returned _ or run_kept_doors returned _ or list_doors called
+  }
+
   claim before run_on_blank_disks(given) { given.keep is none }
   claim (every run_on_blank_disks(_) returned code { result == code })
     and (every run_on_kept_disks(_, _) returned code { result == code })
