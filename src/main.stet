@@ -4,13 +4,12 @@
 // Reads a night from the file or from standard input, simulates each door, and prints its plan.
 // With --keep, the doors carry on from the disks that earlier runs left.
 import cli
-import file_details
 import io
 import system
-import ./kept { Kept, with_new_disks }
 import ./kept_file { Unusable }
+import ./kept_run { NotSaved, read_kept, run_and_save }
 import ./night { Night }
-import ./night_run { has_described_plans, run_blank_doors, run_kept_doors }
+import ./night_run { run_blank_doors, run_kept_doors }
 import ./report
 import ./simulator { MaxDelay, Settings }
 
@@ -119,157 +118,6 @@ fn run_on_blank_disks(options: Options) -> u8 {
   print_all(print => run_blank_doors(tonight, options.settings(), print))
 }
 
-// Returns none if the file doesn't exist.
-fn read_kept_file(path: Path) -> List<u8>? {
-  stat = try io.stat(path)
-  if stat.kind is not :file { fail Unusable.another_kind }  // Reading a pipe could wait forever.
-  io.read(path)
-}
-
-// A save replaces the file, so another link would go on with the old disks and get its own plans.
-fn has_another_hard_link(path: Path) -> Bool {
-  file_details.metadata(path, follow: true) is some(file) and file.links > 1
-}
-
-// Users number the disks from 1.
-fn find_disks(file: Str, disk_count: Size, numbers: [Int]) -> Set<Size> {
-  claim succeeds == every number in numbers { 1 <= number <= disk_count }
-  claim if succeeds {
-    every disk: Size { result.has(disk) == numbers.has(disk + 1) }
-  }
-
-  var disks = Set<Size>()
-  for number in numbers {
-    if not (1 <= number <= disk_count) {
-      fail night.Invalid { message: "{file} has no disk {number}" }
-    }
-
-    disks.add(number - 1)
-  }
-
-  disks
-}
-
-// Returns the disks that the night starts on, after any swap, and the night.
-fn read_both(path: Path, contents: [u8]?, new_disks: [Int], text: Str) -> (Kept, Night) {
-  // So what `parse` claims of the kept names holds of the disks that the night starts on.
-  claim if succeeds and contents is not none {
-    any night.parse(_, given) returned parsed {
-      parsed == result.1
-        and given is some(names)
-        and names.disk_count == result.0.disk_count
-        and names.servers.keys() == result.0.servers.keys()
-        and names.doors == result.0.doors.keys()
-    }
-  }
-
-  // A swap needs a file.
-  claim if succeeds and contents is none { new_disks.is_empty() }
-
-  saved = contents else {
-    if not new_disks.is_empty() {
-      fail night.Invalid { message: "{path.display()} doesn't exist, so it has no disk to swap" }
-    }
-
-    first = night.parse(text)
-    return (Kept.blank(first), first)
-  }
-
-  was = kept_file.decode(saved)
-  if has_another_hard_link(path) { fail Unusable.hard_linked }
-
-  swapped = find_disks(path.display(), was.disk_count, new_disks)
-  start = with_new_disks(was, swapped)
-  tonight = night.parse(text, start.names(path.display()))
-  (start, tonight)
-}
-
-// What a run has to print, once its disks are saved.
-data Printout { text: List<u8> = [], is_complete: Bool = false }
-
-fn Printout.add(edit self, piece: [u8]) { @text.extend(piece) }
-
-// Simulates the night on the disks in `contents`, and returns the bytes that should replace them.
-fn carry_on(
-  path: Path,
-  contents: [u8]?,
-  new_disks: [Int],
-  text: Str,
-  settings: Settings,
-) -> (List<u8>, Printout) {
-  // Only a missing file is taken for blank disks.
-  claim if succeeds and contents is some(saved) {
-    Kept.blank never called and any kept_file.decode(given) returned _ { given == saved }
-  }
-
-  // The file's disks get just the swap that was asked for.
-  claim if succeeds {
-    after kept_file.decode(_) returned was {
-      any with_new_disks(given, swapped) returned _ {
-        given == was and every disk: Size { swapped.has(disk) == new_disks.has(disk + 1) }
-      }
-    }
-  }
-
-  // The new bytes are made from disks that carry on from those, and have every described plan.
-  claim if succeeds {
-    last kept_file.encode(now) returned encoded
-      and encoded == result.0
-      and (every with_new_disks(_, _) returned start { now.carries_on(start) })
-      and (every kept_file.decode(_) returned was {
-        not new_disks.is_empty() or now.carries_on(was)
-      })
-      and has_described_plans(now)
-  }
-
-  // It simulates the night that it read, and holds back just what a run without a file would print.
-  claim before run_kept_doors(tonight, _, _, _) {
-    any night.parse(given, _) returned parsed { given == text and parsed == tonight }
-  }
-
-  claim if succeeds {
-    last run_kept_doors returned is_complete and is_complete == result.1.is_complete
-  }
-
-  claim if succeeds {
-    after report.describe(_, _, _) returned described {
-      any Printout.add(_, data) returned _ { data == described.bytes }
-    }
-  }
-
-  claim before Printout.add(_, data) {
-    data == ['\n']
-      or (last report.describe(_, _, _) returned described and data == described.bytes)
-      or (last report.trace_line(_, _, _) returned line and data == line.bytes)
-  }
-
-  (start, tonight) = read_both(path, contents, new_disks, text)
-  var kept = start, printout = Printout {}
-  is_complete = run_kept_doors(tonight, settings, edit kept, piece => printout.add(piece))
-  printout.is_complete = is_complete
-  (kept_file.encode(kept), printout)
-}
-
-data NotSaved { cause: io.Error }
-
-// Simulates the night on the file's disks and saves them, while other runs wait for their turn.
-fn run_and_save(path: Path, new_disks: [Int], text: Str, settings: Settings) -> Printout {
-  claim if succeeds { last carry_on returned run and run.1 == result }
-
-  var printout: Printout? = none
-  io.update(path, contents => {
-    (updated, held_back) = carry_on(path, contents, new_disks, text, settings)
-    printout = held_back
-    updated
-  }) catch io.Error(cause) {
-    // If the run never got its turn, the file or the night may be at fault, and that comes first.
-    if printout is none { _ = read_both(path, read_kept_file(path), new_disks, text) }
-    fail NotSaved { cause }
-  }
-
-  printout else panic("the file was saved without a run")
-}
-
 fn run_on_kept_disks(path: Path, options: Options) -> u8 {
   // Nothing is printed until the file is saved, and then it's what the saved run held back.
   claim before Stdout.write(data) {
@@ -308,10 +156,6 @@ fn run_on_kept_disks(path: Path, options: Options) -> u8 {
   })
 }
 
-fn read_kept(path: Path) -> Kept {
-  kept_file.decode(read_kept_file(path) else fail io.error(path, :missing))
-}
-
 // A save replaces the whole file at once, so this doesn't have to wait for a turn.
 fn list_doors(path: Path) -> u8 {
   claim never uses files except [files.read]
@@ -346,7 +190,7 @@ fn main() -> u8 {
     }
   }
 
-  claim before carry_on(_, _, new_disks, _, _) {
+  claim before kept_run.carry_on(_, _, new_disks, _, _) {
     any cli.read<Options>(_, _, _, _, _) returned options { new_disks == options.new_disk }
   }
 

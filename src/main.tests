@@ -5,6 +5,7 @@ import random
 import server/scenarios {
   CommandResult, check_all_or_nothing, check_concurrent, run_command, start_command,
 }
+import ./kept { Kept }
 
 const two_doors = """
   disks 3
