@@ -8,75 +8,33 @@ import ./night_run { has_described_plans, run_kept_doors }
 import ./report
 import ./simulator { Settings }
 
-// Returns none if the file doesn't exist.
-fn read_kept_file(path: Path) -> List<u8>? {
-  stat = try io.stat(path)
-  if stat.kind is not :file { fail Unusable.another_kind }  // Reading a pipe could wait forever.
-  io.read(path)
-}
-
-// A save replaces the file, so another link would go on with the old disks and get its own plans.
-fn has_another_hard_link(path: Path) -> Bool {
-  file_details.metadata(path, follow: true) is some(file) and file.links > 1
-}
-
-// Users number the disks from 1.
-fn find_disks(file: Str, disk_count: Size, numbers: [Int]) -> Set<Size> {
-  claim succeeds == every number in numbers { 1 <= number <= disk_count }
-  claim if succeeds {
-    every disk: Size { result.has(disk) == numbers.has(disk + 1) }
-  }
-
-  var disks = Set<Size>()
-  for number in numbers {
-    if not (1 <= number <= disk_count) {
-      fail night.Invalid { message: "{file} has no disk {number}" }
-    }
-
-    disks.add(number - 1)
-  }
-
-  disks
-}
-
-// Returns the disks that the night starts on, after any swap, and the night.
-fn read_both(path: Path, contents: [u8]?, new_disks: [Int], text: Str) -> (Kept, Night) {
-  // So what `parse` claims of the kept names holds of the disks that the night starts on.
-  claim if succeeds and contents is not none {
-    any night.parse(_, given) returned parsed {
-      parsed == result.1
-        and given is some(names)
-        and names.disk_count == result.0.disk_count
-        and names.servers.keys() == result.0.servers.keys()
-        and names.doors == result.0.doors.keys()
-    }
-  }
-
-  // A swap needs a file.
-  claim if succeeds and contents is none { new_disks.is_empty() }
-
-  saved = contents else {
-    if not new_disks.is_empty() {
-      fail night.Invalid { message: "{path.display()} doesn't exist, so it has no disk to swap" }
-    }
-
-    first = night.parse(text)
-    return (Kept.blank(first), first)
-  }
-
-  was = kept_file.decode(saved)
-  if has_another_hard_link(path) { fail Unusable.hard_linked }
-
-  swapped = find_disks(path.display(), was.disk_count, new_disks)
-  start = with_new_disks(was, swapped)
-  tonight = night.parse(text, start.names(path.display()))
-  (start, tonight)
-}
-
 // What a run has to print, once its disks are saved.
 pub data Printout { text: List<u8> = [], is_complete: Bool = false }
 
 fn Printout.add(edit self, piece: [u8]) { @text.extend(piece) }
+
+// `--new-disk` names a disk that isn't kept.
+pub data BadSwap { message: Text }
+
+pub data NotSaved { cause: io.Error }
+
+// Simulates the night on the file's disks and saves them, while other runs wait for their turn.
+pub fn run_and_save(path: Path, new_disks: [Int], text: Str, settings: Settings) -> Printout {
+  claim if succeeds { last carry_on returned run and run.1 == result }
+
+  var printout: Printout? = none
+  io.update(path, contents => {
+    (updated, held_back) = carry_on(path, contents, new_disks, text, settings)
+    printout = held_back
+    updated
+  }) catch io.Error(cause) {
+    // A run that never got its turn hasn't checked its inputs, and a mistake in those comes first.
+    if printout is none { _ = check_inputs(path, read_contents(path), new_disks, text) }
+    fail NotSaved { cause }
+  }
+
+  printout else panic("the file was saved without a run")
+}
 
 // Simulates the night on the disks in `contents`, and returns the bytes that should replace them.
 fn carry_on(
@@ -97,6 +55,17 @@ fn carry_on(
       any with_new_disks(given, swapped) returned _ {
         given == was and every disk: Size { swapped.has(disk) == new_disks.has(disk + 1) }
       }
+    }
+  }
+
+  // What `parse` claims of the kept names holds of the disks that the night starts on.
+  claim before run_kept_doors(tonight, _, start, _) {
+    contents is none or any night.parse(_, given) returned parsed {
+      parsed == tonight
+        and given is some(names)
+        and names.disk_count == start.disk_count
+        and names.servers.keys() == start.servers.keys()
+        and names.doors == start.doors.keys()
     }
   }
 
@@ -132,33 +101,75 @@ fn carry_on(
       or (last report.trace_line(_, _, _) returned line and data == line.bytes)
   }
 
-  (start, tonight) = read_both(path, contents, new_disks, text)
-  var kept = start, printout = Printout {}
+  Inputs { was, to_swap, tonight } = check_inputs(path, contents, new_disks, text)
+  var kept = with_new_disks(was, to_swap), printout = Printout {}
   is_complete = run_kept_doors(tonight, settings, edit kept, piece => printout.add(piece))
   printout.is_complete = is_complete
   (kept_file.encode(kept), printout)
 }
 
-pub data NotSaved { cause: io.Error }
+// The kept disks, those of them to swap, counted from 0, and a night that fits them.
+data Inputs { was: Kept, to_swap: Set<Size>, tonight: Night }
 
-// Simulates the night on the file's disks and saves them, while other runs wait for their turn.
-pub fn run_and_save(path: Path, new_disks: [Int], text: Str, settings: Settings) -> Printout {
-  claim if succeeds { last carry_on returned run and run.1 == result }
+// Refuses a mistake in the file, then one in the swap, and then one in the night.
+fn check_inputs(path: Path, contents: [u8]?, new_disks: [Int], text: Str) -> Inputs {
+  // A swap needs a file.
+  claim if succeeds and contents is none { new_disks.is_empty() }
 
-  var printout: Printout? = none
-  io.update(path, contents => {
-    (updated, held_back) = carry_on(path, contents, new_disks, text, settings)
-    printout = held_back
-    updated
-  }) catch io.Error(cause) {
-    // If the run never got its turn, the file or the night may be at fault, and that comes first.
-    if printout is none { _ = read_both(path, read_kept_file(path), new_disks, text) }
-    fail NotSaved { cause }
-  }
-
-  printout else panic("the file was saved without a run")
+  file = path.display()
+  saved = contents else return check_first_inputs(file, new_disks, text)
+  was = check_file(path, saved)
+  to_swap = find_disks(file, was.disk_count, new_disks)
+  tonight = night.parse(text, was.names(file))
+  Inputs { was, to_swap, tonight }
 }
 
+fn check_first_inputs(file: Str, new_disks: [Int], text: Str) -> Inputs {
+  if not new_disks.is_empty() {
+    fail BadSwap { message: "{file} doesn't exist, so it has no disk to swap" }
+  }
+
+  tonight = night.parse(text)
+  Inputs { was: Kept.blank(tonight), to_swap: Set(), tonight }
+}
+
+// Returns the disks of a file that's fit to be run on and replaced.
+fn check_file(path: Path, contents: [u8]) -> Kept {
+  kept = kept_file.decode(contents)
+  if has_another_hard_link(path) { fail Unusable.hard_linked }
+  kept
+}
+
+// A save replaces the file, so another link would go on with the old disks and get its own plans.
+fn has_another_hard_link(path: Path) -> Bool {
+  file_details.metadata(path, follow: true) is some(file) and file.links > 1
+}
+
+// Users number the disks from 1.
+fn find_disks(file: Str, disk_count: Size, numbers: [Int]) -> Set<Size> {
+  claim succeeds == every number in numbers { 1 <= number <= disk_count }
+  claim if succeeds {
+    every disk: Size { result.has(disk) == numbers.has(disk + 1) }
+  }
+
+  var disks = Set<Size>()
+  for number in numbers {
+    if not (1 <= number <= disk_count) { fail BadSwap { message: "{file} has no disk {number}" } }
+
+    disks.add(number - 1)
+  }
+
+  disks
+}
+
+// Returns the disks as they were last saved.
 pub fn read_kept(path: Path) -> Kept {
-  kept_file.decode(read_kept_file(path) else fail io.error(path, :missing))
+  kept_file.decode(read_contents(path) else fail io.error(path, :missing))
+}
+
+// Returns none if the file doesn't exist.
+fn read_contents(path: Path) -> List<u8>? {
+  stat = try io.stat(path)
+  if stat.kind is not :file { fail Unusable.another_kind }  // Reading a pipe could wait forever.
+  io.read(path)
 }

@@ -7,7 +7,7 @@ import cli
 import io
 import system
 import ./kept_file { Unusable }
-import ./kept_run { NotSaved, read_kept, run_and_save }
+import ./kept_run { BadSwap, NotSaved, read_kept, run_and_save }
 import ./night { Night }
 import ./night_run { run_blank_doors, run_kept_doors }
 import ./report
@@ -146,6 +146,7 @@ fn run_on_kept_disks(path: Path, options: Options) -> u8 {
       io.Error(error) => report_error(2, "{error}")
       night.Invalid(invalid) => report_error(2, invalid.message)
       Unusable(file) => report_error(2, "{path.display()} {file.problem}")
+      BadSwap(swap) => report_error(2, swap.message)
       NotSaved(failure) => report_error(3, "the disks couldn't be saved: {failure.cause}")
     }
   }
