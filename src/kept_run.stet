@@ -13,6 +13,9 @@ pub data Printout { text: List<u8> = [], is_complete: Bool = false }
 
 fn Printout.add(edit self, piece: [u8]) { @text.extend(piece) }
 
+// The file can't be used for kept disks.
+pub data BadFile { message: Text }
+
 // `--new-disk` names a disk that isn't kept.
 pub data BadSwap { message: Text }
 
@@ -135,8 +138,8 @@ fn check_first_inputs(file: Str, new_disks: [Int], text: Str) -> Inputs {
 
 // Returns the disks of a file that's fit to be run on and replaced.
 fn check_file(path: Path, contents: [u8]) -> Kept {
-  kept = kept_file.decode(contents)
-  if has_another_hard_link(path) { fail Unusable.hard_linked }
+  kept = decode_file(path, contents)
+  if has_another_hard_link(path) { fail bad_file(path, :hard_linked) }
   kept
 }
 
@@ -164,12 +167,22 @@ fn find_disks(file: Str, disk_count: Size, numbers: [Int]) -> Set<Size> {
 
 // Returns the disks as they were last saved.
 pub fn read_kept(path: Path) -> Kept {
-  kept_file.decode(read_contents(path) else fail io.error(path, :missing))
+  decode_file(path, read_contents(path) else fail io.error(path, :missing))
 }
 
 // Returns none if the file doesn't exist.
 fn read_contents(path: Path) -> List<u8>? {
   stat = try io.stat(path)
-  if stat.kind is not :file { fail Unusable.another_kind }  // Reading a pipe could wait forever.
+
+  // Reading a pipe could wait forever.
+  if stat.kind is not :file { fail bad_file(path, :another_kind) }
   io.read(path)
+}
+
+fn decode_file(path: Path, contents: [u8]) -> Kept {
+  kept_file.decode(contents) catch reason { fail bad_file(path, reason) }
+}
+
+fn bad_file(path: Path, reason: Unusable) -> BadFile {
+  BadFile { message: "{path.display()} {reason.problem}" }
 }

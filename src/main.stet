@@ -6,8 +6,7 @@
 import cli
 import io
 import system
-import ./kept_file { Unusable }
-import ./kept_run { BadSwap, NotSaved, read_kept, run_and_save }
+import ./kept_run { BadFile, BadSwap, NotSaved, read_kept, run_and_save }
 import ./night { Night }
 import ./night_run { run_blank_doors, run_kept_doors }
 import ./report
@@ -81,14 +80,15 @@ fn print_all(
 
 fn run_on_blank_disks(options: Options) -> u8 {
   // The exit code says whether every door got a plan, unless the output was lost.
-  claim if result <= 1 { run_blank_doors returned _ }
+  claim if succeeds and result <= 1 { run_blank_doors returned _ }
   claim every run_blank_doors(_, _, _) returned is_complete {
-    result == 3 or result == if is_complete { 0 } else { 1 }
+    succeeds and (result == 3 or result == if is_complete { 0 } else { 1 })
   }
 
   // It refuses no night that it has read, and only reports lost output if printing failed.
   claim after read_night(_) returned _ { run_blank_doors called }
-  claim if result == 3 { io.with_stdout failed _ }
+  claim fails == (read_night failed _)
+  claim if succeeds and result == 3 { io.with_stdout failed _ }
 
   // It simulates the night that it read.
   claim before run_blank_doors(tonight, _, _) {
@@ -96,7 +96,7 @@ fn run_on_blank_disks(options: Options) -> u8 {
   }
 
   // It prints each door's description, and between them only blank lines and traces.
-  claim if result != 3 {
+  claim if fails or result != 3 {
     after report.describe(_, _, _) returned text {
       any Stdout.write(data) returned _ { data == text.bytes }
     }
@@ -108,13 +108,7 @@ fn run_on_blank_disks(options: Options) -> u8 {
       or (last report.trace_line(_, _, _) returned line and data == line.bytes)
   }
 
-  tonight = read_night(options.file) catch e {
-    return match e {
-      io.Error(error) => report_error(2, "{error}")
-      night.Invalid(invalid) => report_error(2, invalid.message)
-    }
-  }
-
+  tonight = read_night(options.file)
   print_all(print => run_blank_doors(tonight, options.settings(), print))
 }
 
@@ -125,32 +119,18 @@ fn run_on_kept_disks(path: Path, options: Options) -> u8 {
   }
 
   // The exit code says whether every door has a plan, unless something failed.
-  claim if result <= 1 {
+  claim if succeeds and result <= 1 {
     last run_and_save returned printout and result == if printout.is_complete { 0 } else { 1 }
   }
 
-  claim if result == 2 { Stdout.write never called }
-
-  // The exit code also says whether the save succeeded, and if so, whether the output was lost.
-  claim if io.update returned _ { result is 0 | 1 | 4 } else { result is 2 | 3 }
-  claim (result == 4) == (io.with_stdout failed _)
+  // It fails exactly when its save hasn't succeeded, and gives 4 exactly when output was lost.
+  claim if io.update returned _ { succeeds and result is 0 | 1 | 4 } else { fails }
+  claim if fails { Stdout.write never called }
+  claim (succeeds and result == 4) == (io.with_stdout failed _)
 
   // The input is read first, so that a slow one doesn't hold up other runs.
-  printout = run_and_save(
-    path,
-    options.new_disk,
-    read_input(options.file),
-    options.settings(),
-  ) catch e {
-    return match e {
-      io.Error(error) => report_error(2, "{error}")
-      night.Invalid(invalid) => report_error(2, invalid.message)
-      Unusable(file) => report_error(2, "{path.display()} {file.problem}")
-      BadSwap(swap) => report_error(2, swap.message)
-      NotSaved(failure) => report_error(3, "the disks couldn't be saved: {failure.cause}")
-    }
-  }
-
+  text = read_input(options.file)
+  printout = run_and_save(path, options.new_disk, text, options.settings())
   print_all(has_saved: true, print => {
     print(printout.text)
     printout.is_complete
@@ -160,23 +140,23 @@ fn run_on_kept_disks(path: Path, options: Options) -> u8 {
 // A save replaces the whole file at once, so this doesn't have to wait for a turn.
 fn list_doors(path: Path) -> u8 {
   claim never uses files except [files.read]
-  claim if result <= 1 {
+  claim if succeeds and result <= 1 {
     last read_kept returned kept
       and (result == 0) == every _, door in kept.doors { door.choice is not none }
   }
 
-  kept = read_kept(path) catch e {
-    return match e {
-      io.Error(error) => report_error(2, "{error}")
-      Unusable(file) => report_error(2, "{path.display()} {file.problem}")
-    }
-  }
-
+  kept = read_kept(path)
   servers = kept.servers.keys()
   print_all(print => {
     for name, door in kept.doors { print(report.summary(servers, name, door)) }
     kept.doors.all((_, door) => door.choice is not none)
   })
+}
+
+// Returns the exit code.
+fn run(options: Options) -> u8 {
+  keep = options.keep else return run_on_blank_disks(options)
+  if options.list { list_doors(keep.path()) } else { run_on_kept_disks(keep.path(), options) }
 }
 
 fn main() -> u8 {
@@ -203,13 +183,18 @@ fn main() -> u8 {
     run_blank_doors returned _ or run_kept_doors returned _ or list_doors called
   }
 
+  claim if cli.read<Options> returned _ {
+    run_on_blank_disks.calls.size + run_on_kept_disks.calls.size + list_doors.calls.size == 1
+  }
+
   claim before run_on_blank_disks(given) { given.keep is none }
   claim (every run_on_blank_disks(_) returned code { result == code })
     and (every run_on_kept_disks(_, _) returned code { result == code })
     and every list_doors(_) returned code { result == code }
-  claim if cli.read<Options> returned _ {
-    run_on_blank_disks.calls.size + run_on_kept_disks.calls.size + list_doors.calls.size == 1
-  }
+
+  // If that function fails, it's a refusal, unless there were disks to save.
+  claim if run_on_blank_disks failed _ or list_doors failed _ { result == 2 }
+  claim if run_on_kept_disks failed _ { result is 2 | 3 }
 
   claim never uses Stdout except [
     cli.read,
@@ -220,6 +205,13 @@ fn main() -> u8 {
   ]
 
   options = cli.read<Options>("doorplans", reject_repeats: true) catch e { return cli.report(e) }
-  keep = options.keep else return run_on_blank_disks(options)
-  if options.list { list_doors(keep.path()) } else { run_on_kept_disks(keep.path(), options) }
+  run(options) catch e {
+    match e {
+      io.Error(error) => report_error(2, "{error}")
+      night.Invalid(invalid) => report_error(2, invalid.message)
+      BadFile(file) => report_error(2, file.message)
+      BadSwap(swap) => report_error(2, swap.message)
+      NotSaved(failure) => report_error(3, "the disks couldn't be saved: {failure.cause}")
+    }
+  }
 }

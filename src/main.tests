@@ -6,6 +6,7 @@ import server/scenarios {
   CommandResult, check_all_or_nothing, check_concurrent, run_command, start_command,
 }
 import ./kept { Kept }
+import ./kept_file
 
 const two_doors = """
   disks 3
