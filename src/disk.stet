@@ -65,42 +65,3 @@ pub fn Disk.perform(edit self, sender: Size, request: Request) -> Reply {
     }
   }
 }
-
-// A block that holds a vote, and where it is. The block's own ballot may be above its vote's.
-pub data HeldVote { disk: Size, owner: Size, ballot: Ballot, vote: Vote }
-
-pub spec fn holds(disks: [Disk], held: HeldVote) -> Bool {
-  disks.get(held.disk) is some(disk)
-    and disk.blocks.get(held.owner) == Block { ballot: held.ballot, vote: held.vote }
-}
-
-// The list has every vote on these disks once, and no other, by disk and then by owner.
-pub spec fn are_votes_on(votes: [HeldVote], disks: [Disk]) -> Bool {
-  (every held: HeldVote { votes.has(held) == holds(disks, held) }) and are_in_order(votes)
-}
-
-spec fn are_in_order(votes: [HeldVote]) -> Bool {
-  every at in 1..votes.size {
-    (votes[at - 1].disk, votes[at - 1].owner) < (votes[at].disk, votes[at].owner)
-  }
-}
-
-pub fn held_votes(disks: [Disk]) -> List<HeldVote> {
-  claim are_votes_on(result, disks)
-
-  var votes = List<HeldVote>()
-  for at, disk in disks {
-    invariant are_in_order(votes)
-
-    for owner, block in disk.blocks {
-      invariant every held: HeldVote {
-        votes.has(held) == (holds(disks, held) and (held.disk, held.owner) < (at, owner))
-      }
-
-      vote = block.vote else continue
-      votes.push(HeldVote { disk: at, owner, ballot: block.ballot, vote })
-    }
-  }
-
-  votes
-}

@@ -1,10 +1,10 @@
 // Writes what happened at a door, for the supervisor to read.
 import unicode
-import ./blocks { Ballot, Block, Vote, reaches }
-import ./disk { HeldVote }
+import ./blocks { Ballot, Block, Vote }
 import ./night { DoorDrafts, Night }
 import ./server { Decision, Phase }
 import ./simulator { Announcement, Happening, KeptDoor, Outcome, TraceEntry }
+import ./votes { HeldVote, are_votes_on, held_votes, is_latest_on, latest_vote }
 
 // Shows the door's plan with the blocks behind its first choice, or says why it has none
 // and lists the votes on its disks.
@@ -22,7 +22,7 @@ pub fn describe(night: Night, door: DoorDrafts, outcome: Outcome) -> Text {
   claim if not outcome.has_plan() {
     result
       == "Door {door.name} has no plan: {obstacle(night, outcome)}.\n".bytes
-        + leftover_votes(night, outcome.votes).bytes
+        + leftover_votes(night, outcome.disks).bytes
   }
 
   // The rest is the first announcement with its blocks, a line for each later one, and any warning.
@@ -45,7 +45,7 @@ pub fn describe(night: Night, door: DoorDrafts, outcome: Outcome) -> Text {
 
   first = outcome.choice() else {
     heading = "Door {door.name} has no plan: {obstacle(night, outcome)}.\n"
-    return heading + leftover_votes(night, outcome.votes)
+    return heading + leftover_votes(night, outcome.disks)
   }
 
   var text = "Door {door.name}: {first.decision.vote.plan}\n"
@@ -100,26 +100,31 @@ fn obstacle(night: Night, outcome: Outcome) -> Text {
 }
 
 // A server that came back might choose one of these, so the supervisor needs to know of them.
-fn leftover_votes(night: Night, votes: [HeldVote]) -> Text {
-  claim result.is_empty() == votes.is_empty()
-  claim votes.is_empty() or any votes_table(_, listed) returned _ { listed == votes }
-
-  // The vote that it calls the latest is one of these, and none of them is later.
-  claim votes.is_empty() or any latest_line(_, latest) returned line {
-    result.starts_with(line)
-      and votes.any(held => held.vote == latest)
-      and every held in votes { not latest.ballot.is_below(held.vote.ballot) }
+fn leftover_votes(night: Night, disks: [List<Block>]) -> Text {
+  claim result.is_empty() == every blocks in disks {
+    every block in blocks { block.vote is none }
   }
 
-  latest = votes.max_by(held => (held.vote.ballot.round, held.vote.ballot.server)) else return ""
-  var text = latest_line(night, latest.vote)
+  // It lists just the votes on the disks. The one that it calls the latest is among them, and none
+  // of them is later.
+  claim result.is_empty() or any votes_table(_, listed) returned _ { are_votes_on(listed, disks) }
+  claim result.is_empty() or any latest_line(_, latest) returned line {
+    result.starts_with(line) and is_latest_on(latest, disks)
+  }
+
+  latest = latest_vote(disks) else return ""
+  var text = latest_line(night, latest)
   text.add("  These blocks hold a vote:\n")
-  for line in votes_table(night, votes).lines() { text.add("    {line}\n") }
+  for line in votes_table(night, held_votes(disks)).lines() { text.add("    {line}\n") }
   text
 }
 
 fn latest_line(night: Night, latest: Vote) -> Text {
-  "  The latest vote on the disks is {vote_text(night.servers, latest)}. No server chose it.\n"
+  "  {latest_sentence(night.servers, latest)} No server chose it.\n"
+}
+
+fn latest_sentence(servers: [Text], latest: Vote) -> Text {
+  "The latest vote on the disks is {vote_text(servers, latest)}."
 }
 
 fn votes_table(night: Night, votes: [HeldVote]) -> Text {
@@ -210,27 +215,7 @@ pub fn summary(servers: [Text], name: Str, door: KeptDoor) -> Text {
 
   if door.chosen() is some(vote) { return "Door {name}: {vote.plan}\n" }
   latest = latest_vote(door.disks) else return "Door {name} has no plan.\n"
-  "Door {name} has no plan. The latest vote on the disks is {vote_text(servers, latest)}.\n"
-}
-
-fn latest_vote(disks: [List<Block>]) -> Vote? {
-  // It's one of the votes on the disks, and none of them is later.
-  claim result is none or any blocks in disks {
-    any block in blocks { block.vote == result }
-  }
-
-  claim every blocks in disks {
-    every block in blocks {
-      if block.vote is some(vote) { reaches(result, vote.ballot) }
-    }
-  }
-
-  var known = Block.blank()
-  for blocks in disks {
-    for block in blocks { known.learn(block) }
-  }
-
-  known.vote
+  "Door {name} has no plan. {latest_sentence(servers, latest)}\n"
 }
 
 // Shows one step on the way to a door's plan.

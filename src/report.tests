@@ -9,9 +9,9 @@ fn sample() -> Night {
   Night { disk_count: 3, servers: ["alder", "birch", "cedar"], doors: [north()], faults: [] }
 }
 
-fn voted(round: Size, server: Size) -> Block {
+fn voted(round: Size, server: Size, plan: Str = "fish") -> Block {
   ballot = Ballot { round, server }
-  Block { ballot, vote: Vote { ballot, plan: Frozen.of("fish") } }
+  Block { ballot, vote: Vote { ballot, plan: Frozen.of("{plan}") } }
 }
 
 fn announcement(at: Int, own: Block, others_by_disk: [List<Block>?]) -> Announcement {
@@ -79,19 +79,16 @@ test without_plan {
   2, 1 => "Door north has no plan: it needs 2 of the 3 disks to respond, and has 1.\n"
 }
 
-fn held(disk: Size, owner: Size, round: Size, cast_in: (Size, Size), plan: Str) -> HeldVote {
-  vote = Vote { ballot: Ballot { round: cast_in.0, server: cast_in.1 }, plan: Frozen.of("{plan}") }
-  HeldVote { disk, owner, ballot: Ballot { round, server: owner }, vote }
-}
-
 test "the latest vote isn't the commonest, the last server's or the one in the highest block" {
-  votes: List<HeldVote> = [
-    held(0, 2, 9, (9, 2), "milk"),
-    held(1, 0, 10, (10, 0), "fish"),
-    held(1, 1, 11, (9, 2), "milk"),
-    held(2, 2, 9, (9, 2), "milk"),
+  blank = Block.blank()
+  milk = voted(9, 2, "milk")
+  outbid = Block { ..milk, ballot: Ballot { round: 11, server: 1 } }
+  disks: List<List<Block>> = [
+    [blank, blank, milk],
+    [voted(10, 0, "fish"), outbid, blank],
+    [blank, blank, milk],
   ]
-  outcome = Outcome { announcements: [], running_servers: 0, working_disks: 3, votes }
+  outcome = Outcome { announcements: [], running_servers: 0, working_disks: 3, disks }
   expect describe(sample(), north(), outcome) == """
     Door north has no plan: every server has stopped.
       The latest vote on the disks is "fish" in 10.alder. No server chose it.

@@ -4,7 +4,6 @@ part proofs/simulator
 
 import random
 import ./blocks { Block, Plan, Vote }
-import ./disk { HeldVote, are_votes_on, held_votes }
 import ./door {
   Door, are_intact, can_always_resume, can_resume, has_announced, has_plan, have_advanced,
   is_justified, is_never_stuck, stays_intact,
@@ -76,8 +75,7 @@ pub data Outcome {
   running_servers: Size,
   working_disks: Size,
   needed_kept_plan: Bool = false,  // A server proposed the earlier plan in place of another.
-  votes: List<HeldVote> = [],      // These include the ones on failed disks.
-  disks: List<List<Block>> = [],
+  disks: List<List<Block>> = [],   // These include the ones that have failed.
   trace: List<TraceEntry> = [],
 }
 
@@ -341,7 +339,6 @@ fn Simulation.travel(edit self, event: Event) {
 fn Simulation.run(edit self) -> Outcome {
   proved require @neglects_nothing()
   claim are_announced(result.announcements, @door.decisions)
-  claim are_votes_on(result.votes, @door.disks)
   claim result.needed_kept_plan == @door.needed_kept_plan
   claim result.earlier == @earlier and result.disks == @door.disks.map(disk => disk.blocks)
   claim every server, host in @hosts { host.faults == (old self).lasting(:server(server)) }
@@ -375,7 +372,6 @@ fn Simulation.run(edit self) -> Outcome {
     running_servers: @hosts.count(host => host.faults == 0),
     working_disks: @drives.count(drive => drive.faults == 0),
     needed_kept_plan: @door.needed_kept_plan,
-    votes: held_votes(@door.disks),
     disks: @door.disks.map(disk => disk.blocks),
     trace: @trace,
   }

@@ -1,4 +1,5 @@
 import ./night { DoorDrafts, Fault }
+import ./votes { HeldVote, held_votes }
 
 type ServerCount = Int where 1 <= it <= 5
 type FewDisks = u16 where 1 <= it <= 5
@@ -121,7 +122,7 @@ test "a run ends with the votes that were last written to each block, even on a 
     if entry.happening is :wrote(server, disk, block) { written[(disk, server)] = block }
   }
 
-  expect outcome.votes == written.keys().sorted().filter_map(place => {
+  expect held_votes(outcome.disks) == written.keys().sorted().filter_map(place => {
     block = written[place]
     HeldVote { disk: place.0, owner: place.1, ballot: block.ballot, vote: try block.vote }
   })
@@ -141,9 +142,9 @@ test "a server that comes back chooses the latest vote, if most of the disks hol
     var night = night_of(3, 3, stops)
     settings = Settings { seed, max_delay: 2 }
     left = run_door(night, 0, settings)
-    latest =
-      left.votes.max_by(held => (held.vote.ballot.round, held.vote.ballot.server)) else continue
-    holders = Set.of(left.votes.filter(held => held.vote == latest.vote).map(held => held.disk))
+    held = held_votes(left.disks)
+    latest = held.max_by(one => (one.vote.ballot.round, one.vote.ballot.server)) else continue
+    holders = Set.of(held.filter(one => one.vote == latest.vote).map(one => one.disk))
     if not left.announcements.is_empty() or holders.size < 2 { continue }
 
     night.faults[rng.below(3)].lasts = 1000
