@@ -32,6 +32,14 @@ pub spec fn Block.covers(self, other: Block) -> Bool {
   not @ballot.is_below(other.ballot) and if other.vote is some(vote) { reaches(@vote, vote.ballot) }
 }
 
+// No block on these disks has gone back to an older ballot or vote.
+pub spec fn have_moved_on(before: [List<Block>], after: [List<Block>]) -> Bool {
+  after.size == before.size and every at, blocks in before {
+    after[at].size == blocks.size
+      and every owner, block in blocks { after[at][owner].covers(block) }
+  }
+}
+
 // Keeps the higher of the two ballots, and the later of the two votes.
 pub fn Block.learn(edit self, other: Block) {
   claim @covers(old self) and @covers(other)

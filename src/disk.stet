@@ -18,6 +18,8 @@ pub type Disk {
   pub readonly readings: ProofOnly<List<Reading>> = proof_only([]),
 }
 
+pub spec fn blocks_of(disks: [Disk]) -> [List<Block>] { disks.map(disk => disk.blocks) }
+
 // Whether this write is its sender's proposal, and no higher ballot is on the disk yet.
 pub spec fn accepts(blocks: [Block], sender: Size, block: Block) -> Bool {
   block.ballot.server == sender

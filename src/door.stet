@@ -5,8 +5,8 @@
 // off or never makes. Servers have no links to each other.
 part proofs/door, proofs/progress, proofs/resume, proofs/unswapped
 
-import ./blocks { Ballot, Block, Plan, Vote, reaches }
-import ./disk { Disk, Reply, Request, remembers }
+import ./blocks { Ballot, Block, Plan, Vote, have_moved_on, reaches }
+import ./disk { Disk, Reply, Request, blocks_of, remembers }
 import ./server { Decision, Handover, Server, Sighting, Visit, rounds_ran_out }
 
 // The connection between one server and one disk, which carries one operation at a time.
@@ -57,7 +57,7 @@ pub type Door {
       and @candidates == old @candidates
       and @first_blocks == old @first_blocks
       and (old @decisions).is_prefix_of(@decisions)
-      and have_advanced(old @disks, @disks)
+      and have_moved_on(blocks_of(old @disks), blocks_of(@disks))
   }
   // A block only changes to what its owner had asked to write there.
   claim every method {
@@ -150,13 +150,6 @@ pub spec fn has_read(disk: Disk, reader: Size, at: Int, block: Block) -> Bool {
   }
 }
 
-pub spec fn have_advanced(before: [Disk], after: [Disk]) -> Bool {
-  after.size == before.size and every at, disk in before {
-    after[at].blocks.size == disk.blocks.size
-      and every owner, block in disk.blocks { after[at].blocks[owner].covers(block) }
-  }
-}
-
 pub spec fn has_announced(decisions: [Decision], server: Int) -> Bool {
   any decision in decisions { decision.vote.ballot.server == server }
 }
@@ -192,7 +185,7 @@ pub fn Door.resume(drafts: [Plan], disks: [List<Block>], chosen: Vote?) -> Door 
   proved require every blocks in disks { blocks.size == drafts.size }
   proved require can_resume(disks, chosen)
   claim result.drafts == drafts and result.decisions.is_empty() and result.handover.chosen == chosen
-  claim result.disks.map(disk => disk.blocks) == disks and result.first_blocks == disks
+  claim blocks_of(result.disks) == disks and result.first_blocks == disks
   claim every plan in result.candidates { drafts.has(plan) or has_plan(disks, chosen, plan) }
 
   votes = disks.flat_map(blocks => blocks.filter_map(block => block.vote))

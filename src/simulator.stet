@@ -3,10 +3,11 @@
 part proofs/simulator
 
 import random
-import ./blocks { Block, Plan, Vote }
+import ./blocks { Block, Plan, Vote, have_moved_on }
+import ./disk { blocks_of }
 import ./door {
-  Door, are_intact, can_always_resume, can_resume, has_announced, has_plan, have_advanced,
-  is_justified, is_never_stuck, stays_intact,
+  Door, are_intact, can_always_resume, can_resume, has_announced, has_plan, is_justified,
+  is_never_stuck, stays_intact,
 }
 import ./night { Night, Target }
 import ./server { Decision, Phase }
@@ -48,14 +49,6 @@ pub spec fn KeptDoor.holds(self, plan: Plan) -> Bool { has_plan(@disks, @chosen(
 // A run takes its plans from the door's drafts, and from what earlier runs of that door left.
 pub spec fn is_on_offer(plan: Plan, drafts: [Plan], kept: KeptDoor?) -> Bool {
   drafts.has(plan) or (kept is some(was) and was.holds(plan))
-}
-
-// No block has gone back to an older ballot or vote.
-pub spec fn have_moved_on(before: [List<Block>], after: [List<Block>]) -> Bool {
-  after.size == before.size and every at, blocks in before {
-    after[at].size == blocks.size
-      and every owner, block in blocks { after[at][owner].covers(block) }
-  }
 }
 
 pub type Happening =
@@ -135,7 +128,7 @@ type Simulation {
       and @door.first_blocks == old @door.first_blocks
       and @earlier == old @earlier
       and (old @door.decisions).is_prefix_of(@door.decisions)
-      and have_advanced(old @door.disks, @door.disks)
+      and have_moved_on(blocks_of(old @door.disks), blocks_of(@door.disks))
   }
   claim @door.handover.chosen == @earlier?.decision.vote
   claim @hosts.size == @door.servers.size and @drives.size == @door.disks.size
@@ -226,7 +219,7 @@ fn Simulation.of_night(
   }
 
   claim result.earlier == kept?.choice
-  claim if kept is some(was) { result.door.disks.map(disk => disk.blocks) == was.disks }
+  claim if kept is some(was) { blocks_of(result.door.disks) == was.disks }
   claim result.door.began_intact() == is_intact(kept)
   claim every plan in result.door.candidates {
     is_on_offer(plan, night.doors[door_index].drafts, kept)
@@ -340,7 +333,7 @@ fn Simulation.run(edit self) -> Outcome {
   proved require @neglects_nothing()
   claim are_announced(result.announcements, @door.decisions)
   claim result.needed_kept_plan == @door.needed_kept_plan
-  claim result.earlier == @earlier and result.disks == @door.disks.map(disk => disk.blocks)
+  claim result.earlier == @earlier and result.disks == blocks_of(@door.disks)
   claim every server, host in @hosts { host.faults == (old self).lasting(:server(server)) }
   claim every disk, drive in @drives { drive.faults == (old self).lasting(:disk(disk)) }
   claim result.running_servers == @hosts.count(host => host.faults == 0)

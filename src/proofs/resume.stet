@@ -81,7 +81,7 @@ pub spec fn Door.chosen(self) -> Vote? {
 // Wherever a run is cut off, another can resume it, and it leaves no vote for a plan of its own
 // making.
 pub proof fn can_always_resume(door: Door, disks: [List<Block>]) {
-  require disks == door.disks.map(disk => disk.blocks)
+  require disks == blocks_of(door.disks)
   claim can_resume(disks, door.chosen())
   claim every vote: Vote {
     if is_kept(disks, door.chosen(), vote) { door.candidates.has(vote.plan) }

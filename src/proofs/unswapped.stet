@@ -108,7 +108,7 @@ proof fn first_phase_is_enough(
 
 // Wherever a run is cut off, it leaves the disks intact if it found them so.
 pub proof fn stays_intact(door: Door, disks: [List<Block>]) {
-  require disks == door.disks.map(disk => disk.blocks)
+  require disks == blocks_of(door.disks)
   claim if door.began_intact() { are_intact(disks, door.chosen()) }
 
   can_always_resume(door, disks)
