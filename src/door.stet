@@ -68,49 +68,13 @@ pub type Door {
       }
     }
   }
-  // The rest is what the proof needs. proofs/door.stet explains it.
-  claim @servers.size == @drafts.size and @links.size == @drafts.size
-  claim every row in @links { row.size == @disks.size }
-  claim every id, server in @servers {
-    server.id == id
-      and server.server_count == @drafts.size
-      and server.visits.size == @disks.size
-      and server.draft == @drafts[id]
-      and is_sound_server(@proposals, @handover.votes, server)
-  }
-  claim every disk in @disks {
-    disk.blocks.size == @drafts.size and is_sound_disk(@proposals, @handover.votes, disk)
-  }
-  claim every id, server in @servers {
-    every at, disk in @disks {
-      is_sound_link(@proposals, @handover.votes, server, server.visits[at], @links[id][at], disk)
-    }
-  }
-  claim every id, server in @servers {
-    every at, disk in @disks {
-      is_true_to_disk(server, server.visits[at], @links[id][at], disk)
-    }
-  }
-  claim are_backed(@proposals, @disks)
-  claim every draft in @drafts { @candidates.has(draft) }
-  claim are_among(@proposals, @candidates)
-  claim are_inherited(@proposals, @handover)
-  claim is_sound_handover(@handover, @candidates)
-  claim every decision in @decisions {
-    is_proposed(@proposals, decision.vote) and is_accepted(@disks, decision.vote.ballot)
-  }
+  // The promises end here. These two are for the proof of agreement, in proofs/door.stet.
+  claim @is_well_formed()
+  claim @is_sound()
   // This is for the proof that a plan does get chosen, in proofs/progress.stet.
-  claim every server in @servers { is_caught_up(server, @decisions) }
-  claim every id, server in @servers {
-    every at, visit in server.visits { is_useful(visit, @links[id][at], @drafts.size) }
-  }
+  claim @wastes_no_step()
   // And this is for the proof that only a swap calls for the handover, in proofs/unswapped.stet.
-  claim are_no_older(@disks, @first_blocks)
-  claim every vote in @handover.votes { is_kept(@first_blocks, none, vote) }
-  claim every server in @servers {
-    if server.phase is :preparing { not is_used_up(@first_blocks, server.block.ballot) }
-  }
-  claim every server in @servers { @needed_kept_plan or not server.needed_kept_plan }
+  claim @builds_on_first_blocks()
 
 // On more than half of the disks, the server's own block holds the vote, and it has a block for
 // every other server, none of which has a higher ballot.
@@ -190,11 +154,20 @@ pub fn Door.resume(drafts: [Plan], disks: [List<Block>], chosen: Vote?) -> Door 
 
   votes = disks.flat_map(blocks => blocks.filter_map(block => block.vote))
   prove every vote in votes { kept_votes(disks, chosen).has(vote) }
+  fresh = Door.new(drafts, disks.size)
+  reopened = disks.map(blocks => Disk.reopen(blocks))
+  handover = Handover { chosen, votes }
+  spec candidates = drafts + kept_votes(disks, chosen).map(vote => vote.plan)
+
+  // `is_sound` is much quicker to prove a part at a time.
+  prove is_sound_handover(handover, candidates) and are_inherited(fresh.proposals, handover)
+  prove every disk in reopened { is_sound_disk(fresh.proposals, handover.votes, disk) }
+  prove every server in fresh.servers { server.phase is :idle }
   Door {
-    ..Door.new(drafts, disks.size),
-    disks: disks.map(blocks => Disk.reopen(blocks)),
-    handover: Handover { chosen, votes },
-    candidates: proof_only(drafts + kept_votes(disks, chosen).map(vote => vote.plan)),
+    ..fresh,
+    disks: reopened,
+    handover,
+    candidates: proof_only(candidates),
     first_blocks: proof_only(disks),
   }
 }
@@ -250,7 +223,8 @@ pub fn Door.lose(edit self, server: Size, disk: Size) {
 pub fn Door.deliver(edit self, server: Size, disk: Size) {
   require server < @servers.size, disk < @disks.size
 
-  // Until a swap, the server does just what it would without the handover. No other step uses that.
+  // Until a swap, the server does just what it would without the handover. This is the only
+  // step that shows a server the handover, so the same goes for its whole run.
   claim if @began_intact() and old @links[server][disk] is :reply(heard) {
     @servers[server] == unaided(old @servers[server], disk, heard)
   }

@@ -16,6 +16,44 @@
 // that isn't below it.
 part of door
 
+// There's a server for each draft, and each has a link, a visit and a block for each disk.
+spec fn Door.is_well_formed(self) -> Bool {
+  @servers.size == @drafts.size
+    and @links.size == @drafts.size
+    and (every row in @links { row.size == @disks.size })
+    and (every disk in @disks { disk.blocks.size == @drafts.size })
+    and every id, server in @servers {
+      server.id == id
+        and server.server_count == @drafts.size
+        and server.visits.size == @disks.size
+        and server.draft == @drafts[id]
+    }
+}
+
+// What this argument keeps true of a door at each step.
+spec fn Door.is_sound(self) -> Bool {
+  (every server in @servers { is_sound_server(@proposals, @handover.votes, server) })
+    and (every disk in @disks { is_sound_disk(@proposals, @handover.votes, disk) })
+    and (every id, server in @servers {
+      every at, disk in @disks {
+        is_sound_link(@proposals, @handover.votes, server, server.visits[at], @links[id][at], disk)
+      }
+    })
+    and (every id, server in @servers {
+      every at, disk in @disks {
+        is_true_to_disk(server, server.visits[at], @links[id][at], disk)
+      }
+    })
+    and are_backed(@proposals, @disks)
+    and (every draft in @drafts { @candidates.has(draft) })
+    and are_among(@proposals, @candidates)
+    and are_inherited(@proposals, @handover)
+    and is_sound_handover(@handover, @candidates)
+    and every decision in @decisions {
+      is_proposed(@proposals, decision.vote) and is_accepted(@disks, decision.vote.ballot)
+    }
+}
+
 // `inherited` is the latest vote that the proposer knew of when its first phase ended.
 data Proposal { plan: Plan, inherited: Vote? }
 

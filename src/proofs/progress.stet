@@ -62,6 +62,13 @@ pub fn run_alone(
   }
 }
 
+// What this argument keeps true of a door at each step.
+spec fn Door.wastes_no_step(self) -> Bool {
+  (every server in @servers { is_caught_up(server, @decisions) }) and every id, server in @servers {
+    every at, visit in server.visits { is_useful(visit, @links[id][at], @drafts.size) }
+  }
+}
+
 // A server ends a phase as soon as a majority of the disks count, and announces what it decides.
 spec fn is_caught_up(server: Server, decisions: [Decision]) -> Bool {
   match server.phase {

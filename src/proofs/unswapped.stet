@@ -18,6 +18,16 @@ pub spec fn are_intact(disks: [List<Block>], chosen: Vote?) -> Bool {
 
 pub spec fn Door.began_intact(self) -> Bool { are_intact(@first_blocks, @handover.chosen) }
 
+// What this argument keeps true of a door at each step, whether or not it began intact.
+spec fn Door.builds_on_first_blocks(self) -> Bool {
+  are_no_older(@disks, @first_blocks)
+    and (every vote in @handover.votes { is_kept(@first_blocks, none, vote) })
+    and (every server in @servers {
+      if server.phase is :preparing { not is_used_up(@first_blocks, server.block.ballot) }
+    })
+    and every server in @servers { @needed_kept_plan or not server.needed_kept_plan }
+}
+
 // What this reply would make of a server that had only its disks. It isn't part of the command.
 pub fn unaided(take server: Server, disk: Size, reply: Reply) -> Server {
   server.receive(disk, reply)
