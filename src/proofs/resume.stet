@@ -17,20 +17,6 @@ pub spec fn has_plan(disks: [List<Block>], chosen: Vote?, plan: Plan) -> Bool {
   any vote: Vote { is_kept(disks, chosen, vote) and vote.plan == plan }
 }
 
-pub spec fn has_reached(blocks: [Block], ballot: Ballot) -> Bool {
-  blocks.get(ballot.server) is some(own) and not own.ballot.is_below(ballot)
-}
-
-// The ballot's server will find it, or a higher one, on any majority. So it won't use it again.
-pub spec fn is_used_up(disks: [List<Block>], ballot: Ballot) -> Bool {
-  2 * disks.count(blocks => has_reached(blocks, ballot)) > disks.size
-}
-
-// Any majority of the disks has this proposal, or a later vote.
-pub spec fn is_remembered(disks: [List<Block>], ballot: Ballot) -> Bool {
-  2 * disks.count(blocks => remembers(blocks, ballot)) > disks.size
-}
-
 // This asks nothing of how many disks hold a vote, since a swap can leave it on few or none.
 pub spec fn can_resume(disks: [List<Block>], chosen: Vote?) -> Bool {
   (every blocks in disks {
@@ -87,44 +73,13 @@ pub proof fn can_always_resume(door: Door, disks: [List<Block>]) {
     if is_kept(disks, door.chosen(), vote) { door.candidates.has(vote.plan) }
   }
 
-  // Until a swap, a majority of the disks hold each ballot that it voted in, and any choice it
-  // made.
-  claim every vote: Vote {
-    if is_kept(disks, none, vote) {
-      door.handover.votes.has(vote) or is_used_up(disks, vote.ballot)
-    }
-  }
-
-  claim if door.handover.chosen is none and door.chosen() is some(first) {
-    is_remembered(disks, first.ballot)
-  }
-
   prove every vote: Vote {
     if is_kept(disks, none, vote) {
       is_proposed(door.proposals, vote) or door.handover.votes.has(vote)
     }
   }
 
-  prove every vote: Vote {
-    if is_proposed(door.proposals, vote) { is_used_up(disks, vote.ballot) }
-  } by {
-    if door.proposals.get(vote.ballot) is some(proposal) {
-      count_at_most(
-        door.disks,
-        disks,
-        disk => backs(disk, vote.ballot, proposal.inherited),
-        blocks => has_reached(blocks, vote.ballot),
-      )
-    }
-  }
-
   if door.handover.chosen is none and door.chosen() is some(first) {
-    count_at_most(
-      door.disks,
-      disks,
-      disk => disk.accepted.has(first.ballot),
-      blocks => remembers(blocks, first.ballot),
-    )
     prove every vote: Vote {
       if is_proposed(door.proposals, vote) and not vote.ballot.is_below(first.ballot) {
         vote.plan == first.plan

@@ -18,6 +18,20 @@ pub spec fn are_intact(disks: [List<Block>], chosen: Vote?) -> Bool {
 
 pub spec fn Door.began_intact(self) -> Bool { are_intact(@first_blocks, @handover.chosen) }
 
+spec fn has_reached(blocks: [Block], ballot: Ballot) -> Bool {
+  blocks.get(ballot.server) is some(own) and not own.ballot.is_below(ballot)
+}
+
+// The ballot's server will find it, or a higher one, on any majority. So it won't use it again.
+spec fn is_used_up(disks: [List<Block>], ballot: Ballot) -> Bool {
+  2 * disks.count(blocks => has_reached(blocks, ballot)) > disks.size
+}
+
+// Any majority of the disks has this proposal, or a later vote.
+spec fn is_remembered(disks: [List<Block>], ballot: Ballot) -> Bool {
+  2 * disks.count(blocks => remembers(blocks, ballot)) > disks.size
+}
+
 // What this argument keeps true of a door at each step, whether or not it began intact.
 spec fn Door.builds_on_first_blocks(self) -> Bool {
   are_no_older(@disks, @first_blocks)
@@ -116,12 +130,54 @@ proof fn first_phase_is_enough(
   if handover.chosen is some(first) { finds_kept_ballot(server, first_blocks, first.ballot) }
 }
 
+// A majority of the disks have reached each ballot that a run voted in, and remember its choice.
+proof fn makes_its_own_majorities(door: Door, disks: [List<Block>]) {
+  require disks == blocks_of(door.disks)
+  claim every vote: Vote {
+    if is_kept(disks, none, vote) {
+      door.handover.votes.has(vote) or is_used_up(disks, vote.ballot)
+    }
+  }
+
+  claim if door.handover.chosen is none and door.chosen() is some(first) {
+    is_remembered(disks, first.ballot)
+  }
+
+  prove every vote: Vote {
+    if is_kept(disks, none, vote) {
+      is_proposed(door.proposals, vote) or door.handover.votes.has(vote)
+    }
+  }
+
+  prove every vote: Vote {
+    if is_proposed(door.proposals, vote) { is_used_up(disks, vote.ballot) }
+  } by {
+    if door.proposals.get(vote.ballot) is some(proposal) {
+      count_at_most(
+        door.disks,
+        disks,
+        disk => backs(disk, vote.ballot, proposal.inherited),
+        blocks => has_reached(blocks, vote.ballot),
+      )
+    }
+  }
+
+  if door.handover.chosen is none and door.chosen() is some(first) {
+    count_at_most(
+      door.disks,
+      disks,
+      disk => disk.accepted.has(first.ballot),
+      blocks => remembers(blocks, first.ballot),
+    )
+  }
+}
+
 // Wherever a run is cut off, it leaves the disks intact if it found them so.
 pub proof fn stays_intact(door: Door, disks: [List<Block>]) {
   require disks == blocks_of(door.disks)
   claim if door.began_intact() { are_intact(disks, door.chosen()) }
 
-  can_always_resume(door, disks)
+  makes_its_own_majorities(door, disks)
   prove every ballot: Ballot {
     if is_used_up(door.first_blocks, ballot) { is_used_up(disks, ballot) }
   } by {
