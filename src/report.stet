@@ -16,8 +16,6 @@ pub fn describe(night: Night, door: DoorDrafts, outcome: Outcome) -> Text {
     result.starts_with("Door {door.name}: {announcement.decision.vote.plan}\n")
   }
 
-  claim if not outcome.has_plan() { result.starts_with("Door {door.name} has no plan: ") }
-
   // A door with no plan goes on with the votes that its run left, and one with a plan doesn't.
   claim if not outcome.has_plan() {
     result
