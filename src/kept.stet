@@ -1,9 +1,10 @@
 // One night's disks, as they're carried from one run to the next.
 import ./blocks { Ballot, Block, Plan, Vote, have_moved_on }
 import ./door { can_resume, is_justified, is_kept }
+import ./kept_door { KeptDoor, is_intact, is_on_offer }
 import ./night { DiskCount, KeptNames, Night }
 import ./server { Decision }
-import ./simulator { KeptDoor, Outcome, Settings, is_intact, is_on_offer }
+import ./simulator { Outcome, Settings }
 
 // The servers and the doors are in the order that they were first kept.
 pub type Kept {

@@ -1,6 +1,6 @@
 import random
+import ./kept_door { Announcement }
 import ./server { Sighting }
-import ./simulator { Announcement }
 
 const trees: List<Text> = ["cedar", "alder", "birch"]
 

@@ -3,9 +3,9 @@ import bytes { Bytes }
 import crc
 import ./blocks { Ballot, Block, Plan, Vote }
 import ./kept { Kept }
+import ./kept_door { Announcement, KeptDoor }
 import ./night { DiskCount }
 import ./server { Decision, Sighting }
-import ./simulator { Announcement, KeptDoor }
 
 const heading = "doorplans kept disks\n"
 const checksum_size = 4

@@ -1,9 +1,10 @@
 // Writes what happened at a door, for the supervisor to read.
 import unicode
 import ./blocks { Ballot, Block, Vote }
+import ./kept_door { Announcement, KeptDoor }
 import ./night { DoorDrafts, Night }
 import ./server { Decision, Phase }
-import ./simulator { Announcement, Happening, KeptDoor, Outcome, TraceEntry }
+import ./simulator { Happening, Outcome, TraceEntry }
 import ./votes { HeldVote, are_votes_on, held_votes, is_latest_on, latest_vote }
 
 // Shows the door's plan with the blocks behind its first choice, or says why it has none
