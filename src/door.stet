@@ -150,7 +150,7 @@ pub fn Door.resume(drafts: [Plan], disks: [List<Block>], chosen: Vote?) -> Door 
   proved require can_resume(disks, chosen)
   claim result.drafts == drafts and result.decisions.is_empty() and result.handover.chosen == chosen
   claim blocks_of(result.disks) == disks and result.first_blocks == disks
-  claim every plan in result.candidates { drafts.has(plan) or has_plan(disks, chosen, plan) }
+  claim every plan in result.candidates { drafts.has(plan) or has_vote_for(disks, chosen, plan) }
 
   votes = disks.flat_map(blocks => blocks.filter_map(block => block.vote))
   prove every vote in votes { kept_votes(disks, chosen).has(vote) }

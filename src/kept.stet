@@ -117,7 +117,7 @@ pub fn Kept.run_door(edit self, night: Night, index: Size, settings: Settings) -
 
   // It only comes to hold a plan if that was drafted for it.
   claim every plan: Plan {
-    if result.kept().holds(plan) {
+    if result.kept().has_vote_for(plan) {
       is_on_offer(plan, tonight.drafts, (old @doors).get(tonight.name))
     }
   }

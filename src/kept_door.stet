@@ -1,6 +1,6 @@
 // What's kept of one door from run to run. kept.stet has a whole night's doors.
 import ./blocks { Block, Plan, Vote }
-import ./door { are_intact, can_resume, has_plan, is_justified }
+import ./door { are_intact, can_resume, has_vote_for, is_justified }
 import ./server { Decision }
 
 // A server's decision, and when in its run it was made.
@@ -24,9 +24,11 @@ pub spec fn is_intact(kept: KeptDoor?) -> Bool {
 }
 
 // The plan is in the door's choice, or in a vote on its disks.
-pub spec fn KeptDoor.holds(self, plan: Plan) -> Bool { has_plan(@disks, @chosen(), plan) }
+pub spec fn KeptDoor.has_vote_for(self, plan: Plan) -> Bool {
+  has_vote_for(@disks, @chosen(), plan)
+}
 
 // A run takes its plans from the door's drafts, and from what earlier runs of that door left.
 pub spec fn is_on_offer(plan: Plan, drafts: [Plan], kept: KeptDoor?) -> Bool {
-  drafts.has(plan) or (kept is some(was) and was.holds(plan))
+  drafts.has(plan) or (kept is some(was) and was.has_vote_for(plan))
 }

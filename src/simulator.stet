@@ -143,7 +143,7 @@ pub fn run_door(
   claim result.kept().is_sound(night.doors[door_index].drafts.size, night.disk_count)
   claim if kept is some(was) { have_moved_on(was.disks, result.disks) }
   claim every plan: Plan {
-    if result.kept().holds(plan) { is_on_offer(plan, night.doors[door_index].drafts, kept) }
+    if result.kept().has_vote_for(plan) { is_on_offer(plan, night.doors[door_index].drafts, kept) }
   }
 
   claim if is_intact(kept) { is_intact(result.kept()) and not result.needed_kept_plan }
@@ -398,14 +398,14 @@ fn Simulation.come_up(edit self, target: Target) {
           }
         }
 
-        @resume(server, disk)
+        @restart_hung_operation(server, disk)
       }
     }
   }
 }
 
 // An operation that hung either carries on, however stale it is by now, or is lost.
-fn Simulation.resume(edit self, server: Size, disk: Size) {
+fn Simulation.restart_hung_operation(edit self, server: Size, disk: Size) {
   claim attends_to(old self, self, [:request_arrives(server, disk), :reply_arrives(server, disk)])
   claim has_same_lasting_faults(old self, self)
 

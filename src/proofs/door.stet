@@ -12,8 +12,8 @@
 // below that decision, and by induction that vote has the same plan.
 //
 // That's only about this run's proposals, since a swap may have taken the majority from an earlier
-// one. The handover covers those: no proposal differs from an earlier choice, or from a kept vote
-// that isn't below it.
+// one. The handover covers those: no proposal differs from an earlier choice, or from a handed-over
+// vote that isn't below it.
 part of door
 
 // There's a server for each draft, and each has a link, a visit and a block for each disk.
@@ -98,25 +98,26 @@ proof fn notes_unexplained(proposals: Proposals, drafts: [Plan], before: Server,
       or (is_new and after.block.vote?.plan != (before.block.vote?.plan else before.draft)))
 }
 
-// Every vote comes from a proposal, or was kept from an earlier run.
-spec fn is_sound_block(proposals: Proposals, kept: [Vote], block: Block) -> Bool {
+// Every vote comes from a proposal, or was handed over from an earlier run.
+spec fn is_sound_block(proposals: Proposals, handed_over: [Vote], block: Block) -> Bool {
   if block.vote is some(vote) {
-    (is_proposed(proposals, vote) or kept.has(vote)) and not block.ballot.is_below(vote.ballot)
+    (is_proposed(proposals, vote) or handed_over.has(vote))
+      and not block.ballot.is_below(vote.ballot)
   }
 }
 
 // An accepted ballot can still be found, in its server's block.
-spec fn is_sound_disk(proposals: Proposals, kept: [Vote], disk: Disk) -> Bool {
-  (every block in disk.blocks { is_sound_block(proposals, kept, block) })
+spec fn is_sound_disk(proposals: Proposals, handed_over: [Vote], disk: Disk) -> Bool {
+  (every block in disk.blocks { is_sound_block(proposals, handed_over, block) })
     and every ballot in disk.accepted {
       ballot.server < disk.blocks.size and reaches(disk.blocks[ballot.server].vote, ballot)
     }
 }
 
 // A server only uses its own ballots, and never proposes twice in one, even across a wipe.
-spec fn is_sound_server(proposals: Proposals, kept: [Vote], server: Server) -> Bool {
+spec fn is_sound_server(proposals: Proposals, handed_over: [Vote], server: Server) -> Bool {
   ballot = server.block.ballot
-  is_sound_block(proposals, kept, server.block) and match server.phase {
+  is_sound_block(proposals, handed_over, server.block) and match server.phase {
     :preparing => ballot.server == server.id and every used: Ballot {
       if proposals.has(used) and used.server == server.id { used.is_below(ballot) }
     }
@@ -179,7 +180,7 @@ spec fn is_sound_visit(server: Server, visit: Visit, disk: Disk) -> Bool {
 // back even if its server has been wiped since.
 spec fn is_sound_link(
   proposals: Proposals,
-  kept: [Vote],
+  handed_over: [Vote],
   server: Server,
   visit: Visit,
   link: Link,
@@ -187,7 +188,7 @@ spec fn is_sound_link(
 ) -> Bool {
   server.id < disk.blocks.size and is_sound_visit(server, visit, disk) and match link {
     :idle | :reply(:failed) => true
-    :request(:write(block)) => is_sound_block(proposals, kept, block)
+    :request(:write(block)) => is_sound_block(proposals, handed_over, block)
       and block.covers(disk.blocks[server.id])
       and (if visit.is_recalled { server.block.covers(block) })
       and if visit.is_waiting {
@@ -204,7 +205,7 @@ spec fn is_sound_link(
     :reply(:written(block)) => if visit.is_waiting {
       visit.is_recalled and if is_active(server) { has_visited(server, disk, block, 0, none) }
     }
-    :reply(:read(block)) => is_sound_block(proposals, kept, block)
+    :reply(:read(block)) => is_sound_block(proposals, handed_over, block)
       and if visit.is_waiting {
         match visit.sighting {
           some(sighting) => if is_active(server)
@@ -264,11 +265,11 @@ spec fn are_among(proposals: Proposals, candidates: [Plan]) -> Bool {
 }
 
 // A proposal has the plan of an earlier run's choice, or else of any vote that it inherited. And
-// it's above each kept vote for another plan.
+// it's above each handed-over vote for another plan.
 spec fn are_inherited(proposals: Proposals, handover: Handover) -> Bool {
   every ballot: Ballot {
     if proposals.get(ballot) is some(proposal) {
-      (every kept in handover.votes { kept.ballot.is_below(ballot) or kept.plan == proposal.plan })
+      (every vote in handover.votes { vote.ballot.is_below(ballot) or vote.plan == proposal.plan })
         and match handover.chosen {
           some(chosen) => chosen.plan == proposal.plan
           none => if proposal.inherited is some(vote) {
@@ -303,10 +304,10 @@ spec fn has_counted_majority(server: Server) -> Bool {
 }
 
 // A disk that counts backs the ballot in the first phase, and has accepted it in the second.
-proof fn phase_ends(proposals: Proposals, kept: [Vote], server: Server, disks: [Disk]) {
-  require is_sound_server(proposals, kept, server)
+proof fn phase_ends(proposals: Proposals, handed_over: [Vote], server: Server, disks: [Disk]) {
+  require is_sound_server(proposals, handed_over, server)
   require are_sound_visits(server, disks),
-    every disk in disks { is_sound_disk(proposals, kept, disk) }
+    every disk in disks { is_sound_disk(proposals, handed_over, disk) }
   claim if has_counted_majority(server) and server.phase is :preparing {
     is_backed(disks, server.block.ballot, server.block.vote)
   }

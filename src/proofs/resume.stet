@@ -13,7 +13,7 @@ pub spec fn is_kept(disks: [List<Block>], chosen: Vote?, vote: Vote) -> Bool {
   }
 }
 
-pub spec fn has_plan(disks: [List<Block>], chosen: Vote?, plan: Plan) -> Bool {
+pub spec fn has_vote_for(disks: [List<Block>], chosen: Vote?, plan: Plan) -> Bool {
   any vote: Vote { is_kept(disks, chosen, vote) and vote.plan == plan }
 }
 
