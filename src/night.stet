@@ -58,6 +58,23 @@ data Line { number: Int, words: List<Str> }
 // The names so far, as they were typed, by their appearance.
 type Spellings = Map<Text, Text>
 
+// What the `plan` lines have said so far.
+data PlanLines {
+  servers: Set<Text> = Set(),
+  drafts_by_door: Map<Text, Map<Text, Plan>> = Map(),
+  door_spellings: Spellings,
+  server_spellings: Spellings,
+}
+
+// A night whose servers aren't numbered yet. Its faults are read last, so that they can name a
+// server or a disk that's declared below them.
+data Outline {
+  disk_count: DiskCount,
+  servers: Set<Text>,
+  drafts_by_door: Map<Text, Map<Text, Plan>>,
+  fault_lines: List<Line>,
+}
+
 pub fn parse(text: Str, kept: read KeptNames? = none) -> Night {
   // No two doors look alike, and nor do two servers.
   claim if succeeds {
@@ -91,19 +108,35 @@ pub fn parse(text: Str, kept: read KeptNames? = none) -> Night {
       }
   }
 
-  var disk_count: DiskCount? = none, servers = Set<Text>(), fault_lines = List<Line>()
-  var drafts_by_door = Map<Text, Map<Text, Plan>>()
-  var door_spellings = Spellings(), server_spellings = Spellings()
-  if kept is some(names) {
-    door_spellings = spellings_of(names.doors)
-    server_spellings = spellings_of(names.servers.keys())
+  names = kept else {
+    first = read_outline(text, [], [])
+    return first.night(first.servers)
+  }
+
+  later = read_outline(text, names.doors, names.servers.keys())
+  names.admit(later.disk_count, later.servers)
+  later.night(names.servers)
+}
+
+// Refuses the first line that has a mistake, such as a name that only looks like a known one.
+fn read_outline(text: Str, known_doors: [Text], known_servers: [Text]) -> Outline {
+  var disk_count: DiskCount? = none, fault_lines = List<Line>()
+  var plans = PlanLines {
+    door_spellings: spellings_of(known_doors),
+    server_spellings: spellings_of(known_servers),
   }
 
   for line in read_lines(text) {
-    invariant every door, _ in drafts_by_door { door_spellings.get(appearance(door)) == door }
-    invariant every server in servers { server_spellings.get(appearance(server)) == server }
-    invariant if kept is some(names) { are_spelled(names.doors, door_spellings) }
-    invariant every _, by_server in drafts_by_door {
+    invariant every door, _ in plans.drafts_by_door {
+      plans.door_spellings.get(appearance(door)) == door
+    }
+
+    invariant every server in plans.servers {
+      plans.server_spellings.get(appearance(server)) == server
+    }
+
+    invariant are_spelled(known_doors, plans.door_spellings)
+    invariant every _, by_server in plans.drafts_by_door {
       every _, plan in by_server { not is_blank(plan.value) }
     }
 
@@ -112,16 +145,7 @@ pub fn parse(text: Str, kept: read KeptNames? = none) -> Night {
         if disk_count is not none { fail line.invalid("the disks were already given") }
         disk_count = line.disk_count(count)
       }
-      ["plan", door, server, _, ..] => {
-        if not drafts_by_door.has(door) { line.add_spelling(door, edit door_spellings) }
-        if servers.add(server) { line.add_spelling(server, edit server_spellings) }
-        edit drafts = drafts_by_door.get_or_insert(door, Map())
-        if drafts.has(server) { fail line.invalid("{server} already has a plan for {door}") }
-
-        draft = line.words[3..].join(" ")
-        if is_blank(draft) { fail line.invalid("the plan is blank") }
-        drafts[server] = Frozen.of(draft)
-      }
+      ["plan", door, server, _, ..] => plans.add(line, door, server, line.words[3..].join(" "))
       ["wipe" | "stop" | "fail", ..] => fault_lines.push(line)
       ["disks", ..] => fail line.invalid("expected `disks COUNT`")
       ["plan", ..] => fail line.invalid("expected `plan DOOR SERVER TEXT`")
@@ -129,27 +153,44 @@ pub fn parse(text: Str, kept: read KeptNames? = none) -> Night {
     }
   }
 
-  if servers.is_empty() { fail Invalid { message: "there's no `plan` line" } }
-  given_disks = disk_count else fail Invalid { message: "there's no `disks` line" }
-  if kept is some(names) {
-    names.admit(given_disks, servers)
-    servers = names.servers  // These are the same ones, but in the order of the kept blocks.
+  if plans.servers.is_empty() { fail Invalid { message: "there's no `plan` line" } }
+  Outline {
+    disk_count: disk_count else fail Invalid { message: "there's no `disks` line" },
+    servers: plans.servers,
+    drafts_by_door: plans.drafts_by_door,
+    fault_lines,
+  }
+}
+
+fn PlanLines.add(edit self, line: Line, door: Str, server: Str, take draft: Text) {
+  if not @drafts_by_door.has(door) { line.add_spelling(door, edit @door_spellings) }
+  if @servers.add(server) { line.add_spelling(server, edit @server_spellings) }
+
+  edit drafts = @drafts_by_door.get_or_insert(door, Map())
+  if drafts.has(server) { fail line.invalid("{server} already has a plan for {door}") }
+  if is_blank(draft) { fail line.invalid("the plan is blank") }
+  drafts[server] = Frozen.of(draft)
+}
+
+// `order` has the outline's servers, in the order of their blocks on the disks.
+fn Outline.night(self, order: Set<Text>) -> Night {
+  proved require every _, by_server in @drafts_by_door {
+    every _, plan in by_server { not is_blank(plan.value) }
   }
 
-  var night = Night { disk_count: given_disks, servers: servers.keys(), doors: [], faults: [] }
-  for at in 0..drafts_by_door.size {
-    invariant night.doors.size == at
-    invariant every done, door in night.doors { door.name == drafts_by_door.key_at(done) }
-    invariant every door in night.doors {
+  var doors = List<DoorDrafts>()
+  for at in 0..@drafts_by_door.size {
+    invariant doors.size == at
+    invariant every done, door in doors { door.name == @drafts_by_door.key_at(done) }
+    invariant every door in doors {
       every draft in door.drafts { not is_blank(draft.value) }
     }
 
-    night.doors.push(door_drafts(drafts_by_door.key_at(at), drafts_by_door.value_at(at), servers))
+    doors.push(door_drafts(@drafts_by_door.key_at(at), @drafts_by_door.value_at(at), order))
   }
 
-  // These are read last, so that they can name a server or a disk that's declared below them.
-  night.faults = fault_lines.map(line => line.fault(servers, night.disk_count))
-  night
+  faults = @fault_lines.map(line => line.fault(order, @disk_count))
+  Night { disk_count: @disk_count, servers: order.keys(), doors, faults }
 }
 
 fn spellings_of(names: [Text]) -> Spellings {
