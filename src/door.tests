@@ -1,6 +1,7 @@
 // An adversary takes a door's steps in any order, while an auditor watches the disks.
 import random
 import ./blocks { Ballot, Block }
+import ./helpers { rank }
 import ./server { Phase, Sighting }
 
 type ServerCount = Int where 1 <= it <= 4
@@ -39,8 +40,6 @@ fn Audit.start_next_run(edit self, new_disks: [Int] = []) {
   @drafts += drafts
   @history = Map()
 }
-
-fn rank(ballot: Ballot?) -> (Int, Int) { (ballot?.round else -1, ballot?.server else -1) }
 
 fn Audit.perform(edit self, server: Size, disk: Size) {
   :request(request) = copy @door.links[server][disk] else return

@@ -1,11 +1,10 @@
 import random
+import ./helpers { rank, trees, voted }
 import ./kept_door { Announcement }
 import ./server { Sighting }
 
-const trees: List<Text> = ["cedar", "alder", "birch"]
-
 // Some of three doors, with drafts that name their run. Each server stops, often too soon.
-fn cut_short_night(edit rng: random.Rng, run: Int) -> Text {
+fn night_for_run(edit rng: random.Rng, run: Int) -> Text {
   var lines: List<Text> = ["disks 3"]
   for door in rng.sample(["north", "south", "east"], rng.between(1, 3)) {
     for server in trees {
@@ -21,8 +20,6 @@ fn cut_short_night(edit rng: random.Rng, run: Int) -> Text {
   rng.shuffle(edit lines)
   lines.join("\n")
 }
-
-fn rank(ballot: Ballot?) -> (Int, Int) { (ballot?.round else -1, ballot?.server else -1) }
 
 fn expect_no_block_went_back(was: KeptDoor, now: KeptDoor) {
   for disk, blocks in was.disks {
@@ -48,9 +45,9 @@ test "over many runs, a door has one plan, which was drafted for it, and no bloc
   var inherited = 0, confirmed = 0
   for seed in 0..300 {
     var rng = random.new(seed), plans = Map<Text, Text>(), drafted = Set<(Text, Text)>()
-    var kept = Kept.blank(night.parse(cut_short_night(edit rng, 0)))
+    var kept = Kept.blank(night.parse(night_for_run(edit rng, 0)))
     for run in 0..8 {
-      tonight = night.parse(cut_short_night(edit rng, run), kept.names("kept"))
+      tonight = night.parse(night_for_run(edit rng, run), kept.names("kept"))
       for index, door in tonight.doors {
         for draft in door.drafts { drafted.add((door.name, draft.value)) }
         before = copy kept.doors
@@ -95,7 +92,7 @@ test "over many runs and swaps, a door has one plan, and only the named disks ar
   var confirmed_from_few = 0
   for seed in 0..1000 {
     var rng = random.new(seed), plans = Map<Text, Text>()
-    var kept = Kept.blank(night.parse(cut_short_night(edit rng, 0)))
+    var kept = Kept.blank(night.parse(night_for_run(edit rng, 0)))
     for run in 0..8 {
       disks: List<Size> = [0, 1, 2]
       new_disks = Set.of(rng.sample(disks, rng.between(0, 3)))
@@ -109,7 +106,7 @@ test "over many runs and swaps, a door has one plan, and only the named disks ar
         })
       }
 
-      tonight = night.parse(cut_short_night(edit rng, run), kept.names("kept"))
+      tonight = night.parse(night_for_run(edit rng, run), kept.names("kept"))
       for index, door in tonight.doors {
         outcome = kept.run_door(tonight, index, Settings { seed: rng.below(1000), max_delay: 2 })
         for announcement in outcome.announcements {
@@ -125,11 +122,6 @@ test "over many runs and swaps, a door has one plan, and only the named disks ar
 
   // The runs have to confirm plans that most of the disks have lost.
   expect confirmed_from_few >= 100
-}
-
-fn voted(round: Size, server: Size, plan: Str) -> Block {
-  ballot = Ballot { round, server }
-  Block { ballot, vote: Vote { ballot, plan: Frozen.of("{plan}") } }
 }
 
 // The first of two servers chose fish on two of three disks, and the second has begun a ballot.

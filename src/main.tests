@@ -5,6 +5,7 @@ import random
 import server/scenarios {
   CommandResult, check_all_or_nothing, check_concurrent, run_command, start_command,
 }
+import ./helpers { trees }
 import ./kept { Kept }
 import ./kept_file
 
@@ -350,10 +351,8 @@ test "the printed choices are the trace's, with the blocks that it wrote and the
   })
 }
 
-const trees: List<Text> = ["cedar", "alder", "birch"]  // They aren't in alphabetical order.
-
 // Three servers on three disks, which fail on and off. Each server stops for good, often too soon.
-fn cut_short_night(seed: Int) -> Text {
+fn night_with_early_stops(seed: Int) -> Text {
   var rng = random.new(seed), night = "disks 3\n"
   for server in trees {
     night.add("plan north {server} draft-of-{server}\nstop {server} at {rng.between(24, 40)}\n")
@@ -398,7 +397,8 @@ test "a door with no plan shows the votes in its trace, and the latest of them" 
   with_tool(() => {
     var without_votes = 0, with_rivals = 0
     for seed in 0..2000 {
-      result = run_command("--trace --max-delay 2 --seed {seed}", input: cut_short_night(seed))
+      result =
+        run_command("--trace --max-delay 2 --seed {seed}", input: night_with_early_stops(seed))
       (trace, some(report)) = result.stdout.cut_text("Door north has no plan: ") else continue
       expect result.exit_code == 1 and not trace.contains(" chooses ")
 
@@ -537,7 +537,7 @@ test "a night is carried on from its kept disks" with scenarios {
 
 test "the first run on a file prints what a run without one does" (seed: u16) with scenarios {
   options = "--trace --wipes 2 --outages 2 --max-delay 2 --seed {seed}"
-  input = cut_short_night(seed)
+  input = night_with_early_stops(seed)
   with_tool(() => {
     expect run_command("{keep} {options}", input: input) == run_command(options, input: input)
     expect scenarios.read_file_bytes("night.disks") is not none

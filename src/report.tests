@@ -1,3 +1,4 @@
+import ./helpers { voted }
 import ./night { DiskCount }
 import ./server { Sighting }
 
@@ -7,11 +8,6 @@ fn north() -> DoorDrafts {
 
 fn sample() -> Night {
   Night { disk_count: 3, servers: ["alder", "birch", "cedar"], doors: [north()], faults: [] }
-}
-
-fn voted(round: Size, server: Size, plan: Str = "fish") -> Block {
-  ballot = Ballot { round, server }
-  Block { ballot, vote: Vote { ballot, plan: Frozen.of("{plan}") } }
 }
 
 fn announcement(at: Int, own: Block, others_by_disk: [List<Block>?]) -> Announcement {
