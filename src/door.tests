@@ -200,9 +200,11 @@ test "in any order of its steps, a lone server decides if and only if a majority
   expect audit.door.decisions.size == earlier + Int(has_majority)
 }
 
+// Numbers of servers and of disks.
+const shapes: List<(Size, Size)> = [(2, 1), (2, 3), (3, 3), (4, 4), (3, 5)]
+
 // Random steps alone seldom put two plans on the disks, which is when agreement is at risk.
 test "with rival plans on the disks, each server alone still gets the same one" {
-  shapes: List<(Size, Size)> = [(2, 1), (2, 3), (3, 3), (4, 4), (3, 5)]
   var contested = 0
   for seed in 0..500 {
     (server_count, disk_count) = shapes[seed % shapes.size]
@@ -262,23 +264,25 @@ test "a write from before a wipe lands late, and doesn't change the chosen plan"
   expect audit.door.decisions.map(decision => decision.vote.plan.value) == ["draft 1", "draft 1"]
 }
 
-test "a door that's cut off and resumed with new drafts still gets one plan" {
-  shapes: List<(Size, Size)> = [(2, 1), (2, 3), (3, 3), (4, 4), (3, 5)]
+// Cuts off three runs of each of 500 doors, and then has each server decide alone.
+fn expect_one_plan_across_runs(swaps_disks: Bool, gives_each_server_a_run: Bool) {
   var contested = 0, chosen_early = 0
   for seed in 0..500 {
     (server_count, disk_count) = shapes[seed % shapes.size]
     var rng = random.new(seed), audit = Audit.new(server_count, disk_count)
+    disks = List.filled_by(disk_count, disk => disk)
     for _ in 0..3 {
       audit.leave_proposals(edit rng)
       audit.disturb(edit rng, rng.below(3))
-      audit.start_next_run()
+      new_disks = if swaps_disks { rng.sample(disks, rng.between(0, disk_count)) } else { [] }
+      audit.start_next_run(new_disks)
     }
 
     if audit.chosen is not none { chosen_early += 1 }
     for server in 0..server_count {
       audit.run_alone(server, audit.draw_majority(edit rng))
       expect audit.door.servers[server].phase == :decided
-      audit.start_next_run()
+      if gives_each_server_a_run { audit.start_next_run() }
     }
 
     if audit.written.size > 1 { contested += 1 }
@@ -286,6 +290,14 @@ test "a door that's cut off and resumed with new drafts still gets one plan" {
 
   // The runs have to leave rival plans on the disks, both with and without a choice.
   expect contested >= 200 and 100 <= chosen_early <= 400
+}
+
+test "a door that's cut off and resumed with new drafts still gets one plan" {
+  expect_one_plan_across_runs(swaps_disks: false, gives_each_server_a_run: true)
+}
+
+test "whichever disks are swapped between runs, each server alone gets the same plan" {
+  expect_one_plan_across_runs(swaps_disks: true, gives_each_server_a_run: false)
 }
 
 test "a write that hung in an earlier run never lands" {
@@ -347,31 +359,6 @@ test "a hidden vote outbids nobody who proposes its plan, or has a higher ballot
   audit.start_next_run(new_disks: [1])
   audit.run_alone(0, [1, 2])
   expect audit.choices() == ["draft 1 in 1.0"]
-}
-
-test "whichever disks are swapped between runs, each server alone gets the same plan" {
-  shapes: List<(Size, Size)> = [(2, 1), (2, 3), (3, 3), (4, 4), (3, 5)]
-  var contested = 0, chosen_early = 0
-  for seed in 0..500 {
-    (server_count, disk_count) = shapes[seed % shapes.size]
-    var rng = random.new(seed), audit = Audit.new(server_count, disk_count)
-    disks = List.filled_by(disk_count, disk => disk)
-    for _ in 0..3 {
-      audit.leave_proposals(edit rng)
-      audit.disturb(edit rng, rng.below(3))
-      audit.start_next_run(new_disks: rng.sample(disks, rng.between(0, disk_count)))
-    }
-
-    if audit.chosen is not none { chosen_early += 1 }
-    for server in 0..server_count {
-      audit.run_alone(server, audit.draw_majority(edit rng))
-      expect audit.door.servers[server].phase == :decided
-    }
-
-    if audit.written.size > 1 { contested += 1 }
-  }
-
-  expect contested >= 200 and 100 <= chosen_early <= 400
 }
 
 test "a door notes that a server needed the kept plan, even if it's then outbid or wiped" {
