@@ -460,9 +460,22 @@ const third_night = """
 
   """
 
-const keep = "--keep night.disks"
+// These all use one file. The first leaves the delays and the seed at their defaults.
+const plain_keep = "--keep night.disks"
 const list = "--keep night.disks --list"
-const quick_keep = "--keep night.disks --max-delay 1 --seed 5"
+
+// At these timings, `first_night` and `five_disks` leave south with a plan and north with a vote.
+const keep_1ms_seed_5 = "--keep night.disks --max-delay 1 --seed 5"
+const keep_1ms_seed_20 = "--keep night.disks --max-delay 1 --seed 20"
+
+// Making or removing the file counts as a change.
+fn is_changed_by(file: Str, action: fn()) -> Bool {
+  before = scenarios.read_file_bytes(file)
+  action()
+  scenarios.read_file_bytes(file) != before
+}
+
+fn expect_unchanged(file: Str, action: fn()) { expect not is_changed_by(file, action) }
 
 test "a night is carried on from its kept disks" with scenarios {
   first = """
@@ -528,10 +541,11 @@ test "a night is carried on from its kept disks" with scenarios {
 
     """
   with_tool(() => {
-    expect run_command(quick_keep, input: first_night)
+    expect run_command(keep_1ms_seed_5, input: first_night)
       == CommandResult { exit_code: 1, stdout: first }
-    expect run_command(quick_keep, input: second_night) == CommandResult { stdout: second }
-    expect run_command(keep, input: third_night) == CommandResult { exit_code: 1, stdout: third }
+    expect run_command(keep_1ms_seed_5, input: second_night) == CommandResult { stdout: second }
+    expect run_command(plain_keep, input: third_night)
+      == CommandResult { exit_code: 1, stdout: third }
   })
 }
 
@@ -539,7 +553,7 @@ test "the first run on a file prints what a run without one does" (seed: u16) wi
   options = "--trace --wipes 2 --outages 2 --max-delay 2 --seed {seed}"
   input = night_with_early_stops(seed)
   with_tool(() => {
-    expect run_command("{keep} {options}", input: input) == run_command(options, input: input)
+    expect run_command("{plain_keep} {options}", input: input) == run_command(options, input: input)
     expect scenarios.read_file_bytes("night.disks") is not none
   })
 }
@@ -558,16 +572,16 @@ test "the order of a later night's servers changes nothing" with scenarios {
 test "a door's random numbers go by its place in tonight's lines" with scenarios {
   input = "disks 3\nplan west alder ham\nplan west birch jam"
   with_tool(() => {
-    _ = run_command(keep, input: first_night)
-    expect run_command("{keep} --trace", input: input) == run_command("--trace", input: input)
+    _ = run_command(plain_keep, input: first_night)
+    expect run_command("{plain_keep} --trace", input: input) == run_command("--trace", input: input)
   })
 }
 
 test "the exit code goes by tonight's doors, even if nobody confirms their plans" with scenarios {
   input = "disks 3\nplan south alder tea\nplan south birch soup\nfail 1 at 0\nfail 2 at 0"
   with_tool(() => {
-    expect run_command(quick_keep, input: first_night).exit_code == 1
-    result = run_command(keep, input: input)
+    expect run_command(keep_1ms_seed_5, input: first_night).exit_code == 1
+    result = run_command(plain_keep, input: input)
     expect result.exit_code == 0 and not result.stdout.contains("Confirmed")
   })
 }
@@ -580,16 +594,16 @@ test "a night that doesn't match the file is refused, and leaves it as it was" w
     ("disks", "line 1: expected `disks COUNT`"),
   )
   with_tool(() => {
-    _ = run_command(quick_keep, input: first_night)
-    before = scenarios.read_file_bytes("night.disks")
-    expect run_command(keep, input: input) == refused(message)
-    expect scenarios.read_file_bytes("night.disks") == before
+    _ = run_command(keep_1ms_seed_5, input: first_night)
+    expect_unchanged("night.disks", () => {
+      expect run_command(plain_keep, input: input) == refused(message)
+    })
   })
 }
 
 test "a refused first run makes no file" with scenarios {
   with_tool(() => {
-    expect run_command(keep, input: "disks 3") == refused("there's no `plan` line")
+    expect run_command(plain_keep, input: "disks 3") == refused("there's no `plan` line")
     expect scenarios.read_file_bytes("night.disks") is none
   })
 }
@@ -603,7 +617,7 @@ test "a file that's empty, cut short or of another kind is refused, and left as 
   )
   with_tool(() => {
     scenarios.write_file("night.disks", contents)
-    expect run_command("night {keep}") == refused("night.disks {problem}")
+    expect run_command("night {plain_keep}") == refused("night.disks {problem}")
     expect run_command(list) == refused("night.disks {problem}")
     expect scenarios.read_file("night.disks") == contents
   })
@@ -617,17 +631,17 @@ test "--list has a line for each door, in the order that they were first kept" w
     """
   planned = "Door north: fish\nDoor south: milk\nDoor east: rice\n"
   with_tool(() => {
-    _ = run_command(quick_keep, input: first_night)
+    _ = run_command(keep_1ms_seed_5, input: first_night)
     expect run_command(list) == CommandResult { exit_code: 1, stdout: first }
 
-    _ = run_command(quick_keep, input: second_night)
+    _ = run_command(keep_1ms_seed_5, input: second_night)
     expect run_command(list, input: "not a night") == CommandResult { stdout: planned }
 
-    _ = run_command(keep, input: third_night)
-    before = scenarios.read_file_bytes("night.disks")
-    expect run_command(list)
-      == CommandResult { exit_code: 1, stdout: "{planned}Door west has no plan.\n" }
-    expect scenarios.read_file_bytes("night.disks") == before
+    _ = run_command(plain_keep, input: third_night)
+    expect_unchanged("night.disks", () => {
+      expect run_command(list)
+        == CommandResult { exit_code: 1, stdout: "{planned}Door west has no plan.\n" }
+    })
   })
 }
 
@@ -636,7 +650,7 @@ test "--list is refused without a kept file, or with a night's file" with scenar
     expect run_command(list) == refused("\"night.disks\": no such file or folder")
     expect scenarios.read_file_bytes("night.disks") is none
 
-    _ = run_command("night {keep}")
+    _ = run_command("night {plain_keep}")
     expect run_command("--list") == refused("--list needs --keep (see --help)")
     expect run_command("night {list}") == refused("--list reads no night (see --help)")
   })
@@ -645,14 +659,14 @@ test "--list is refused without a kept file, or with a night's file" with scenar
 test "a run that can't save prints nothing, not even its trace, and exits with 3" with scenarios {
   is_first = each(true, false)
   with_tool(() => {
-    if not is_first { _ = run_command(quick_keep, input: first_night) }
-    before = scenarios.read_file_bytes("night.disks")
-    scenarios.main_host().edit_disk(disk => disk.free_bytes = 0)
+    if not is_first { _ = run_command(keep_1ms_seed_5, input: first_night) }
+    expect_unchanged("night.disks", () => {
+      scenarios.main_host().edit_disk(disk => disk.free_bytes = 0)
 
-    result = run_command("{keep} --trace", input: second_night)
-    expect result.exit_code == 3 and result.stdout == ""
-    expect result.stderr.starts_with("doorplans: the disks couldn't be saved: \"night.disks\": ")
-    expect scenarios.read_file_bytes("night.disks") == before
+      result = run_command("{plain_keep} --trace", input: second_night)
+      expect result.exit_code == 3 and result.stdout == ""
+      expect result.stderr.starts_with("doorplans: the disks couldn't be saved: \"night.disks\": ")
+    })
   })
 }
 
@@ -665,7 +679,7 @@ test "a mistake in the night is reported ahead of a file that can't be made" wit
 
 test "the disks are saved even if the reader has gone away" with scenarios {
   with_tool(() => {
-    process = start_command("night {keep}")
+    process = start_command("night {plain_keep}")
     process.close_output()
     expect process.wait_for_exit(1m) == 141
     expect run_command(list) == CommandResult { stdout: "Door north: peas\nDoor south: eggs\n" }
@@ -677,24 +691,24 @@ test "a kill, a power cut or a failing disk leaves the file as it was, or fully 
   set_time_limit(120s)
   is_first = each(true, false)
   with_tool(() => {
-    if not is_first { _ = run_command(quick_keep, input: first_night) }
-    check_all_or_nothing(quick_keep, input: second_night, reads: [list])
+    if not is_first { _ = run_command(keep_1ms_seed_5, input: first_night) }
+    check_all_or_nothing(keep_1ms_seed_5, input: second_night, reads: [list])
   })
 }
 
 test "two runs on one file take turns, even if it doesn't exist yet" with scenarios {
   is_first = each(true, false)
   with_tool(() => {
-    if not is_first { _ = run_command(quick_keep, input: first_night) }
-    check_concurrent("night {keep}", quick_keep, second_input: second_night)
+    if not is_first { _ = run_command(keep_1ms_seed_5, input: first_night) }
+    check_concurrent("night {plain_keep}", keep_1ms_seed_5, second_input: second_night)
   })
 }
 
 test "--list sees the file from before a run or after it" with scenarios {
   with_tool(() => {
-    _ = run_command(quick_keep, input: first_night)
-    check_concurrent(quick_keep, list, first_input: second_night)
-    check_concurrent(list, keep, second_input: third_night)
+    _ = run_command(keep_1ms_seed_5, input: first_night)
+    check_concurrent(keep_1ms_seed_5, list, first_input: second_night)
+    check_concurrent(list, plain_keep, second_input: third_night)
   })
 }
 
@@ -703,11 +717,11 @@ const carried_on: [u8] = embed "../examples/carried-on.txt"
 
 test "in the README's night that's carried on, birch finds both of alder's votes" with scenarios {
   with_tool(() => {
-    _ = run_command(quick_keep, input: cut_short)
+    _ = run_command(keep_1ms_seed_5, input: cut_short)
     expect run_command(list).stdout
       == "Door north has no plan. The latest vote on the disks is \"fish\" in 1.alder.\nDoor south: milk\n"
 
-    lines = run_command(quick_keep, input: carried_on).stdout.lines()
+    lines = run_command(keep_1ms_seed_5, input: carried_on).stdout.lines()
     expect lines.filter(line => line.starts_with("Door ") or line.contains(" ms")) == [
       "Door north: fish",
       "  Chosen by birch at 14 ms, in ballot 1.birch.",
@@ -738,8 +752,6 @@ const south_again = """
   fail 5 at 0
 
   """
-
-const keep_five = "--keep night.disks --max-delay 1 --seed 20"
 
 test "new disks are blank and used like any other, and an earlier choice keeps its blocks"
     with scenarios {
@@ -803,9 +815,9 @@ test "new disks are blank and used like any other, and an earlier choice keeps i
     """
   swap = "--new-disk 2 --new-disk 4 --new-disk 2"
   with_tool(() => {
-    expect run_command(keep_five, input: five_disks)
+    expect run_command(keep_1ms_seed_20, input: five_disks)
       == CommandResult { exit_code: 1, stdout: first }
-    expect run_command("{keep_five} {swap} --trace", input: south_again)
+    expect run_command("{keep_1ms_seed_20} {swap} --trace", input: south_again)
       == CommandResult { stdout: second }
   })
 }
@@ -836,11 +848,11 @@ test "a swap is saved, even for a door that its night leaves out" with scenarios
 
     """
   with_tool(() => {
-    _ = run_command(keep_five, input: five_disks)
-    _ = run_command("{keep_five} --new-disk 2 --new-disk 4", input: south_again)
-    expect run_command(keep_five, input: north + "stop birch at 0")
+    _ = run_command(keep_1ms_seed_20, input: five_disks)
+    _ = run_command("{keep_1ms_seed_20} --new-disk 2 --new-disk 4", input: south_again)
+    expect run_command(keep_1ms_seed_20, input: north + "stop birch at 0")
       == CommandResult { exit_code: 1, stdout: stopped }
-    expect run_command(keep_five, input: north + "fail 1 at 0\nfail 3 at 0")
+    expect run_command(keep_1ms_seed_20, input: north + "fail 1 at 0\nfail 3 at 0")
       == CommandResult { stdout: finished }
   })
 }
@@ -848,12 +860,12 @@ test "a swap is saved, even for a door that its night leaves out" with scenarios
 test "with every disk swapped, a vote is gone, but a plan is kept and confirmed" with scenarios {
   swap = "--new-disk 1 --new-disk 2 --new-disk 3"
   with_tool(() => {
-    _ = run_command(quick_keep, input: first_night)
-    _ = run_command("{keep} {swap}", input: third_night)
+    _ = run_command(keep_1ms_seed_5, input: first_night)
+    _ = run_command("{plain_keep} {swap}", input: third_night)
     expect run_command(list).stdout
       == "Door north has no plan.\nDoor south: milk\nDoor west has no plan.\n"
 
-    later = run_command("{quick_keep} --trace", input: second_night).stdout
+    later = run_command("{keep_1ms_seed_5} --trace", input: second_night).stdout
     expect later.contains("birch chooses \"milk\"") and not later.contains("cream")
     expect run_command(list).stdout.starts_with("Door north: corn\nDoor south: milk\n")
   })
@@ -861,8 +873,8 @@ test "with every disk swapped, a vote is gone, but a plan is kept and confirmed"
 
 test "in the README's swap, birch finds both of alder's votes on the one old disk" with scenarios {
   with_tool(() => {
-    _ = run_command(quick_keep, input: cut_short)
-    expect run_command("{keep} --new-disk 2 --new-disk 3", input: carried_on).exit_code == 0
+    _ = run_command(keep_1ms_seed_5, input: cut_short)
+    expect run_command("{plain_keep} --new-disk 2 --new-disk 3", input: carried_on).exit_code == 0
     expect run_command(list).stdout == "Door north: fish\nDoor south: milk\n"
   })
 }
@@ -878,10 +890,10 @@ test "a refused swap leaves the file as it was" with scenarios {
     ("--list --new-disk 3", "", "--new-disk can't be used with --list (see --help)"),
   )
   with_tool(() => {
-    _ = run_command(keep_five, input: five_disks)
-    before = scenarios.read_file_bytes("night.disks")
-    expect run_command("{keep} {options}", input: input) == refused(message)
-    expect scenarios.read_file_bytes("night.disks") == before
+    _ = run_command(keep_1ms_seed_20, input: five_disks)
+    expect_unchanged("night.disks", () => {
+      expect run_command("{plain_keep} {options}", input: input) == refused(message)
+    })
   })
 }
 
@@ -901,19 +913,19 @@ test "a kill, a power cut or a failing disk saves a swap with its run, or neithe
   swap = "--new-disk 1 --new-disk 2 --new-disk 3"
   with_tool(() => {
     // The list shows the swap at the north door, and the run at the west one.
-    _ = run_command(quick_keep, input: first_night)
-    check_all_or_nothing("{keep} {swap}", input: third_night, reads: [list])
+    _ = run_command(keep_1ms_seed_5, input: first_night)
+    check_all_or_nothing("{plain_keep} {swap}", input: third_night, reads: [list])
   })
 }
 
 test "a swap and another run on its file take turns" with scenarios {
-  swap = "{keep} --new-disk 2 --new-disk 3"
+  swap = "{plain_keep} --new-disk 2 --new-disk 3"
   with_tool(() => {
-    _ = run_command(quick_keep, input: first_night)
+    _ = run_command(keep_1ms_seed_5, input: first_night)
     if each(true, false) {
-      check_concurrent(swap, keep, first_input: third_night, second_input: second_night)
+      check_concurrent(swap, plain_keep, first_input: third_night, second_input: second_night)
     } else {
-      check_concurrent(keep, swap, first_input: second_night, second_input: third_night)
+      check_concurrent(plain_keep, swap, first_input: second_night, second_input: third_night)
     }
   })
 }
@@ -923,10 +935,12 @@ const rivals = "disks 3\nplan north alder fish\nplan north birch peas\n"
 test "a second --keep is refused, and neither file is saved" with scenarios {
   with_tool(() => {
     _ = run_command("--keep mon", input: rivals)
-    before = scenarios.read_file_bytes("mon")
-    expect run_command("--keep mon --keep tue --seed 3", input: rivals)
-      == refused("--keep was given twice (see --help)")
-    expect scenarios.read_file_bytes("mon") == before and scenarios.read_file_bytes("tue") is none
+    expect_unchanged("mon", () => {
+      expect run_command("--keep mon --keep tue --seed 3", input: rivals)
+        == refused("--keep was given twice (see --help)")
+    })
+
+    expect scenarios.read_file_bytes("tue") is none
   })
 }
 
@@ -944,14 +958,13 @@ test "a file with another hard link is refused by both names, and can still be l
   south = "disks 3\nplan south alder milk\nplan south birch eggs"
   with_tool(() => {
     _ = run_command("--keep k", input: rivals)
-    before = scenarios.read_file_bytes("k")
-    file_details.make_hard_link("k", "h")
-    for file in ["k", "h"] {
-      expect run_command("--keep {file}", input: south) == refused("{file} has another hard link")
-      expect run_command("--keep {file} --list") == CommandResult { stdout: "Door north: fish\n" }
-    }
-
-    expect scenarios.read_file_bytes("k") == before
+    expect_unchanged("k", () => {
+      file_details.make_hard_link("k", "h")
+      for file in ["k", "h"] {
+        expect run_command("--keep {file}", input: south) == refused("{file} has another hard link")
+        expect run_command("--keep {file} --list") == CommandResult { stdout: "Door north: fish\n" }
+      }
+    })
   })
 }
 
@@ -1024,10 +1037,10 @@ test "a blank draft is refused, and isn't saved" with scenarios {
   with_tool(() => {
     expect run_command("", input: input) == refused("line 3: the plan is blank")
 
-    _ = run_command(keep, input: rivals)
-    before = scenarios.read_file_bytes("night.disks")
-    expect run_command(keep, input: input) == refused("line 3: the plan is blank")
-    expect scenarios.read_file_bytes("night.disks") == before
+    _ = run_command(plain_keep, input: rivals)
+    expect_unchanged("night.disks", () => {
+      expect run_command(plain_keep, input: input) == refused("line 3: the plan is blank")
+    })
   })
 }
 
@@ -1038,7 +1051,7 @@ test "a blank plan that's already kept stays the door's plan" with scenarios {
   _ = kept.run_door(earlier, 0, Settings {})
   with_tool(() => {
     scenarios.write_file("night.disks", kept_file.encode(kept))
-    later = run_command(keep, input: "disks 1\nplan north alder fish").stdout
+    later = run_command(plain_keep, input: "disks 1\nplan north alder fish").stdout
     expect later.starts_with("Door north: # to do\n") and later.contains("Confirmed by alder")
     expect run_command(list) == CommandResult { stdout: "Door north: # to do\n" }
   })
@@ -1060,7 +1073,7 @@ test "a door's report says when a server only had its plan from the kept file" w
 
     """
   earlier = first.replace("11 ms", "11 ms of an earlier run")
-  options = "{keep} --max-delay 1"
+  options = "{plain_keep} --max-delay 1"
   swap_all = "{options} --new-disk 1 --new-disk 2 --new-disk 3"
   with_tool(() => {
     expect run_command(options, input: rivals + "stop birch at 0\nfail 3 at 0")
@@ -1143,12 +1156,11 @@ test "a save that fails at its last sync exits with 3, though the file has been 
     with scenarios {
   (good_syncs, is_replaced) = each((0, false), (1, true))
   with_tool(() => {
-    _ = run_command("night {keep}")
-    before = scenarios.read_file_bytes("night.disks")
+    _ = run_command("night {plain_keep}")
     scenarios.main_host().edit_disk(disk => disk.syncs_before_failure = good_syncs)
-
-    result = run_command("night {keep} --new-disk 1")
-    expect result.exit_code == 3 and result.stdout == ""
-    expect (scenarios.read_file_bytes("night.disks") != before) == is_replaced
+    expect is_replaced == is_changed_by("night.disks", () => {
+      result = run_command("night {plain_keep} --new-disk 1")
+      expect result.exit_code == 3 and result.stdout == ""
+    })
   })
 }
