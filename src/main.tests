@@ -1,15 +1,17 @@
-// These tests run the real main on a simulated machine.
+// These tests run the real main on a simulated machine. Those in command/ do too, by subject.
 import file_details
 import io
 import random
-import server/scenarios {
-  CommandResult, check_all_or_nothing, check_concurrent, run_command, start_command,
-}
+import server/scenarios { CommandResult, run_command, start_command }
 import ./helpers { trees }
 import ./kept { Kept }
 import ./kept_file
+import ./command/kept_nights {
+  expect_unchanged, first_night, five_disks, keep_1ms_seed_20, keep_1ms_seed_5, kept_plan_line,
+  list, plain_keep, rivals, second_night, south_again, third_night,
+}
 
-const two_doors = """
+pub const two_doors = """
   disks 3
   plan north alder fish
   plan north birch peas
@@ -20,7 +22,7 @@ const two_doors = """
 
   """
 
-fn with_tool(scene: fn()) {
+pub fn with_tool(scene: fn()) {
   scenarios.run(main, autostart: false, files: [("night", two_doors)], scene)
 }
 
@@ -424,59 +426,6 @@ test "a door with no plan shows the votes in its trace, and the latest of them" 
   })
 }
 
-const first_night = """
-  disks 3
-  plan north alder fish
-  plan north birch peas
-  plan south alder milk
-  plan south birch eggs
-  stop birch at 0
-  fail 2 at 12
-  fail 3 at 12
-
-  """
-
-const second_night = """
-  disks 3
-  plan north birch corn
-  plan north alder beans
-  plan south birch cream
-  plan south alder butter
-  plan east birch rice
-  plan east alder oats
-  stop alder at 0
-  fail 1 at 0
-
-  """
-
-const third_night = """
-  disks 3
-  plan west alder ham
-  plan west birch jam
-  plan south alder tea
-  plan south birch soup
-  stop alder at 0
-  stop birch at 0
-
-  """
-
-// These all use one file. The first leaves the delays and the seed at their defaults.
-const plain_keep = "--keep night.disks"
-const list = "--keep night.disks --list"
-
-// At these timings, `first_night` and `five_disks` leave south with a plan and north with a vote.
-const keep_1ms_seed_5 = "--keep night.disks --max-delay 1 --seed 5"
-const keep_1ms_seed_20 = "--keep night.disks --max-delay 1 --seed 20"
-
-// Making or removing the file counts as a change.
-fn is_changed_by(file: Str, action: fn()) -> Bool {
-  before = scenarios.read_file_bytes(file)
-  action()
-  scenarios.read_file_bytes(file) != before
-}
-
-fn expect_unchanged(file: Str, action: fn()) { expect not is_changed_by(file, action) }
-
 test "a night is carried on from its kept disks" with scenarios {
   first = """
     Door north has no plan: it needs 2 of the 3 disks to respond, and has 1.
@@ -656,59 +605,10 @@ test "--list is refused without a kept file, or with a night's file" with scenar
   })
 }
 
-test "a run that can't save prints nothing, not even its trace, and exits with 3" with scenarios {
-  is_first = each(true, false)
-  with_tool(() => {
-    if not is_first { _ = run_command(keep_1ms_seed_5, input: first_night) }
-    expect_unchanged("night.disks", () => {
-      scenarios.main_host().edit_disk(disk => disk.free_bytes = 0)
-
-      result = run_command("{plain_keep} --trace", input: second_night)
-      expect result.exit_code == 3 and result.stdout == ""
-      expect result.stderr.starts_with("doorplans: the disks couldn't be saved: \"night.disks\": ")
-    })
-  })
-}
-
 test "a mistake in the night is reported ahead of a file that can't be made" with scenarios {
   with_tool(() => {
     expect run_command("night --keep nowhere/disks").exit_code == 3
     expect run_command("--keep nowhere/disks", input: "") == refused("there's no `plan` line")
-  })
-}
-
-test "the disks are saved even if the reader has gone away" with scenarios {
-  with_tool(() => {
-    process = start_command("night {plain_keep}")
-    process.close_output()
-    expect process.wait_for_exit(1m) == 141
-    expect run_command(list) == CommandResult { stdout: "Door north: peas\nDoor south: eggs\n" }
-  })
-}
-
-test "a kill, a power cut or a failing disk leaves the file as it was, or fully saved"
-    with scenarios {
-  set_time_limit(120s)
-  is_first = each(true, false)
-  with_tool(() => {
-    if not is_first { _ = run_command(keep_1ms_seed_5, input: first_night) }
-    check_all_or_nothing(keep_1ms_seed_5, input: second_night, reads: [list])
-  })
-}
-
-test "two runs on one file take turns, even if it doesn't exist yet" with scenarios {
-  is_first = each(true, false)
-  with_tool(() => {
-    if not is_first { _ = run_command(keep_1ms_seed_5, input: first_night) }
-    check_concurrent("night {plain_keep}", keep_1ms_seed_5, second_input: second_night)
-  })
-}
-
-test "--list sees the file from before a run or after it" with scenarios {
-  with_tool(() => {
-    _ = run_command(keep_1ms_seed_5, input: first_night)
-    check_concurrent(keep_1ms_seed_5, list, first_input: second_night)
-    check_concurrent(list, plain_keep, second_input: third_night)
   })
 }
 
@@ -731,27 +631,6 @@ test "in the README's night that's carried on, birch finds both of alder's votes
     ]
   })
 }
-
-const five_disks = """
-  disks 5
-  plan north alder fish
-  plan north birch peas
-  plan south alder milk
-  plan south birch eggs
-  stop birch at 0
-  stop alder at 12
-
-  """
-
-const south_again = """
-  disks 5
-  plan south alder butter
-  plan south birch cream
-  stop alder at 0
-  fail 1 at 0
-  fail 5 at 0
-
-  """
 
 test "new disks are blank and used like any other, and an earlier choice keeps its blocks"
     with scenarios {
@@ -908,30 +787,6 @@ test "--new-disk is refused without a kept file" with scenarios {
   })
 }
 
-test "a kill, a power cut or a failing disk saves a swap with its run, or neither" with scenarios {
-  set_time_limit(120s)
-  swap = "--new-disk 1 --new-disk 2 --new-disk 3"
-  with_tool(() => {
-    // The list shows the swap at the north door, and the run at the west one.
-    _ = run_command(keep_1ms_seed_5, input: first_night)
-    check_all_or_nothing("{plain_keep} {swap}", input: third_night, reads: [list])
-  })
-}
-
-test "a swap and another run on its file take turns" with scenarios {
-  swap = "{plain_keep} --new-disk 2 --new-disk 3"
-  with_tool(() => {
-    _ = run_command(keep_1ms_seed_5, input: first_night)
-    if each(true, false) {
-      check_concurrent(swap, plain_keep, first_input: third_night, second_input: second_night)
-    } else {
-      check_concurrent(plain_keep, swap, first_input: second_night, second_input: third_night)
-    }
-  })
-}
-
-const rivals = "disks 3\nplan north alder fish\nplan north birch peas\n"
-
 test "a second --keep is refused, and neither file is saved" with scenarios {
   with_tool(() => {
     _ = run_command("--keep mon", input: rivals)
@@ -1057,9 +912,6 @@ test "a blank plan that's already kept stays the door's plan" with scenarios {
   })
 }
 
-const kept_plan_line =
-  "  A server had this plan from the kept file, and would otherwise have proposed another.\n"
-
 test "a door's report says when a server only had its plan from the kept file" with scenarios {
   first = """
     Door north: fish
@@ -1149,18 +1001,5 @@ test "a report warns exactly when the trace has a proposal that its reads don't 
 
     // Swaps have to lead to both answers.
     expect warned >= 50 and explained >= 50
-  })
-}
-
-test "a save that fails at its last sync exits with 3, though the file has been replaced"
-    with scenarios {
-  (good_syncs, is_replaced) = each((0, false), (1, true))
-  with_tool(() => {
-    _ = run_command("night {plain_keep}")
-    scenarios.main_host().edit_disk(disk => disk.syncs_before_failure = good_syncs)
-    expect is_replaced == is_changed_by("night.disks", () => {
-      result = run_command("night {plain_keep} --new-disk 1")
-      expect result.exit_code == 3 and result.stdout == ""
-    })
   })
 }
