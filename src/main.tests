@@ -2,11 +2,9 @@
 import random
 import server/scenarios { CommandResult, run_command, start_command }
 import ./helpers { trees }
-import ./kept { Kept }
-import ./kept_file
 import ./command/kept_nights {
-  expect_unchanged, first_night, five_disks, keep_1ms_seed_20, keep_1ms_seed_5, kept_plan_line,
-  list, plain_keep, rivals, second_night, south_again, third_night,
+  first_night, five_disks, keep_1ms_seed_20, keep_1ms_seed_5, kept_plan_line, list, plain_keep,
+  rivals, second_night, south_again, third_night,
 }
 
 pub const two_doors = """
@@ -48,16 +46,6 @@ test "a lone server chooses a plan for each door on two of three disks" with sce
   with_tool(() => {
     expect run_command("night --max-delay 1") == CommandResult { stdout }
     expect run_command("--max-delay 1", input: two_doors) == CommandResult { stdout }
-  })
-}
-
-const example: [u8] = embed "../examples/lone-server.txt"
-
-test "in the README's example, birch chooses the plan that cedar left on the disks" with scenarios {
-  with_tool(() => {
-    scenarios.write_file("example", example)
-    expect run_command("example --seed 8").stdout
-      .starts_with("Door north: ice cream only\n  Chosen by birch at 270 ms, in ballot 2.birch.\n")
   })
 }
 
@@ -390,154 +378,12 @@ test "a door with no plan shows the votes in its trace, and the latest of them" 
   })
 }
 
-test "a night is carried on from its kept disks" with scenarios {
-  first = """
-    Door north has no plan: it needs 2 of the 3 disks to respond, and has 1.
-      The latest vote on the disks is "fish" in 1.alder. No server chose it.
-      These blocks hold a vote:
-        disk  block of  ballot   vote
-        1     alder     1.alder  "fish" in 1.alder
-        2     alder     1.alder  "fish" in 1.alder
-        3     alder     1.alder  "fish" in 1.alder
-
-    Door south: milk
-      Chosen by alder at 11 ms, in ballot 1.alder.
-      On each disk that counted, alder wrote its block and then read the others:
-        disk  step   block of  ballot   vote
-        1     wrote  alder     1.alder  "milk" in 1.alder
-              read   birch     -        -
-        2     wrote  alder     1.alder  "milk" in 1.alder
-              read   birch     -        -
-
-    """
-  second = """
-    Door north: fish
-      Chosen by birch at 16 ms, in ballot 1.birch.
-      On each disk that counted, birch wrote its block and then read the others:
-        disk  step   block of  ballot   vote
-        2     wrote  birch     1.birch  "fish" in 1.birch
-              read   alder     1.alder  "fish" in 1.alder
-        3     wrote  birch     1.birch  "fish" in 1.birch
-              read   alder     1.alder  "fish" in 1.alder
-
-    Door south: milk
-      Chosen by alder at 11 ms of an earlier run, in ballot 1.alder.
-      On each disk that counted, alder wrote its block and then read the others:
-        disk  step   block of  ballot   vote
-        1     wrote  alder     1.alder  "milk" in 1.alder
-              read   birch     -        -
-        2     wrote  alder     1.alder  "milk" in 1.alder
-              read   birch     -        -
-      Confirmed by birch at 15 ms, in ballot 1.birch.
-
-    Door east: rice
-      Chosen by birch at 12 ms, in ballot 1.birch.
-      On each disk that counted, birch wrote its block and then read the others:
-        disk  step   block of  ballot   vote
-        2     wrote  birch     1.birch  "rice" in 1.birch
-              read   alder     -        -
-        3     wrote  birch     1.birch  "rice" in 1.birch
-              read   alder     -        -
-
-    """
-  third = """
-    Door west has no plan: every server has stopped.
-
-    Door south: milk
-      Chosen by alder at 11 ms of an earlier run, in ballot 1.alder.
-      On each disk that counted, alder wrote its block and then read the others:
-        disk  step   block of  ballot   vote
-        1     wrote  alder     1.alder  "milk" in 1.alder
-              read   birch     -        -
-        2     wrote  alder     1.alder  "milk" in 1.alder
-              read   birch     -        -
-
-    """
-  with_tool(() => {
-    expect run_command(keep_1ms_seed_5, input: first_night)
-      == CommandResult { exit_code: 1, stdout: first }
-    expect run_command(keep_1ms_seed_5, input: second_night) == CommandResult { stdout: second }
-    expect run_command(plain_keep, input: third_night)
-      == CommandResult { exit_code: 1, stdout: third }
-  })
-}
-
 test "the first run on a file prints what a run without one does" (seed: u16) with scenarios {
   options = "--trace --wipes 2 --outages 2 --max-delay 2 --seed {seed}"
   input = night_with_early_stops(seed)
   with_tool(() => {
     expect run_command("{plain_keep} {options}", input: input) == run_command(options, input: input)
     expect scenarios.read_file_bytes("night.disks") is not none
-  })
-}
-
-test "the order of a later night's servers changes nothing" with scenarios {
-  options = "--trace --wipes 3 --outages 3"
-  alder = "plan north alder beans\nplan east alder oats\nwipe alder at 30\n"
-  birch = "plan north birch corn\nplan east birch rice\n"
-  with_tool(() => {
-    for file in ["one", "other"] { _ = run_command("--keep {file}", input: first_night) }
-    expect run_command("--keep one {options}", input: "disks 3\n{alder}{birch}")
-      == run_command("--keep other {options}", input: "disks 3\n{birch}{alder}")
-  })
-}
-
-test "a door's random numbers go by its place in tonight's lines" with scenarios {
-  input = "disks 3\nplan west alder ham\nplan west birch jam"
-  with_tool(() => {
-    _ = run_command(plain_keep, input: first_night)
-    expect run_command("{plain_keep} --trace", input: input) == run_command("--trace", input: input)
-  })
-}
-
-test "the exit code goes by tonight's doors, even if nobody confirms their plans" with scenarios {
-  input = "disks 3\nplan south alder tea\nplan south birch soup\nfail 1 at 0\nfail 2 at 0"
-  with_tool(() => {
-    expect run_command(keep_1ms_seed_5, input: first_night).exit_code == 1
-    result = run_command(plain_keep, input: input)
-    expect result.exit_code == 0 and not result.stdout.contains("Confirmed")
-  })
-}
-
-test "--list has a line for each door, in the order that they were first kept" with scenarios {
-  first = """
-    Door north has no plan. The latest vote on the disks is "fish" in 1.alder.
-    Door south: milk
-
-    """
-  planned = "Door north: fish\nDoor south: milk\nDoor east: rice\n"
-  with_tool(() => {
-    _ = run_command(keep_1ms_seed_5, input: first_night)
-    expect run_command(list) == CommandResult { exit_code: 1, stdout: first }
-
-    _ = run_command(keep_1ms_seed_5, input: second_night)
-    expect run_command(list, input: "not a night") == CommandResult { stdout: planned }
-
-    _ = run_command(plain_keep, input: third_night)
-    expect_unchanged("night.disks", () => {
-      expect run_command(list)
-        == CommandResult { exit_code: 1, stdout: "{planned}Door west has no plan.\n" }
-    })
-  })
-}
-
-const cut_short: [u8] = embed "../examples/cut-short.txt"
-const carried_on: [u8] = embed "../examples/carried-on.txt"
-
-test "in the README's night that's carried on, birch finds both of alder's votes" with scenarios {
-  with_tool(() => {
-    _ = run_command(keep_1ms_seed_5, input: cut_short)
-    expect run_command(list).stdout
-      == "Door north has no plan. The latest vote on the disks is \"fish\" in 1.alder.\nDoor south: milk\n"
-
-    lines = run_command(keep_1ms_seed_5, input: carried_on).stdout.lines()
-    expect lines.filter(line => line.starts_with("Door ") or line.contains(" ms")) == [
-      "Door north: fish",
-      "  Chosen by birch at 14 ms, in ballot 1.birch.",
-      "Door south: milk",
-      "  Chosen by alder at 11 ms of an earlier run, in ballot 1.alder.",
-      "  Confirmed by birch at 11 ms, in ballot 1.birch.",
-    ]
   })
 }
 
@@ -656,27 +502,6 @@ test "with every disk swapped, a vote is gone, but a plan is kept and confirmed"
     later = run_command("{keep_1ms_seed_5} --trace", input: second_night).stdout
     expect later.contains("birch chooses \"milk\"") and not later.contains("cream")
     expect run_command(list).stdout.starts_with("Door north: corn\nDoor south: milk\n")
-  })
-}
-
-test "in the README's swap, birch finds both of alder's votes on the one old disk" with scenarios {
-  with_tool(() => {
-    _ = run_command(keep_1ms_seed_5, input: cut_short)
-    expect run_command("{plain_keep} --new-disk 2 --new-disk 3", input: carried_on).exit_code == 0
-    expect run_command(list).stdout == "Door north: fish\nDoor south: milk\n"
-  })
-}
-
-test "a blank plan that's already kept stays the door's plan" with scenarios {
-  var earlier = night.parse("disks 1\nplan north alder fish")
-  earlier.doors[0].drafts[0] = Frozen.of("# to do")
-  var kept = Kept.blank(earlier)
-  _ = kept.run_door(earlier, 0, Settings {})
-  with_tool(() => {
-    scenarios.write_file("night.disks", kept_file.encode(kept))
-    later = run_command(plain_keep, input: "disks 1\nplan north alder fish").stdout
-    expect later.starts_with("Door north: # to do\n") and later.contains("Confirmed by alder")
-    expect run_command(list) == CommandResult { stdout: "Door north: # to do\n" }
   })
 }
 

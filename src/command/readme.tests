@@ -1,0 +1,41 @@
+// The examples in README.md give what it says that they do.
+import server/scenarios { run_command }
+import ../main { with_tool }
+import ./kept_nights { keep_1ms_seed_5, list, plain_keep }
+
+const example: [u8] = embed "../../examples/lone-server.txt"
+const cut_short: [u8] = embed "../../examples/cut-short.txt"
+const carried_on: [u8] = embed "../../examples/carried-on.txt"
+
+test "in the README's example, birch chooses the plan that cedar left on the disks" with scenarios {
+  with_tool(() => {
+    scenarios.write_file("example", example)
+    expect run_command("example --seed 8").stdout
+      .starts_with("Door north: ice cream only\n  Chosen by birch at 270 ms, in ballot 2.birch.\n")
+  })
+}
+
+test "in the README's night that's carried on, birch finds both of alder's votes" with scenarios {
+  with_tool(() => {
+    _ = run_command(keep_1ms_seed_5, input: cut_short)
+    expect run_command(list).stdout
+      == "Door north has no plan. The latest vote on the disks is \"fish\" in 1.alder.\nDoor south: milk\n"
+
+    lines = run_command(keep_1ms_seed_5, input: carried_on).stdout.lines()
+    expect lines.filter(line => line.starts_with("Door ") or line.contains(" ms")) == [
+      "Door north: fish",
+      "  Chosen by birch at 14 ms, in ballot 1.birch.",
+      "Door south: milk",
+      "  Chosen by alder at 11 ms of an earlier run, in ballot 1.alder.",
+      "  Confirmed by birch at 11 ms, in ballot 1.birch.",
+    ]
+  })
+}
+
+test "in the README's swap, birch finds both of alder's votes on the one old disk" with scenarios {
+  with_tool(() => {
+    _ = run_command(keep_1ms_seed_5, input: cut_short)
+    expect run_command("{plain_keep} --new-disk 2 --new-disk 3", input: carried_on).exit_code == 0
+    expect run_command(list).stdout == "Door north: fish\nDoor south: milk\n"
+  })
+}
