@@ -43,6 +43,49 @@ test "a lone server chooses a plan for each door on two of three disks" with sce
   })
 }
 
+test "a server confirms the plan again after each wipe or stop" with scenarios {
+  input = "disks 4\r\nplan north alder fish,  then\tpeas\r\nplan north birch milk\r\n"
+    + "wipe alder at 200\r\nstop birch at 300 for 50\r\n"
+  stdout = """
+    Door north: fish, then peas
+      Chosen by alder at 11 ms, in ballot 1.alder.
+      On each disk that counted, alder wrote its block and then read the others:
+        disk  step   block of  ballot   vote
+        1     wrote  alder     1.alder  "fish, then peas" in 1.alder
+              read   birch     -        -
+        2     wrote  alder     1.alder  "fish, then peas" in 1.alder
+              read   birch     -        -
+        4     wrote  alder     1.alder  "fish, then peas" in 1.alder
+              read   birch     -        -
+      Confirmed by birch at 25 ms, in ballot 1.birch.
+      Confirmed by alder at 210 ms, in ballot 2.alder.
+      Confirmed by birch at 362 ms, in ballot 2.birch.
+
+    """
+  with_tool(() => {
+    scenarios.write_file("tonight.txt", input)
+    expect run_command("tonight.txt --max-delay 1 --seed 4 --wipes 2 --outages 2")
+      == CommandResult { stdout }
+  })
+}
+
+test "the second word of a door's name is taken for its server" with scenarios {
+  input = "disks 1\nplan door 1 alder fish\nplan door 2 alder peas\n"
+  stdout = """
+    Door door: alder peas
+      Chosen by 2 at 11 ms, in ballot 1.2.
+      On each disk that counted, 2 wrote its block and then read the others:
+        disk  step   block of  ballot  vote
+        1     wrote  2         1.2     "alder peas" in 1.2
+              read   1         1.1     -
+      Confirmed by 1 at 19 ms, in ballot 2.1.
+
+    """
+  with_tool(() => {
+    expect run_command("--max-delay 1", input: input) == CommandResult { stdout }
+  })
+}
+
 test "a trace shows each step before the plan" with scenarios {
   steps = """
     north     0 ms  birch stops, and loses its memory

@@ -128,6 +128,10 @@ test "a night that doesn't match the file is refused, and leaves it as it was" w
     ("disks 5\nplan dock alder fish\nplan dock birch peas\n", "night.disks has 3 disks, not 5"),
     ("disks 3\nplan North alder fish\nplan North birch peas\n", "line 2: North looks like north"),
     ("disks 3\nplan dock cedar fish\n", "night.disks has no server cedar"),
+    (
+      "disks 3\nplan north alder fish\n",
+      "night.disks has the server birch, but no `plan` line names it",
+    ),
     ("disks", "line 1: expected `disks COUNT`"),
   )
   with_tool(() => {
@@ -149,6 +153,8 @@ test "a mistake in the night is reported ahead of a file that can't be made" wit
   with_tool(() => {
     expect run_command("night --keep nowhere/disks").exit_code == 3
     expect run_command("--keep nowhere/disks", input: "") == refused("there's no `plan` line")
+    expect run_command("--keep nowhere/night.disks", input: rivals + "fail 4 at 0\n")
+      == refused("line 4: expected a disk from 1 to 3, not 4")
   })
 }
 

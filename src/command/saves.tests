@@ -4,8 +4,8 @@ import server/scenarios {
 }
 import ../main { with_tool }
 import ./kept_nights {
-  expect_unchanged, first_night, is_changed_by, keep_1ms_seed_5, list, plain_keep, second_night,
-  third_night,
+  expect_unchanged, first_night, is_changed_by, keep_1ms_seed_5, list, plain_keep, rivals,
+  second_night, third_night,
 }
 
 test "a run that can't save prints nothing, not even its trace, and exits with 3" with scenarios {
@@ -19,6 +19,14 @@ test "a run that can't save prints nothing, not even its trace, and exits with 3
       expect result.exit_code == 3 and result.stdout == ""
       expect result.stderr.starts_with("doorplans: the disks couldn't be saved: \"night.disks\": ")
     })
+  })
+}
+
+test "a run whose file can't be made prints nothing, and exits with 3" with scenarios {
+  with_tool(() => {
+    result = run_command("--keep nowhere/night.disks --trace", input: rivals)
+    expect result.exit_code == 3 and result.stdout == ""
+    expect result.stderr.starts_with("doorplans: the disks couldn't be saved: ")
   })
 }
 

@@ -124,6 +124,67 @@ test "with every disk swapped, a vote is gone, but a plan is kept and confirmed"
   })
 }
 
+test "after a swap, a vote that nobody chose can be passed over while a failed disk holds it"
+    with scenarios {
+  first = """
+    Door north has no plan: every server has stopped.
+      The latest vote on the disks is "fish" in 1.alder. No server chose it.
+      These blocks hold a vote:
+        disk  block of  ballot   vote
+        1     alder     1.alder  "fish" in 1.alder
+        2     alder     1.alder  "fish" in 1.alder
+
+    """
+  later_night = """
+    disks 3
+    plan north alder beans
+    plan north birch corn
+    stop birch at 0
+    fail 1 at 0
+    stop alder at 22
+
+    """
+  second = """
+    north     0 ms  birch stops, and loses its memory
+    north     0 ms  disk 1 stops responding
+    north     1 ms  alder reads alder's block on disk 2: blank
+    north     1 ms  alder reads alder's block on disk 3: blank
+    north     3 ms  alder starts ballot 1.alder
+    north     4 ms  alder writes on disk 2: ballot 1.alder, no vote
+    north     4 ms  alder writes on disk 3: ballot 1.alder, no vote
+    north     6 ms  alder reads birch's block on disk 2: blank
+    north     6 ms  alder reads birch's block on disk 3: blank
+    north     7 ms  alder is outbid by ballot 1.alder
+    north    16 ms  alder starts ballot 2.alder
+    north    17 ms  alder writes on disk 2: ballot 2.alder, no vote
+    north    17 ms  alder writes on disk 3: ballot 2.alder, no vote
+    north    19 ms  alder reads birch's block on disk 2: blank
+    north    19 ms  alder reads birch's block on disk 3: blank
+    north    20 ms  alder proposes "beans" in 2.alder
+    north    21 ms  alder writes on disk 2: ballot 2.alder, vote "beans" in 2.alder
+    north    21 ms  alder writes on disk 3: ballot 2.alder, vote "beans" in 2.alder
+    north    22 ms  alder stops, and loses its memory
+    Door north has no plan: every server has stopped.
+      The latest vote on the disks is "beans" in 2.alder. No server chose it.
+      These blocks hold a vote:
+        disk  block of  ballot   vote
+        1     alder     1.alder  "fish" in 1.alder
+        2     alder     2.alder  "beans" in 2.alder
+        3     alder     2.alder  "beans" in 2.alder
+
+    """
+  listed = "Door north has no plan. The latest vote on the disks is \"beans\" in 2.alder.\n"
+  options = "{plain_keep} --max-delay 1"
+  with_tool(() => {
+    expect run_command(options, input: rivals + "stop birch at 0\nfail 3 at 0\nstop alder at 8\n")
+      == CommandResult { exit_code: 1, stdout: first }
+    expect run_command("{options} --new-disk 2 --trace --trace", input: later_night)
+      == CommandResult { exit_code: 1, stdout: second }
+    expect run_command("{list} --list --seed 9 --trace")
+      == CommandResult { exit_code: 1, stdout: listed }
+  })
+}
+
 test "a door's report says when a server only had its plan from the kept file" with scenarios {
   first = """
     Door north: fish
