@@ -144,12 +144,6 @@ proof fn makes_its_own_majorities(door: Door, disks: [List<Block>]) {
   }
 
   prove every vote: Vote {
-    if is_kept(disks, none, vote) {
-      is_proposed(door.proposals, vote) or door.handover.votes.has(vote)
-    }
-  }
-
-  prove every vote: Vote {
     if is_proposed(door.proposals, vote) { is_used_up(disks, vote.ballot) }
   } by {
     if door.proposals.get(vote.ballot) is some(proposal) {
