@@ -267,6 +267,9 @@ pub fn Door.deliver(edit self, server: Size, disk: Size) {
   proof notes_unexplained(@proposals, @drafts, before, @servers[server])
   @proposals = proof_only(noting_proposal(@proposals, before, @servers[server]))
 
+  // Without this, `is_sound` takes a long search.
+  prove are_inherited(@proposals, @handover) and are_backed(@proposals, @disks)
+
   // These are quicker to prove of the one server that changed than of them all.
   prove @servers[server].visits.size == @disks.size
     and is_sound_server(@proposals, @handover.votes, @servers[server])
