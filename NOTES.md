@@ -30,9 +30,8 @@
 
 ### Reading a night
 - A line ends with LF or CR LF. Inside a line, even a comment, any control character but a tab is refused, and so is a Unicode line separator or direction mark.
-- Door and server names are single words. Only spaces and tabs end a word, and a run of them in a plan becomes one space. So a name with a no-break space at its end is another name, and a draft that begins with `#` and a no-break space isn't blank.
+- A run of spaces and tabs in a plan becomes one space.
 - Case is ignored by Unicode's full default folding, so `Straße` looks like `STRASSE`, but Turkish `ı` doesn't look like `I`.
-- The number of disks, `--max-delay`, `--wipes` and `--outages` are 16-bit numbers, up to 65,535. A fault's time and length are 32-bit, up to about 49 days. Larger ones are refused.
 
 ### The kept file
 - A kept file that can't be read, or that's a folder, a pipe or a device, is refused with 2.

@@ -1,11 +1,31 @@
 // The examples in README.md give what it says that they do.
-import server/scenarios { run_command }
+import server/scenarios { CommandResult, run_command }
 import ../main { with_tool }
 import ./kept_nights { keep_1ms_seed_5, list, plain_keep }
 
+const two_servers: [u8] = embed "../../examples/two-servers.txt"
 const example: [u8] = embed "../../examples/lone-server.txt"
 const cut_short: [u8] = embed "../../examples/cut-short.txt"
 const carried_on: [u8] = embed "../../examples/carried-on.txt"
+
+test "the README's first night gives the output that it shows" with scenarios {
+  stdout = """
+    Door north: peas
+      Chosen by birch at 138 ms, in ballot 1.birch.
+      On each disk that counted, birch wrote its block and then read the others:
+        disk  step   block of  ballot   vote
+        1     wrote  birch     1.birch  "peas" in 1.birch
+              read   alder     1.alder  -
+        3     wrote  birch     1.birch  "peas" in 1.birch
+              read   alder     1.alder  -
+      Confirmed by alder at 198 ms, in ballot 2.alder.
+
+    """
+  with_tool(() => {
+    scenarios.write_file("two-servers.txt", two_servers)
+    expect run_command("two-servers.txt") == CommandResult { stdout }
+  })
+}
 
 test "in the README's example, birch chooses the plan that cedar left on the disks" with scenarios {
   with_tool(() => {
