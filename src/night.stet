@@ -162,7 +162,8 @@ fn read_outline(text: Str, known_doors: [Text], known_servers: [Text]) -> Outlin
   }
 }
 
-fn PlanLines.add(edit self, line: Line, door: Str, server: Str, take draft: Text) {
+// Without `inline`, a night of 300,000 servers takes about 5% longer.
+inline fn PlanLines.add(edit self, line: Line, door: Str, server: Str, take draft: Text) {
   if not @drafts_by_door.has(door) { line.add_spelling(door, edit @door_spellings) }
   if @servers.add(server) { line.add_spelling(server, edit @server_spellings) }
 
